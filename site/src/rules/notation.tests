@@ -1,0 +1,32 @@
+type Near = Int where -30 <= it <= 30
+
+expect write(read("1003, 1001 1002,1010–1012, 1014 - 1015")) == "1001-1003, 1010-1012, 1014-1015"
+expect read("1-10x3").frames() == [1, 4, 7, 10]
+expect read("1-9x3").frames() == [1, 4, 7]
+expect read("-3--1, -0").frames() == [-3, -2, -1, 0]
+expect read(" ").is_empty()
+
+expect write(read("1 3 5")) == "1, 3, 5"
+expect write(read("1 3 5 7 9-10 12")) == "1-7x2, 9-10, 12"
+expect write(read("0 3 5 7 9 12")) == "0, 3-9x2, 12"
+expect write_briefly(read("1-2 4-5 7-8"), 2) == "1-2, 4-5, …"
+expect write_briefly(read("1-2 4-5"), 2) == "1-2, 4-5"
+
+test "a piece that isn't frames is named" {
+  piece =
+    each("9-5", "1-", "-", "1.5", "ten", "1-9x0", "1-9x", "1-9x-1", "1-2-3", "100000000", "é-1")
+  expect read("1, {piece}, 3") fails ListError.unreadable(named) and named == piece
+}
+
+expect read("1-99999999x2") fails ListError.too_long
+expect read("1-99999999").count() == 99_999_999
+
+test "a list that's written reads back as the same frames" (frames: List<Near>, far: List<Run>) {
+  set = FrameSet.of(frames.map(frame => Run.single(frame)) + far)
+  expect read(write(set)) == set
+}
+
+test "any text is read or refused" (text: Text) {
+  set = read(text) catch _ { return }
+  expect read(write(set)) == set
+}
