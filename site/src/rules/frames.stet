@@ -108,7 +108,7 @@ pub fn FrameSet.frames(self) -> List<Frame> {
   frames
 }
 
-pub fn FrameSet.plus(self, other: FrameSet) -> FrameSet {
+pub fn FrameSet.plus(take self, other: FrameSet) -> FrameSet {
   claim every frame: Int { result.holds(frame) == (@holds(frame) or other.holds(frame)) }
 
   FrameSet.of(@runs + other.runs)

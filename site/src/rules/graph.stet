@@ -1,0 +1,42 @@
+// A graph of effects, and what it means for one frame to be in the picture of another.
+import ./effects { Effect, Input }
+
+// `a` and `b` are the positions of the nodes that are wired to its inputs.
+pub data Node { effect: Effect, a: Size? = none, b: Size? = none }
+
+pub fn Node.feeder(self, input: Input) -> Size? {
+  if input is :a { @a } else { @b }
+}
+
+// Each node comes after those that feed it, so there are no loops. The last one is delivered.
+pub data Graph { nodes: List<Node> } where not nodes.is_empty() and flows_forward(nodes)
+
+pub fn flows_forward(nodes: [Node]) -> Bool {
+  every at, node in nodes {
+    (node.a is not some(a) or a < at) and (node.b is not some(b) or b < at)
+  }
+}
+
+pub fn Graph.output(self) -> Size { @nodes.size - 1 }
+
+// Whether node `from` is wired to node `to`, which gives its frame `taken` some weight in `frame`.
+pub spec fn Graph.feeds(self, from: Int, taken: Int, to: Int, frame: Int) -> Bool {
+  0 <= to < @nodes.size and any input: Input {
+    @nodes[to].feeder(input) is some(feeder)
+      and feeder == from
+      and @nodes[to].effect.weight(input, frame, taken) > 0
+  }
+}
+
+// Whether frame `taken` of node `from` is in the picture that node `to` makes for `frame`, by any
+// chain of wires.
+pub spec fn Graph.reaches(self, from: Int, taken: Int, to: Int, frame: Int) -> Bool {
+  decreases max(to - from, 0)
+
+  if from >= to { return from == to and taken == frame }
+  any next in from + 1..to + 1 {
+    any made: Int {
+      @feeds(from, taken, next, made) and @reaches(next, made, to, frame)
+    }
+  }
+}

@@ -1,0 +1,153 @@
+// Works backward from the frames to deliver, to those that are needed from each node.
+import ./effects { Effect, Input }
+import ./frames { Frame, FrameSet, Run, covers, frame_limit }
+import ./graph { Graph }
+
+// The most frames that one node may be asked for, which is over half an hour of film. Past some
+// such limit, a few retimes and blends in a row would hang the page.
+pub const most_frames = 50_000
+
+// A node is asked for frames that the page can't list, so there's no answer at all.
+pub type Overreach = too_many(node: Size) | off_the_timeline(node: Size)
+
+pub type Needs {
+  pub readonly graph: Graph,
+  pub readonly wanted: FrameSet,
+  pub readonly by_node: List<FrameSet>,
+}
+  claim @by_node.size == @graph.nodes.size
+  claim every node in 0..@by_node.size { is_settled(@graph, @wanted, @by_node, node) }
+
+// A node's needs are just the frames that are wanted from it, or that feed a later node's needs.
+pub spec fn is_settled(graph: Graph, wanted: FrameSet, by_node: [FrameSet], node: Int) -> Bool {
+  require 0 <= node < by_node.size
+
+  every taken: Int {
+    by_node[node].holds(taken)
+      == if node == graph.output() {
+        wanted.holds(taken)
+      } else {
+        is_asked(graph, by_node, node, taken, by_node.size)
+      }
+  }
+}
+
+// Whether any node before `end` takes this frame for one that it needs to make.
+spec fn is_asked(graph: Graph, by_node: [FrameSet], node: Int, taken: Int, end: Int) -> Bool {
+  require 0 <= node and end <= by_node.size
+
+  any next in node + 1..end {
+    any made: Int {
+      by_node[next].holds(made) and graph.feeds(node, taken, next, made)
+    }
+  }
+}
+
+pub fn Needs.of(take graph: Graph, take wanted: FrameSet) -> Needs fails Overreach {
+  claim if succeeds { result.graph == graph and result.wanted == wanted }
+
+  var by_node = List.filled(graph.nodes.size, FrameSet.empty())
+  for node in reverse 0..graph.nodes.size {
+    invariant by_node.size == graph.nodes.size
+    invariant every done in node..by_node.size { is_settled(graph, wanted, by_node, done) }
+
+    needed = if node == graph.output() { copy wanted } else { requests_to(graph, by_node, node) }
+    if needed.count() > most_frames { fail Overreach.too_many(node) }
+    by_node[node] = needed
+  }
+
+  Needs { graph, wanted, by_node }
+}
+
+// Whether a node's frame is in the picture of any wanted frame.
+pub spec fn is_seen(graph: Graph, wanted: FrameSet, node: Int, taken: Int) -> Bool {
+  any frame: Int {
+    wanted.holds(frame) and graph.reaches(node, taken, graph.output(), frame)
+  }
+}
+
+// Every frame that would be seen is needed, and no other is.
+pub proof fn needs_are_exact(needs: Needs, node: Size, taken: Int) {
+  require node < needs.by_node.size
+  decreases needs.by_node.size - node
+  claim needs.by_node[node].holds(taken) == is_seen(needs.graph, needs.wanted, node, taken)
+
+  prove every next in node + 1..needs.by_node.size {
+    every made: Int {
+      needs.by_node[next].holds(made) == is_seen(needs.graph, needs.wanted, next, made)
+    }
+  } by {
+    needs_are_exact(needs, next, made)
+  }
+
+  prove every next in node + 1..needs.by_node.size {
+    every made: Int {
+      if needs.graph.feeds(node, taken, next, made)
+          and is_seen(needs.graph, needs.wanted, next, made) {
+        is_seen(needs.graph, needs.wanted, node, taken)
+      }
+    }
+  }
+}
+
+fn requests_to(graph: Graph, by_node: [FrameSet], node: Size) -> FrameSet fails Overreach {
+  require node < by_node.size and by_node.size == graph.nodes.size
+  claim if succeeds {
+    every taken: Int {
+      result.holds(taken) == is_asked(graph, by_node, node, taken, by_node.size)
+    }
+  }
+
+  var requests = FrameSet.empty()
+  for next in node + 1..graph.nodes.size {
+    invariant every taken: Int {
+      requests.holds(taken) == is_asked(graph, by_node, node, taken, next)
+    }
+
+    requests = requests.plus(requests_between(graph, node, next, by_node[next]))
+  }
+
+  requests
+}
+
+// A node may be wired to both inputs of another.
+fn requests_between(graph: Graph, from: Size, to: Size, made: FrameSet) -> FrameSet
+    fails Overreach {
+  require to < graph.nodes.size
+  claim if succeeds {
+    every taken: Int {
+      result.holds(taken)
+        == any frame: Int { made.holds(frame) and graph.feeds(from, taken, to, frame) }
+    }
+  }
+
+  node = graph.nodes[to]
+  by_a = if node.a == from { asked_of(node.effect, :a, made) } else { FrameSet.empty() }
+  by_b = if node.b == from { asked_of(node.effect, :b, made) } else { FrameSet.empty() }
+  (some(a), some(b)) = (by_a, by_b) else fail Overreach.off_the_timeline(from)
+  a.plus(b)
+}
+
+// The frames that an effect asks of one input to make all of `made`. It's none if any of them is
+// beyond the ends of the timeline.
+pub fn asked_of(effect: Effect, input: Input, made: FrameSet) -> FrameSet? {
+  claim if result is some(asked) {
+    every taken: Int {
+      asked.holds(taken)
+        == any frame: Int { made.holds(frame) and effect.weight(input, frame, taken) > 0 }
+    }
+  }
+
+  frames = made.frames()
+  var runs = List<Run>()
+  for at, frame in frames {
+    invariant every taken: Int {
+      covers(runs, taken) == any done in frames[..at] { effect.weight(input, done, taken) > 0 }
+    }
+
+    span = effect.asks(input, frame) else continue
+    runs.push(Run { first: try Frame.of(span.first), last: try Frame.of(span.last) })
+  }
+
+  FrameSet.of(runs)
+}
