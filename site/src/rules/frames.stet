@@ -64,6 +64,14 @@ pub fn FrameSet.of(runs: [Run]) -> FrameSet {
   FrameSet { runs: merged }
 }
 
+pub fn FrameSet.of_frames(frames: [Frame]) -> FrameSet {
+  claim every frame: Int {
+    result.holds(frame) == any listed in frames { listed == frame }
+  }
+
+  FrameSet.of(frames.map(frame => Run.single(frame)))
+}
+
 pub fn FrameSet.is_empty(self) -> Bool {
   claim result == every frame: Int { not @holds(frame) }
 

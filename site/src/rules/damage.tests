@@ -1,0 +1,95 @@
+// These tests render random graphs forward, with a number for each picture, and see which delivered
+// pictures change when one source frame does. The renderer shares no code with the rules.
+import ./effects { Effect, Fade, Speed }
+import ./frames { Run }
+
+type Near = Int where -6 <= it <= 6
+type Small = Int where 0 <= it <= 2
+type Rate = Int where 1 <= it <= 5
+
+type Step =
+  | source
+  | shift(Near)
+  | reverse(Near, Near)
+  | retime(Rate, Rate, Near)
+  | freeze(Near, Near, Near)
+  | blend(Small, Small)
+  | dissolve(Near, Rate)
+  | cut(Near)
+  | over
+
+// Each step comes with how far back each of its inputs is wired.
+type Steps = List<(Step, Small, Small)> where it.size <= 6
+
+fn effect_of(step: Step) -> Effect {
+  match step {
+    :source => :source(FrameSet.empty())
+    :shift(delay) => :shift(delay)
+    :reverse(one, other) => :reverse(Run.between(one, other))
+    :retime(frames_in, frames_out, pivot) => :retime(Speed { frames_in, frames_out }, pivot)
+    :freeze(one, other, held) => :freeze(Run.between(one, other), held)
+    :blend(before, after) => :blend(before, after)
+    :dissolve(start, length) => :dissolve(Fade { start, end: Int(start) + length })
+    :cut(at) => :cut(at)
+    :over => :over
+  }
+}
+
+fn graph_of(steps: Steps) -> Graph {
+  var nodes: List<Node> = [Node { effect: :source(FrameSet.empty()) }]
+  for at, (step, a, b) in steps {
+    nodes.push(Node { effect: effect_of(step), a: max(0, at - a), b: max(0, at - b) })
+  }
+
+  Graph { nodes }
+}
+
+// Renders a frame when every source is black, but for one white frame.
+fn brightness(graph: Graph, at: Size, frame: Int, white: (Size, Int)) -> F64 {
+  node = graph.nodes[at]
+  (a, b) = (node.a else 0, node.b else 0)
+  match node.effect {
+    :source(_) => if (at, frame) == white { 1.0 } else { 0.0 }
+    :delivery(_) => brightness(graph, a, frame, white)
+    :shift(delay) => brightness(graph, a, frame - delay, white)
+    :reverse(range) => brightness(graph, a, range.last - (frame - range.first), white)
+    :freeze(range, held) if range.first <= frame <= range.last => brightness(graph, a, held, white)
+    :freeze(_, _) => brightness(graph, a, frame, white)
+    :cut(first_of_b) => brightness(graph, if frame < first_of_b { a } else { b }, frame, white)
+    :over => brightness(graph, a, frame, white) + brightness(graph, b, frame, white)
+    :blend(before, after) => {
+      var total = 0.0
+      for near in frame - before..=frame + after { total += brightness(graph, a, near, white) }
+      total
+    }
+    :retime(speed, pivot) => {
+      time = F64(pivot) + F64((frame - pivot) * speed.frames_in) / F64(speed.frames_out)
+      whole = time.floor().to_int() else panic("the time is small")
+      (here, next) = (brightness(graph, a, whole, white), brightness(graph, a, whole + 1, white))
+      mix(here, next, time - time.floor())
+    }
+    :dissolve(fade) => {
+      progress = (F64(frame - fade.start) / F64(fade.end - fade.start)).clamp(0.0, 1.0)
+      mix(brightness(graph, a, frame, white), brightness(graph, b, frame, white), progress)
+    }
+  }
+}
+
+fn mix(one: F64, other: F64, part: F64) -> F64 { one * (1.0 - part) + other * part }
+
+test "needs and damage agree with rendering the shot" (steps: Steps, wanted: List<Near>) {
+  graph = graph_of(steps)
+  needs = Needs.of(graph, FrameSet.of_frames(wanted.map(frame => Frame(frame))))
+  for at, node in graph.nodes {
+    if node.effect is not :source(_) { continue }
+    for taken in -12..=12 {
+      lit = needs.wanted.frames()
+        .filter(frame => brightness(graph, graph.output(), frame, (at, taken)) > 0.0)
+      expect needs.by_node[at].has(taken) == not lit.is_empty()
+
+      var bad = List.filled(graph.nodes.size, FrameSet.empty())
+      bad[at] = FrameSet.of_frames([taken])
+      expect spoiled_by(needs, bad)[graph.output()].frames() == lit
+    }
+  }
+}
