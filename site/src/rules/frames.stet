@@ -157,3 +157,10 @@ fn FrameSet.complement(self) -> FrameSet {
   if next <= frame_limit { gaps.push(Run { first: next, last: frame_limit }) }
   FrameSet.of(gaps)
 }
+
+// A set is saved as its runs, and tidied as it's read, in case a file was written by hand.
+pub FrameSet is StandIn {
+  fn stand_in(self) -> List<Run> { copy @runs }
+
+  fn from_stand_in(take runs: List<Run>) -> FrameSet? { FrameSet.of(runs) }
+}
