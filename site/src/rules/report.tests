@@ -1,0 +1,61 @@
+// The answers here were worked out by hand.
+import ./examples { Example }
+import ./notation { write }
+import ./shot { Box }
+import ./wiring
+
+fn report_of(shot: Shot) -> Report {
+  :listed(report) = assess(shot) else panic("the shot asks for too much")
+  report
+}
+
+fn lines(report: Report) -> List<Text> {
+  report.sources.map(source => "{write(source.needed)} lacks {write(source.missing)}")
+}
+
+fn spoiled(example: Example) -> Text {
+  write(report_of(example.shot()).spoiled_by(example.damage()).get(0) else FrameSet.empty())
+}
+
+test "the chase needs handles for its blur, and nothing that its freeze skips" {
+  report = report_of(Example.chase.shot())
+  expect lines(report)
+    == ["1000-1071 lacks 1000, 1031-1033, 1065-1071", "2007-2019, 2031-2050 lacks 2007-2008"]
+  expect report.missing_count() == 13
+  expect write(report.blocked) == "1001, 1020-1023, 1043-1047, 1079-1080"
+  expect spoiled(:chase) == "1056-1067"
+}
+
+test "the timelapse needs two frames of every four" {
+  report = report_of(Example.timelapse.shot())
+  expect report.sources[0].needed.count() == 70 and report.sources[0].missing.count() == 22
+  expect write(report.sources[1].needed) == "1" and report.sources[1].missing.is_empty()
+  expect write(report.blocked) == "25-35"
+  expect spoiled(:timelapse) == "16"
+}
+
+test "a frame of the rewound vase is seen twice" {
+  expect lines(report_of(Example.rewind.shot()))
+    == ["1001-1036 lacks ", "1001-1025 lacks 1021-1025"]
+  expect spoiled(:rewind) == "1024, 1049"
+}
+
+test "an input with no wire blocks just the frames that it would be seen in" {
+  report = report_of(wiring.disconnect(Example.rewind.shot(), Socket { box: 4, input: :b }))
+  expect report.loose_ends.map(end => "{end.name} {write(end.frames)}") == ["Turn around 1037-1072"]
+  expect write(report.blocked) == "1037-1072"
+}
+
+test "an input with no wire does no harm if it's never seen" {
+  shot = wiring.disconnect(Example.rewind.shot(), Socket { box: 4, input: :b })
+  early = Box { ..shot.delivery(), effect: :delivery(Run { first: 1001, last: 1036 }) }
+  report = report_of(wiring.update(shot, early))
+  expect report.loose_ends.is_empty() and report.blocked.is_empty()
+}
+
+test "a shot that asks for too much says which box is asked" {
+  shot = Example.chase.shot()
+  long = Box { ..shot.delivery(), effect: :delivery(Run { first: -40_000, last: 1000 }) }
+  expect assess(wiring.update(shot, long))
+    == :unlisted(3, "Motion blur is asked for more than 50,000 frames, so no frames can be listed.")
+}
