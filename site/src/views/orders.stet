@@ -1,0 +1,79 @@
+// The list of what to order from each source, and the ways to send it.
+import browser
+import fields
+import icons { Icon }
+import extra/data_table { column }
+import widgets/toasts
+import ../rules/frames { FrameSet }
+import ../rules/notation
+import ../rules/order
+import ../rules/report { Report, Source }
+
+// The copy and the download have every piece, however many there are.
+const most_pieces_shown = 200
+
+data Row { id: Int, source: Text, needed: Text, on_hand: Text, missing: Text, count: Int }
+Row is fields.Fields
+
+fn row_for(source: Source) -> Row {
+  Row {
+    id: source.id,
+    source: source.name,
+    needed: listed(source.needed),
+    on_hand: listed(source.on_hand),
+    missing: listed(source.missing),
+    count: source.missing.count(),
+  }
+}
+
+fn listed(set: FrameSet) -> Text {
+  if set.is_empty() { "None" } else { notation.write_briefly(set, most_pieces_shown) }
+}
+
+action copy_order(message: Text) {
+  skip if running
+
+  if await Clipboard.write(message) {
+    toasts.show("The order is copied.", kind: :success)
+  } else {
+    toasts.show("This browser wouldn't copy it. Download it instead.", kind: :error)
+  }
+}
+
+pub view Orders(report: Report) {
+  live rows = report.sources.map(source => row_for(source))
+  live columns = [
+    column("source", "Source"),
+    column("needed", "Needed", sortable: false, cell_class: "frames"),
+    column("on_hand", "On hand", sortable: false, cell_class: "frames"),
+    column("missing", "To order", sortable: false, cell_class: "frames"),
+    column("count", "Frames to order", numeric: true),
+  ]
+  live table = data_table.table(@rows, row => "{row.id}", @columns, is_paged: false)
+
+  <section class="panel orders" aria-label="Order list">
+    <header>
+      <h2>"Order list"</h2>
+      <button
+        class="small ghost end"
+        on.click={Files.download(File([order.as_csv(report)], "{report.shot.name} order.csv"))}
+      >
+        <Icon name={icons.download}/>"Download CSV"
+      </button>
+      <button
+        class="small primary"
+        disabled={report.missing_count() == 0}
+        on.click={copy_order(order.as_message(report))}
+      >
+        <Icon name={icons.copy_icon}/>"Copy the order"
+      </button>
+    </header>
+    <data_table.Table table={@table} label="Sources" empty="The shot has no sources yet.">
+      view cell(row, field) {
+        <span class.short={row.count > 0 and field is "missing" | "count"}>
+          {@table.cell_text(row, field)}
+        </span>
+      }
+    </data_table.Table>
+  </section>
+}
