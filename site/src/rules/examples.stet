@@ -1,6 +1,7 @@
 // Shots to start from. Each opens with a frame picked as damaged, to show what that does.
 import ./effects { Effect, Fade, Speed }
 import ./frames { Frame, Run }
+import ./layout
 import ./notation
 import ./report { Damage }
 import ./shot { Box, BoxId, Name, Shot }
@@ -18,7 +19,7 @@ pub fn Example.shot(self) -> Shot {
     :rewind => rewind()
   }
 
-  Shot { name: @title, boxes }
+  layout.tidy(Shot { name: @title, boxes })
 }
 
 pub fn Example.damage(self) -> Damage {
@@ -31,7 +32,7 @@ pub fn Example.damage(self) -> Damage {
 
 pub fn blank() -> Shot {
   boxes: List<Box> = [source(1, "Plate", "1001-1048"), delivery(1001, 1048, from: 1)]
-  Shot { name: "Untitled shot", boxes }
+  layout.tidy(Shot { name: "Untitled shot", boxes })
 }
 
 fn chase() -> List<Box> {

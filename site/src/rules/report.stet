@@ -22,7 +22,7 @@ pub data Report {
   needs: Needs,
   sources: List<Source>,
   loose_ends: List<LooseEnd>,
-  blocked: FrameSet,  // The delivered frames that can't be made yet.
+  held_up: List<FrameSet>,  // For each box, the needed frames that can't be made yet.
 }
 
 // A shot that asks for too much has no report, since a part of an order would pass for all of it.
@@ -58,8 +58,7 @@ pub fn assess(shot: Shot) -> Outcome {
 
   // Rewiring can change the order of the boxes, but shouldn't change that of the sources.
   sources.sort_by(source => source.id)
-  blocked = damage.spoiled_by(needs, lacking)[needs.graph.output()]
-  :listed(Report { shot, needs, sources, loose_ends, blocked })
+  :listed(Report { shot, needs, sources, loose_ends, held_up: damage.spoiled_by(needs, lacking) })
 }
 
 fn unlisted(shot: Shot, overreach: Overreach) -> Outcome {
@@ -77,6 +76,13 @@ pub fn Report.missing_count(self) -> Int { @sources.sum(source => source.missing
 pub fn Report.needed_from(self, id: BoxId) -> FrameSet {
   @needs.by_node[@shot.position_of(id) else return FrameSet.empty()]
 }
+
+pub fn Report.held_up_at(self, id: BoxId) -> FrameSet {
+  @held_up[@shot.position_of(id) else return FrameSet.empty()]
+}
+
+// The delivered frames that can't be made yet.
+pub fn Report.blocked(self) -> FrameSet { @held_up_at(@shot.delivery().id) }
 
 // Some frames of one source, which are supposed to be damaged.
 pub data Damage { source: BoxId, frames: Run }

@@ -22,7 +22,7 @@ test "the chase needs handles for its blur, and nothing that its freeze skips" {
   expect lines(report)
     == ["1000-1071 lacks 1000, 1031-1033, 1065-1071", "2007-2019, 2031-2050 lacks 2007-2008"]
   expect report.missing_count() == 13
-  expect write(report.blocked) == "1001, 1020-1023, 1043-1047, 1079-1080"
+  expect write(report.blocked()) == "1001, 1020-1023, 1043-1047, 1079-1080"
   expect spoiled(:chase) == "1056-1067"
 }
 
@@ -30,7 +30,7 @@ test "the timelapse needs two frames of every four" {
   report = report_of(Example.timelapse.shot())
   expect report.sources[0].needed.count() == 70 and report.sources[0].missing.count() == 22
   expect write(report.sources[1].needed) == "1" and report.sources[1].missing.is_empty()
-  expect write(report.blocked) == "25-35"
+  expect write(report.blocked()) == "25-35"
   expect spoiled(:timelapse) == "16"
 }
 
@@ -43,14 +43,14 @@ test "a frame of the rewound vase is seen twice" {
 test "an input with no wire blocks just the frames that it would be seen in" {
   report = report_of(wiring.disconnect(Example.rewind.shot(), Socket { box: 4, input: :b }))
   expect report.loose_ends.map(end => "{end.name} {write(end.frames)}") == ["Turn around 1037-1072"]
-  expect write(report.blocked) == "1037-1072"
+  expect write(report.blocked()) == "1037-1072"
 }
 
 test "an input with no wire does no harm if it's never seen" {
   shot = wiring.disconnect(Example.rewind.shot(), Socket { box: 4, input: :b })
   early = Box { ..shot.delivery(), effect: :delivery(Run { first: 1001, last: 1036 }) }
   report = report_of(wiring.update(shot, early))
-  expect report.loose_ends.is_empty() and report.blocked.is_empty()
+  expect report.loose_ends.is_empty() and report.blocked().is_empty()
 }
 
 test "a shot that asks for too much says which box is asked" {

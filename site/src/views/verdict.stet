@@ -28,8 +28,8 @@ view Findings(report: Report) {
     </Line>
   } else {
     <Line tone="short" headline="{missing.with_noun("frame", "frames")} to order">
-      "That holds up {report.blocked.count().with_commas()} of {total.with_noun("delivered frame", "delivered frames")}: "
-      <span class="frames">{notation.write_briefly(report.blocked, 6)}</span>
+      "That holds up {report.blocked().count().with_commas()} of {total.with_noun("delivered frame", "delivered frames")}: "
+      <span class="frames">{notation.write_briefly(report.blocked(), 6)}</span>
     </Line>
   }
 }

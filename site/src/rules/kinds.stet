@@ -1,0 +1,63 @@
+// How each kind of box is named and described.
+import ./effects { Effect, Speed }
+import ./notation { write_run }
+
+pub table Kind | label: Str | purpose: Str {
+  source       | "Source"   | "A clip or a render, with the frames that are on hand."
+  shift        | "Shift"    | "Plays its input earlier or later."
+  reverse      | "Reverse"  | "Plays its input backward."
+  retime       | "Retime"   | "Changes the speed. A time between two frames takes both."
+  freeze       | "Freeze"   | "Holds one frame for a while, and skips the frames that it covers."
+  blend        | "Blend"    | "Mixes each frame with its neighbors, as motion blur or a denoiser does."
+  dissolve     | "Dissolve" | "Fades from A to B. Each is asked for only while it can be seen."
+  cut          | "Cut"      | "Switches from A to B."
+  over         | "Over"     | "Lays B over A, so that every frame takes both."
+  delivery     | "Delivery" | "The frames that have to be delivered."
+}
+
+pub fn kind_of(effect: Effect) -> Kind {
+  match effect {
+    :source(_) => :source
+    :shift(_) => :shift
+    :reverse(_) => :reverse
+    :retime(_, _) => :retime
+    :freeze(_, _) => :freeze
+    :blend(_, _) => :blend
+    :dissolve(_) => :dissolve
+    :cut(_) => :cut
+    :over => :over
+    :delivery(_) => :delivery
+  }
+}
+
+// A few words on how a box is set.
+pub fn summary(effect: Effect) -> Text {
+  match effect {
+    :source(on_hand) => "{on_hand.count().with_commas()} on hand"
+    :shift(delay) if delay < 0 => "{(-delay).with_noun("frame", "frames")} earlier"
+    :shift(delay) => "{delay.with_noun("frame", "frames")} later"
+    :reverse(range) => "{range.last} down to {range.first}"
+    :retime(speed, pivot) => "{write_speed(speed)} from {pivot}"
+    :freeze(range, held) => "{held} for {write_run(range)}"
+    :blend(before, after) => "{before} before, {after} after"
+    :dissolve(fade) => "A at {fade.start}, B at {fade.end}"
+    :cut(at) => "to B at {at}"
+    :over => "B over A"
+    :delivery(range) => write_run(range)
+  }
+}
+
+// A speed is never rounded, so it's a fraction unless two decimals give its percentage exactly.
+pub fn write_speed(speed: Speed) -> Text {
+  scaled = Int(speed.frames_in) * 10_000
+  if scaled % speed.frames_out != 0 { return "{speed.frames_in}/{speed.frames_out}" }
+  hundredths = scaled / speed.frames_out
+  if hundredths % 100 == 0 { return "{hundredths / 100}%" }
+  if hundredths % 10 == 0 { return "{hundredths / 100}.{hundredths / 10 % 10}%" }
+  "{hundredths / 100}.{(hundredths % 100).zero_pad(2)}%"
+}
+
+expect write_speed(Speed { frames_in: 3, frames_out: 2 }) == "150%"
+expect write_speed(Speed { frames_in: 1, frames_out: 8 }) == "12.5%"
+expect write_speed(Speed { frames_in: 3305, frames_out: 10_000 }) == "33.05%"
+expect write_speed(Speed { frames_in: 1, frames_out: 3 }) == "1/3"

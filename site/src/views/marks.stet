@@ -1,0 +1,34 @@
+// Small drawings that several panels share.
+import icons { Icon }
+import ../rules/frames { FrameSet, Run }
+import ../rules/kinds { Kind }
+
+pub view KindIcon(kind: Kind, ...svg) {
+  name = match kind {
+    :source => icons.film
+    :shift => icons.move_horizontal
+    :reverse => icons.rewind
+    :retime => icons.gauge
+    :freeze => icons.snowflake
+    :blend => icons.waves
+    :dissolve => icons.blend
+    :cut => icons.scissors
+    :over => icons.layers
+    :delivery => icons.package_check
+  }
+  <Icon name={name} .../>
+}
+
+// An SVG path with a bar for each run, in a drawing that's one unit high and has one unit across
+// for each frame of `shown`.
+pub fn bars(set: FrameSet, shown: Run) -> Text {
+  var path = ""
+  for run in set.runs {
+    (first, last) = (max(run.first, shown.first), min(run.last, shown.last))
+    if first <= last {
+      path.add("M{first - shown.first} 0h{last - first + 1}v1h{first - last - 1}z")
+    }
+  }
+
+  path
+}
