@@ -50,7 +50,11 @@ pub fn summary(effect: Effect) -> Text {
 // A speed is never rounded, so it's a fraction unless two decimals give its percentage exactly.
 pub fn write_speed(speed: Speed) -> Text {
   scaled = Int(speed.frames_in) * 10_000
-  if scaled % speed.frames_out != 0 { return "{speed.frames_in}/{speed.frames_out}" }
+  if scaled % speed.frames_out != 0 {
+    common = speed.frames_in.gcd(speed.frames_out)
+    return "{speed.frames_in / common}/{speed.frames_out / common}"
+  }
+
   hundredths = scaled / speed.frames_out
   if hundredths % 100 == 0 { return "{hundredths / 100}%" }
   if hundredths % 10 == 0 { return "{hundredths / 100}.{hundredths / 10 % 10}%" }
@@ -61,3 +65,4 @@ expect write_speed(Speed { frames_in: 3, frames_out: 2 }) == "150%"
 expect write_speed(Speed { frames_in: 1, frames_out: 8 }) == "12.5%"
 expect write_speed(Speed { frames_in: 3305, frames_out: 10_000 }) == "33.05%"
 expect write_speed(Speed { frames_in: 1, frames_out: 3 }) == "1/3"
+expect write_speed(Speed { frames_in: 2, frames_out: 18 }) == "1/9"

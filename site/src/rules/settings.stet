@@ -1,0 +1,123 @@
+// A box's settings, as the text that people read and type. A range is one setting and not two, so
+// that moving it never has to pass through a range that ends before it starts.
+import unicode
+import ./effects { Effect, Fade, Neighbors, Speed, Term, most_neighbors }
+import ./frames { Frame, FrameSet, Run }
+import ./kinds { write_speed }
+import ./notation { ListError, write_run }
+import ./shot { Name, longest_name }
+
+pub table Setting | label: Str         | hint: Str {
+  on_hand         | "Frames on hand"   | "Such as 1001-1040, 1045, 1050-1060x2"
+  delay           | "Frames later"     | "A negative number plays it earlier."
+  reversed        | "Range to reverse" | "Its first and last frames swap places."
+  speed           | "Speed"            | "Such as 150% or 1/3"
+  pivot           | "Pivot frame"      | "The one frame that stays where it is."
+  frozen          | "Freeze during"    | ""
+  held            | "Frame to hold"    | ""
+  before          | "Frames before"    | ""
+  after           | "Frames after"     | ""
+  fade            | "Dissolve during"  | "Its first frame is all A, and its last is all B."
+  cut             | "First frame of B" | ""
+  delivered       | "Range to deliver" | "Such as 1001-1080"
+}
+
+pub data Mistake { message: Text }
+
+pub fn settings_of(effect: Effect) -> List<(Setting, Text)> {
+  match effect {
+    :source(on_hand) => [(:on_hand, notation.write(on_hand))]
+    :shift(delay) => [(:delay, "{delay}")]
+    :reverse(range) => [(:reversed, write_run(range))]
+    :retime(speed, pivot) => [(:speed, write_speed(speed)), (:pivot, "{pivot}")]
+    :freeze(range, held) => [(:frozen, write_run(range)), (:held, "{held}")]
+    :blend(before, after) => [(:before, "{before}"), (:after, "{after}")]
+    :dissolve(fade) => [(:fade, "{fade.start}-{fade.end}")]
+    :cut(at) => [(:cut, "{at}")]
+    :over => []
+    :delivery(range) => [(:delivered, write_run(range))]
+  }
+}
+
+// `setting` has to be one of the effect's own.
+pub fn with_setting(effect: Effect, setting: Setting, text: Str) -> Effect fails Mistake {
+  match effect {
+    :source(_) => :source(read_list(text))
+    :shift(_) => :shift(read_frame(text))
+    :reverse(_) => :reverse(read_range(text))
+    :retime(_, pivot) if setting is :speed => :retime(read_speed(text), pivot)
+    :retime(speed, _) => :retime(speed, read_frame(text))
+    :freeze(_, held) if setting is :frozen => :freeze(read_range(text), held)
+    :freeze(range, _) => :freeze(range, read_frame(text))
+    :blend(_, after) if setting is :before => :blend(read_neighbors(text), after)
+    :blend(before, _) => :blend(before, read_neighbors(text))
+    :dissolve(_) => :dissolve(read_fade(text))
+    :cut(_) => :cut(read_frame(text))
+    :over => :over
+    :delivery(_) => :delivery(read_range(text))
+  }
+}
+
+fn refuse(message: Str) -> never fails Mistake { fail Mistake { message } }
+
+pub fn read_name(text: Str) -> Name fails Mistake {
+  Name.of(unicode.trim(text)) else refuse("Give it a name of 1 to {longest_name} characters.")
+}
+
+fn read_list(text: Str) -> FrameSet fails Mistake {
+  notation.read(text) catch problem {
+    match problem {
+      :unreadable(piece) =>
+        refuse("“{piece.first_bytes(40)}” isn't a frame, or a range that runs from low to high.")
+      :too_long => refuse("That list has too many separate frames.")
+    }
+  }
+}
+
+pub fn read_frame(text: Str) -> Frame fails Mistake {
+  notation.read_frame(text) else refuse("Type a whole number, of eight digits at most.")
+}
+
+pub fn read_range(text: Str) -> Run fails Mistake {
+  notation.read_run(text) else refuse("Type a range from low to high, such as 1001-1040.")
+}
+
+fn read_fade(text: Str) -> Fade fails Mistake {
+  range = read_range(text)
+  if range.count() < 2 {
+    refuse("A dissolve has to end after it starts. For none, use a Cut.")
+  }
+
+  Fade { start: range.first, end: range.last }
+}
+
+fn read_neighbors(text: Str) -> Neighbors fails Mistake {
+  Neighbors.of(text.trim().to_int() else -1)
+    else refuse("Type a whole number from 0 to {most_neighbors}.")
+}
+
+type Percent = Decimal(2)
+
+// A bare "2" could mean 2% or twice the speed, and a wrong guess would order the wrong frames.
+fn read_speed(text: Str) -> Speed fails Mistake {
+  (top, bottom) = fraction_in(text.trim()) else refuse(
+    "Type a percentage with two decimals at most, such as 150%, or a fraction, such as 1/3."
+  )
+  if top <= 0 or bottom <= 0 {
+    refuse("A speed has to be above zero. Use a Freeze or a Reverse.")
+  }
+
+  common = top.gcd(bottom)
+  (some(frames_in), some(frames_out)) =
+    (Term.of(top / common), Term.of(bottom / common)) else refuse("That speed is too extreme.")
+  Speed { frames_in, frames_out }
+}
+
+fn fraction_in(text: Str) -> (Int, Int)? {
+  if text.strip_suffix("%") is some(number) {
+    return ((try Percent.read(number.trim())).units, 10_000)
+  }
+
+  (top, bottom) = text.cut('/')
+  (try top.trim().to_int(), try (try bottom).trim().to_int())
+}

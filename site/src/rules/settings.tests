@@ -1,0 +1,34 @@
+const unchanged = Effect.retime(Speed { frames_in: 1, frames_out: 1 }, 7)
+
+fn speed_of(text: Str) -> (Int, Int) {
+  :retime(speed, 7) = with_setting(unchanged, :speed, text) else panic("the pivot has moved")
+  (speed.frames_in, speed.frames_out)
+}
+
+expect speed_of("150%") == (3, 2)
+expect speed_of(" 12.5 % ") == (1, 8)
+expect speed_of("24 / 25") == (24, 25)
+
+test "a speed that isn't exact and positive is refused" {
+  text = each("", "2", "0%", "-50%", "1/0", "-1/-2", "33.333%", "1/1000001", "fast", "1.5/2")
+  expect speed_of(text) fails Mistake { .. }
+}
+
+expect with_setting(:dissolve(Fade { start: 1, end: 2 }), :fade, "5") fails Mistake { .. }
+expect with_setting(:blend(1, 2), :before, "51") fails Mistake { .. }
+expect with_setting(:blend(1, 2), :before, "50") == :blend(50, 2)
+expect with_setting(:blend(1, 2), :after, "0") == :blend(1, 0)
+expect read_name("  ") fails Mistake { .. }
+
+test "typing a setting as it's shown changes nothing that's shown" (effect: Effect) {
+  for (setting, text) in settings_of(effect) {
+    expect settings_of(with_setting(effect, setting, text)) == settings_of(effect)
+  }
+}
+
+test "any text is read or refused, and changes only its own setting" (effect: Effect, text: Text) {
+  for (setting, _) in settings_of(effect) {
+    after = settings_of(with_setting(effect, setting, text) catch _ { continue })
+    expect settings_of(effect).all(shown => shown.0 == setting or after.has(shown))
+  }
+}
