@@ -1,20 +1,27 @@
 // Which Frames Are Needed: works backward from a delivery to the source frames that it takes.
 import widgets/toasts
+import widgets/tooltips
+import ./state/editing
 import ./state/session
 import ./views/board { Board }
+import ./views/inspector { Inspector }
 import ./views/orders { Orders }
+import ./views/toolbar { Toolbar }
 import ./views/verdict { Verdict }
 
 view Page() {
   <div class="app dark">
+    <Toolbar/>
     <main>
       <Verdict/>
       <section class="panel" aria-label="Graph">
         <header><h2>"Graph"</h2></header>
         <Board/>
       </section>
+      <Inspector key={editing.chosen.id} box={editing.chosen}/>
       if session.report is some(report) { <Orders report={report}/> }
     </main>
     <toasts.ToastList/>
+    <tooltips.Tooltips/>
   </div>
 }

@@ -7,3 +7,10 @@ pub fn verdict(tab: BrowserTab) -> List<Text> { tab.texts(css(".verdict > *")) }
 pub fn order_rows(tab: BrowserTab) -> List<Text> {
   tab.texts(css(".orders td span")).chunks(5).map(cells => cells.join(" | "))
 }
+
+pub fn choose(tab: BrowserTab, name: Str) { tab.click(css(`.box[aria-label="` + name + `"]`)) }
+
+pub fn enter(tab: BrowserTab, field: Str, text: Str) {
+  tab.type(field, text)
+  tab.press_in(field, "enter")
+}

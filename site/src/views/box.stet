@@ -4,6 +4,7 @@ import ../rules/kinds { kind_of, summary }
 import ../rules/layout { box_height, box_width }
 import ../rules/notation
 import ../rules/shot { Box }
+import ../state/editing
 import ../state/session
 import ./marks { KindIcon, bars }
 
@@ -13,7 +14,20 @@ pub view BoxCard(box: Box, ...g) {
   live needed = session.report?.needed_from(box.id)
   live is_idle = @needed is some(set) and set.is_empty()
 
-  <g class="box" class.idle={@is_idle} data-box={box.id} transform="translate({box.x} {box.y})" ...>
+  <g
+    class="box"
+    role="button"
+    tabindex="0"
+    aria-label={box.name}
+    aria-pressed={editing.chosen.id == box.id}
+    on.click={editing.choose(box.id)}
+    on.keydown.enter={editing.choose(box.id)}
+    on.keydown.space.prevent={editing.choose(box.id)}
+    class.idle={@is_idle}
+    data-box={box.id}
+    transform="translate({box.x} {box.y})"
+    ...
+  >
     <title>{box.name}</title>
     <rect class="body" width={box_width} height={box_height} rx="9"/>
     <KindIcon kind={kind_of(box.effect)} class="kind" x={margin} y="10" width="15" height="15"/>

@@ -1,0 +1,62 @@
+// A field for text that may not make sense, which takes effect at Enter or when it's left.
+import ../rules/settings { Mistake }
+
+// Text that's refused stays in the field, above the reason, until it's mended or Escape is pressed.
+pub view Entry<T: Copy + Equal + Owned>(
+  label: Str,
+  text: Str,
+  parse: fn(Str) -> T fails Mistake,
+  on.enter: T,
+  hint: Str = "",
+  is_long: Bool = false,
+) {
+  var typed: Text = text
+  var problem: Text? = none
+
+  task follow {
+    restart on text
+    reset()
+  }
+
+  fn reset() { (@typed, @problem) = (text, none) }
+
+  fn submit() {
+    entered = parse(@typed) catch mistake {
+      @problem = mistake.message
+      return
+    }
+
+    on.enter(entered)
+    reset()
+  }
+
+  <label>
+    {label}
+    if is_long {
+      <textarea
+        class="frames"
+        aria-label={label}
+        aria-invalid={@problem is not none}
+        spellcheck="false"
+        value={edit @typed}
+        on.change={submit()}
+        on.keydown.enter.prevent={submit()}
+        on.keydown.escape={reset()}
+      ></textarea>
+    } else {
+      <input
+        aria-label={label}
+        aria-invalid={@problem is not none}
+        autocomplete="off"
+        value={edit @typed}
+        on.change={submit()}
+        on.keydown.escape={reset()}
+      />
+    }
+    if @problem is some(message) {
+      <small class="danger" role="alert">{message}</small>
+    } else if not hint.is_empty() {
+      <small>{hint}</small>
+    }
+  </label>
+}

@@ -1,0 +1,80 @@
+// The chosen box's settings and wires.
+import icons { Icon }
+import ../rules/effects { Input }
+import ../rules/kinds { kind_of }
+import ../rules/notation
+import ../rules/settings { read_name, settings_of, with_setting }
+import ../rules/shot { Box, BoxId, Socket }
+import ../rules/wiring
+import ../state/editing
+import ../state/session
+import ./entry { Entry }
+import ./marks { KindIcon }
+
+pub view Inspector(box: Box) {
+  kind = kind_of(box.effect)
+
+  <section class="panel inspector" aria-label="Chosen box">
+    <header>
+      <KindIcon kind={kind} class="kind"/>
+      <h2>{kind.label}</h2>
+      if kind is not :delivery {
+        <button class="small ghost end" on.click={editing.remove_chosen()}>
+          <Icon name={icons.trash_2}/>"Remove"
+        </button>
+      }
+    </header>
+    <div class="fields">
+      <p class="muted">{kind.purpose}</p>
+      if kind is not :delivery {
+        <Entry
+          label="Name"
+          text={box.name}
+          parse={read_name}
+          on.enter={editing.update(Box { ..box, name: value })}
+        />
+      }
+      for (setting, text) in settings_of(box.effect) key setting {
+        <Entry
+          label={setting.label}
+          text={text}
+          hint={setting.hint}
+          is_long={setting is :on_hand}
+          parse={with_setting(box.effect, setting, _)}
+          on.enter={editing.update(Box { ..box, effect: value })}
+        />
+      }
+      for input in box.effect.inputs() { <FeederChoice box={box} input={input}/> }
+      if session.report?.needed_from(box.id) is some(needed) and kind is not :delivery {
+        <p class="needed">
+          if needed.is_empty() {
+            "No delivered frame shows this box."
+          } else {
+            "{needed.count().with_noun("frame", "frames")} needed: "
+            <span class="frames">{notation.write_briefly(needed, 12)}</span>
+          }
+        </p>
+      }
+    </div>
+  </section>
+}
+
+view FeederChoice(box: Box, input: Input) {
+  live choices = session.shot.boxes.filter(
+    other => wiring.refusal_to_wire(session.shot, other.id, box.id) is none
+  )
+
+  label = if box.effect.takes(:b) { "Input {input.label}" } else { "Input" }
+
+  <label>
+    {label}
+    <select
+      aria-label={label}
+      value={box.feeder(input)}
+      on.change={editing.wire(value, Socket { box: box.id, input })}
+    >
+      <option value="">"Nothing"</option>
+      for choice in @choices { <option value={choice.id}>{choice.name}</option> }
+    </select>
+  </label>
+}
