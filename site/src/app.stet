@@ -3,7 +3,7 @@ import widgets/toasts
 import widgets/tooltips
 import ./state/editing
 import ./state/session
-import ./views/board { Board }
+import ./views/graph_panel { GraphPanel }
 import ./views/inspector { Inspector }
 import ./views/orders { Orders }
 import ./views/toolbar { Toolbar }
@@ -14,10 +14,7 @@ view Page() {
     <Toolbar/>
     <main>
       <Verdict/>
-      <section class="panel" aria-label="Graph">
-        <header><h2>"Graph"</h2></header>
-        <Board/>
-      </section>
+      <GraphPanel/>
       <Inspector key={editing.chosen.id} box={editing.chosen}/>
       if session.report is some(report) { <Orders report={report}/> }
     </main>

@@ -7,7 +7,7 @@ pub table Refusal | reason: Str {
   from_delivery   | "The delivery is the end of the shot, so it can't feed another box."
   no_such_box     | "That box is no longer in the shot."
   no_such_input   | "That box has no such input."
-  last_delivery   | "A shot has to keep its delivery."
+  one_delivery    | "A shot always has one delivery."
   full            | "This shot has as many boxes as it can hold."
 }
 
@@ -45,7 +45,7 @@ fn rewired(shot: Shot, socket: Socket, feeder: BoxId?) -> List<Box> {
 // What the box fed is then fed by the box's own first input.
 pub fn remove(shot: Shot, id: BoxId) -> Shot {
   removed = shot.find(id) else fail Refusal.no_such_box
-  if id == shot.delivery().id { fail Refusal.last_delivery }
+  if id == shot.delivery().id { fail Refusal.one_delivery }
   kept = shot.boxes.filter(box => box.id != id)
   Shot { name: shot.name, boxes: kept.map(box => redirected(box, id, removed.a else removed.b)) }
 }

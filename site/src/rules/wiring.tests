@@ -43,7 +43,7 @@ test "a new source fills a free input, and never replaces a wire" {
 test "removing a box joins the wires on each side of it" {
   expect wires(remove(simple_shot(), 2)) == ["Plate>Delivery.a"]
   expect wires(remove(simple_shot(), 1)) == ["Shift>Delivery.a"]
-  expect remove(simple_shot(), 0) fails Refusal.last_delivery
+  expect remove(simple_shot(), 0) fails Refusal.one_delivery
 }
 
 test "a shot holds 80 boxes, and no more" {

@@ -1,5 +1,7 @@
 // The box that's chosen, and the changes that people make to boxes and wires.
 import widgets/toasts
+import ../rules/adding
+import ../rules/kinds { Kind }
 import ../rules/shot { Box, BoxId, Socket }
 import ../rules/wiring { Refusal }
 import ./session
@@ -31,10 +33,18 @@ pub fn wire(feeder: BoxId?, socket: Socket) {
   }
 }
 
-pub fn remove_chosen() {
-  session.change_to(wiring.remove(session.shot, @chosen.id) catch refusal {
+pub fn add(kind: Kind) {
+  range = session.report?.needed_from(@chosen.id).extent() else session.shot.range()
+  (added, id) = adding.add(session.shot, kind, @chosen.id, range) catch refusal {
     return explain(refusal)
-  })
+  }
 
+  session.change_to(added)
+  choose(id)
+}
+
+pub fn remove_chosen() {
+  removed = wiring.remove(session.shot, @chosen.id) catch refusal { return explain(refusal) }
+  session.change_to(adding.kept_tidy(session.shot, removed))
   @chosen_id = none
 }
