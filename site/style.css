@@ -50,6 +50,11 @@ main {
 .panel > header h2 { margin: 0; font-size: 1rem }
 .panel > header .end { margin-inline-start: auto }
 
+/* The board keeps its size, whichever box is chosen. */
+@media (min-width: 901px) {
+  .graph, .inspector { height: 23.5rem }
+}
+
 .frames { font-family: var(--mono); font-size: 0.93em }
 
 @media (max-width: 900px) {

@@ -1,6 +1,7 @@
 // Which Frames Are Needed: works backward from a delivery to the source frames that it takes.
 import widgets/toasts
 import widgets/tooltips
+import ./state/dragging
 import ./state/editing
 import ./state/session
 import ./views/graph_panel { GraphPanel }
@@ -10,7 +11,7 @@ import ./views/toolbar { Toolbar }
 import ./views/verdict { Verdict }
 
 view Page() {
-  <div class="app dark">
+  <div class="app dark" on.keydown.escape={dragging.abandon()}>
     <Toolbar/>
     <main>
       <Verdict/>

@@ -1,11 +1,12 @@
 // Where boxes, sockets and wires are on the board. Pictures flow from left to right.
 import ./effects { Input }
-import ./shot { Box, BoxId, Shot, board_limit }
+import ./shot { Box, BoxId, Shot, Socket, board_limit }
 
 pub const box_width = 160
 pub const box_height = 88
 pub const column_pitch = 196
 pub const row_pitch = 116
+pub const plug_reach = 13.0
 
 pub data Point { x: F64, y: F64 }
 
@@ -20,6 +21,29 @@ pub fn inlet_of(box: Box, input: Input) -> Point {
 
 pub fn moved_to(box: Box, x: Int, y: Int) -> Box {
   Box { ..box, x: x.clamp(-board_limit, board_limit), y: y.clamp(-board_limit, board_limit) }
+}
+
+pub fn dragged(box: Box, from: Point, to: Point) -> Box {
+  across = (to.x - from.x).round().to_int_clamped(-board_limit, board_limit)
+  down = (to.y - from.y).round().to_int_clamped(-board_limit, board_limit)
+  moved_to(box, box.x + across, box.y + down)
+}
+
+// The topmost box at a point, counting the plugs on its edges.
+pub fn box_at(shot: Shot, point: Point) -> BoxId? {
+  found = try shot.boxes.last_where(box => {
+    -plug_reach <= point.x - F64(box.x) <= F64(box_width) + plug_reach
+      and 0.0 <= point.y - F64(box.y) <= F64(box_height)
+  })
+
+  found.id
+}
+
+// A wire may be dropped anywhere on a box. With two inputs, the lower half is B.
+pub fn socket_at(shot: Shot, point: Point) -> Socket? {
+  box = try shot.find(try box_at(shot, point))
+  is_low = point.y > F64(box.y + box_height / 2)
+  Socket { box: box.id, input: if is_low and box.effect.takes(:b) { :b } else { :a } }
 }
 
 // The smallest rectangle round every box, as its top left and bottom right corners.

@@ -27,6 +27,10 @@ pub fn Box.feeder(self, input: Input) -> BoxId? {
   if input is :a { @a } else { @b }
 }
 
+pub fn Box.with_feeder(self, input: Input, feeder: BoxId?) -> Box {
+  if input is :a { Box { ..self, a: feeder } } else { Box { ..self, b: feeder } }
+}
+
 pub fn Box.is_fed_by(self, id: BoxId) -> Bool { @a == id or @b == id }
 
 // One input of one box.

@@ -38,7 +38,7 @@ fn rewired(shot: Shot, socket: Socket, feeder: BoxId?) -> List<Box> {
   var boxes = shot.boxes
   edit box = boxes[shot.position_of(socket.box) else fail Refusal.no_such_box]
   if not box.effect.takes(socket.input) { fail Refusal.no_such_input }
-  if socket.input is :a { box.a = feeder } else { box.b = feeder }
+  box = box.with_feeder(socket.input, feeder)
   boxes
 }
 

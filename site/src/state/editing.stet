@@ -2,8 +2,10 @@
 import widgets/toasts
 import ../rules/adding
 import ../rules/kinds { Kind }
+import ../rules/layout
 import ../rules/shot { Box, BoxId, Socket }
 import ../rules/wiring { Refusal }
+import ./camera
 import ./session
 
 var chosen_id: BoxId? = none
@@ -21,16 +23,27 @@ pub fn update(box: Box) {
   session.change_to(wiring.update(session.shot, box) catch refusal { return explain(refusal) })
 }
 
+// Takes a wire out of the socket `lifted`, if any, and puts it in `target`, if any. If the target
+// refuses it, it stays where it was.
+pub fn move_wire(from: BoxId, lifted: Socket?, target: Socket?) {
+  if lifted == target { return }
+  var shot = copy session.shot
+  {
+    if lifted is some(socket) { shot = wiring.disconnect(shot, socket) }
+    if target is some(socket) { shot = wiring.connect(shot, from, socket) }
+  } catch refusal {
+    return explain(refusal)
+  }
+
+  session.change_to(shot)
+}
+
 // With no feeder, this takes the socket's wire away.
 pub fn wire(feeder: BoxId?, socket: Socket) {
-  {
-    match feeder {
-      some(from) => session.change_to(wiring.connect(session.shot, from, socket))
-      none => session.change_to(wiring.disconnect(session.shot, socket))
-    }
-  } catch refusal {
-    explain(refusal)
-  }
+  if feeder is some(from) { return move_wire(from, none, socket) }
+  session.change_to(wiring.disconnect(session.shot, socket) catch refusal {
+    return explain(refusal)
+  })
 }
 
 pub fn add(kind: Kind) {
@@ -41,6 +54,12 @@ pub fn add(kind: Kind) {
 
   session.change_to(added)
   choose(id)
+  camera.show_all()
+}
+
+pub fn tidy() {
+  session.change_to(layout.tidy(session.shot))
+  camera.show_all()
 }
 
 pub fn remove_chosen() {

@@ -1,4 +1,5 @@
-import test_tabs { css, open_tab }
+import test_tabs { BrowserTab, css, open_tab }
+import ../helpers { choose, order_rows, verdict }
 
 with test_tabs
 
@@ -27,4 +28,89 @@ test "a wire runs from a box's right edge to the input that it feeds" {
   tab = open_tab("/")
   expect tab.count(css(".wire")) == 8
   expect tab.attribute(css(`[data-wire="7-8b"]`), "d") == "M748 160C772 160 760 124 784 124"
+}
+
+fn box(id: Int) -> Text { css(`[data-box="` + "{id}" + `"]`) }
+
+fn socket(name: Str) -> Text { css(`[data-socket="` + name + `"]`) }
+
+fn outlet(id: Int) -> Text { css(`[data-outlet="` + "{id}" + `"]`) }
+
+fn has_wire(tab: BrowserTab, name: Str) -> Bool {
+  tab.count(css(`[data-wire="` + name + `"]`)) == 1
+}
+
+// Presses on a piece, and moves to the board's empty top left corner without letting go.
+fn pull_away(tab: BrowserTab, piece: Str) {
+  tab.hover(piece)
+  tab.pointer_down()
+  tab.point_at(css(".board > svg"), 60.0, 12.0)
+}
+
+test "a dragged box stays under the pointer, and one Undo puts it back" {
+  tab = open_tab("/")
+  before = tab.bounding_box(box(4))
+  tab.point_at(box(4), 30.0, 30.0)
+  tab.pointer_down()
+  tab.point_at(box(4), 70.0, 30.0)
+  tab.point_at(box(4), 70.0, 10.0)
+  tab.pointer_up()
+  after = tab.bounding_box(box(4))
+  expect (after.x - before.x - 80.0).abs() < 2.0 and (after.y - before.y + 20.0).abs() < 2.0
+  tab.click("Undo")
+  expect tab.attribute(box(4), "transform") == "translate(392 0)" and tab.is_disabled("Undo")
+}
+
+test "a wire that's dragged from an outlet replaces the one in its socket" {
+  tab = open_tab("/")
+  tab.drag(outlet(6), socket("8b"))
+  expect has_wire(tab, "6-8b") and not has_wire(tab, "7-8b") and has_wire(tab, "4-8a")
+  expect order_rows(tab)[1].starts_with("Alley plate | 2007-2050 |")
+}
+
+test "a wire can be pulled out, and the empty socket dragged to a box" {
+  tab = open_tab("/")
+  pull_away(tab, socket("8a"))
+  tab.pointer_up()
+  expect verdict(tab)[1] == "Dissolve needs input A for 1001-1047, but nothing is wired to it."
+  tab.drag(socket("8a"), box(1))
+  expect has_wire(tab, "1-8a")
+}
+
+test "a wire that would make a loop is refused, and goes back to its socket" {
+  tab = open_tab("/")
+  tab.drag(socket("0a"), socket("3a"))
+  expect tab.is_visible("That wire would make a loop, so a frame would need itself.")
+  expect has_wire(tab, "8-0a") and has_wire(tab, "1-3a") and tab.is_disabled("Undo")
+}
+
+test "Escape abandons a drag, and a click on a socket leaves its wire in" {
+  tab = open_tab("/")
+  pull_away(tab, socket("8a"))
+  expect not has_wire(tab, "4-8a")
+  tab.press("escape")
+  tab.pointer_up()
+  tab.click(socket("8a"))
+  expect has_wire(tab, "4-8a") and tab.is_disabled("Undo")
+}
+
+test "a touch that the browser cancels moves nothing" {
+  tab = open_tab("/")
+  tab.finger_down(box(4), 30.0, 30.0)
+  tab.finger_move(box(4), 90.0, 60.0)
+  expect tab.attribute(box(4), "transform") != "translate(392 0)"
+  tab.cancel_touch()
+  expect tab.attribute(box(4), "transform") == "translate(392 0)" and tab.is_disabled("Undo")
+}
+
+test "dragging the background pans, and Tidy brings everything back" {
+  tab = open_tab("/")
+  before = tab.bounding_box(box(1))
+  tab.point_at(css(".board > svg"), 10.0, 10.0)
+  tab.pointer_down()
+  tab.point_at(css(".board > svg"), 110.0, 10.0)
+  tab.pointer_up()
+  expect (tab.bounding_box(box(1)).x - before.x - 100.0).abs() < 1.0 and tab.is_disabled("Undo")
+  tab.click("Tidy")
+  expect tab.bounding_box(box(1)) == before
 }

@@ -1,14 +1,12 @@
 // The board, under the buttons that add boxes to it.
 import icons { Icon }
 import ../rules/kinds { Kind }
-import ../rules/layout
 import ../state/editing
-import ../state/session
 import ./board { Board }
 import ./marks { KindIcon }
 
 pub view GraphPanel() {
-  <section class="panel" aria-label="Graph">
+  <section class="panel graph" aria-label="Graph">
     <header>
       <h2>"Graph"</h2>
       <div class="palette" role="group" aria-label="Add a box">
@@ -25,11 +23,7 @@ pub view GraphPanel() {
           </button>
         }
       </div>
-      <button
-        class="small ghost end"
-        data-tip="Line the boxes up"
-        on.click={session.change_to(layout.tidy(session.shot))}
-      >
+      <button class="small ghost end" data-tip="Line the boxes up" on.click={editing.tidy()}>
         <Icon name={icons.workflow}/>"Tidy"
       </button>
     </header>

@@ -1,0 +1,59 @@
+// Which part of the board is in view.
+import page
+import extra/gestures { Motion, Placement }
+import ../rules/layout { Point }
+import ../rules/shot { Shot }
+import ./session
+
+const margin = 20.0
+const largest_fit = 1.15
+const smallest_scale = 0.1
+const largest_scale = 2.5
+
+var frame = Point { x: 1000.0, y: 320.0 }
+
+// Until someone moves the view, it follows the shot and shows all of it.
+var chosen: Placement? = none
+
+pub live placement = @chosen else fitted(session.shot, @frame)
+pub live can_zoom_in = @placement.scale < largest_scale
+pub live can_zoom_out = @placement.scale > smallest_scale
+
+fn fitted(shot: Shot, frame: Point) -> Placement {
+  (corner, far) = layout.bounds(shot)
+  across = (frame.x - 2.0 * margin) / (far.x - corner.x)
+  down = (frame.y - 2.0 * margin) / (far.y - corner.y)
+  scale = min(across, down).clamp(0.001, largest_fit)
+  Placement {
+    x: (frame.x - (corner.x + far.x) * scale) / 2.0,
+    y: (frame.y - (corner.y + far.y) * scale) / 2.0,
+    scale,
+  }
+}
+
+pub fn measure() {
+  rect = page.rect(".board") else return
+  @frame = Point { x: rect.width, y: rect.height }
+}
+
+pub fn follow(motion: Motion) {
+  var moved = copy @placement
+  moved.follow(motion, min_scale: min(smallest_scale, moved.scale), max_scale: largest_scale)
+  @chosen = moved
+}
+
+// A factor of 0 shows the whole shot.
+pub fn zoom(factor: F64) {
+  if factor == 0.0 { return show_all() }
+  follow(Motion { x: @frame.x / 2.0, y: @frame.y / 2.0, scale: factor.sqrt() })
+}
+
+pub fn show_all() { @chosen = none }
+
+// Stops following the shot, so that a box stays where it's dropped.
+pub fn hold_still() { @chosen = @placement }
+
+pub fn point_under(x: F64, y: F64) -> Point {
+  (across, down) = @placement.point_under(x, y)
+  Point { x: across, y: down }
+}
