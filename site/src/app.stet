@@ -7,6 +7,7 @@ import ./state/session
 import ./views/graph_panel { GraphPanel }
 import ./views/inspector { Inspector }
 import ./views/orders { Orders }
+import ./views/timeline { Timeline }
 import ./views/toolbar { Toolbar }
 import ./views/verdict { Verdict }
 
@@ -17,7 +18,10 @@ view Page() {
       <Verdict/>
       <GraphPanel/>
       <Inspector key={editing.chosen.id} box={editing.chosen}/>
-      if session.report is some(report) { <Orders report={report}/> }
+      if session.report is some(report) {
+        <Timeline report={report}/>
+        <Orders report={report}/>
+      }
     </main>
     <toasts.ToastList/>
     <tooltips.Tooltips/>

@@ -14,3 +14,27 @@ pub fn enter(tab: BrowserTab, field: Str, text: Str) {
   tab.type(field, text)
   tab.press_in(field, "enter")
 }
+
+fn number(text: Str?) -> Int { (text else "").to_int() else panic("that isn't a number") }
+
+// Reads the bars of one color back from a strip's drawing, as a list of frames.
+pub fn painted(tab: BrowserTab, strip: Str, state: Str) -> Text {
+  first = number(tab.attribute(strip, "aria-valuemin"))
+  path = tab.attribute(css(`[aria-label="` + strip + `"] .` + state), "d") else ""
+  var runs = List<Text>()
+  for bar in path.replace("M", " ").replace(" 0h", ",").words() {
+    (left, width) = bar.cut('v').0.cut(',')
+    (start, count) = (first + number(left), number(width))
+    runs.push(if count == 1 { "{start}" } else { "{start}-{start + count - 1}" })
+  }
+
+  runs.join(", ")
+}
+
+pub fn click_frame(tab: BrowserTab, strip: Str, frame: Int) {
+  first = number(tab.attribute(strip, "aria-valuemin"))
+  count = number(tab.attribute(strip, "aria-valuemax")) - first + 1
+  tab.point_at(strip, tab.bounding_box(strip).width * (F64(frame - first) + 0.5) / F64(count), 10.0)
+  tab.pointer_down()
+  tab.pointer_up()
+}

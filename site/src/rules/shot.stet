@@ -27,7 +27,7 @@ pub fn Box.feeder(self, input: Input) -> BoxId? {
   if input is :a { @a } else { @b }
 }
 
-pub fn Box.with_feeder(self, input: Input, feeder: BoxId?) -> Box {
+pub fn Box.with_feeder(take self, input: Input, feeder: BoxId?) -> Box {
   if input is :a { Box { ..self, a: feeder } } else { Box { ..self, b: feeder } }
 }
 

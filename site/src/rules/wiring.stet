@@ -35,7 +35,7 @@ pub fn disconnect(shot: Shot, socket: Socket) -> Shot {
 }
 
 fn rewired(shot: Shot, socket: Socket, feeder: BoxId?) -> List<Box> {
-  var boxes = shot.boxes
+  var boxes = copy shot.boxes
   edit box = boxes[shot.position_of(socket.box) else fail Refusal.no_such_box]
   if not box.effect.takes(socket.input) { fail Refusal.no_such_input }
   box = box.with_feeder(socket.input, feeder)

@@ -11,3 +11,4 @@
 .track { fill: var(--well) }
 .needed { fill: var(--ready) }
 .missing { fill: var(--missing) }
+.spoiled { fill: var(--spoiled) }

@@ -5,6 +5,7 @@ import ../rules/layout { box_height, box_width }
 import ../rules/notation
 import ../rules/shot { Box }
 import ../state/editing
+import ../state/picks
 import ../state/session
 import ./marks { KindIcon, bars }
 
@@ -53,6 +54,7 @@ view Demand(box: Box, needed: FrameSet) {
         class="missing"
         d={bars(session.report?.held_up_at(box.id) else FrameSet.empty(), extent)}
       />
+      <path class="spoiled" d={bars(picks.spoiled_at(box.id), extent)}/>
     </svg>
     <text class="demand" x={margin} y="77">{caption(needed)}</text>
   } else {

@@ -1,18 +1,9 @@
 .kind { color: var(--traced) }
+.fields { display: flex; flex: 1; flex-direction: column; gap: 0.5rem; padding: 0.7rem 0.9rem; overflow-y: auto }
+p { margin: 0; font-size: 0.86rem }
+.needed { margin-top: auto; padding-top: 0.5rem; border-top: 1px solid var(--border) }
 
-.fields {
-  display: grid;
-  grid-template-columns: 1fr 1fr;
-  align-content: start;
-  align-items: start;
-  gap: 0.6rem 0.75rem;
-  padding: 0.75rem 0.9rem;
-  overflow-y: auto;
-}
-
-p { grid-column: 1 / -1; margin: 0; font-size: 0.93rem }
-.fields :global(label) { min-width: 0; gap: 0.2rem }
-.fields :global(label:is(:has(textarea), :first-of-type)) { grid-column: 1 / -1 }
+.fields :global(label) { grid-template-columns: 7.25rem minmax(0, 1fr); align-items: center; gap: 0.15rem 0.5rem }
+.fields :global(label small) { grid-column: 1 / -1; text-align: end; font-size: 0.78rem }
 .fields :global(:is(input, select, textarea)) { width: 100%; min-width: 0 }
-.fields :global(textarea) { min-height: 3.4rem; max-height: 8rem }
-.needed { padding-top: 0.6rem; border-top: 1px solid var(--border) }
+.fields :global(textarea) { grid-column: 1 / -1; min-height: 3.2rem; max-height: 7rem }

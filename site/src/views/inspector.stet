@@ -40,7 +40,7 @@ pub view Inspector(box: Box) {
           text={text}
           hint={setting.hint}
           is_long={setting is :on_hand}
-          parse={with_setting(box.effect, setting, _)}
+          parse={with_setting(copy box.effect, setting, _)}
           on.enter={editing.update(Box { ..box, effect: value })}
         />
       }

@@ -1,0 +1,91 @@
+import test_tabs { BrowserTab, css, open_tab, wait }
+import ../helpers { choose, click_frame, enter, order_rows, painted }
+
+with test_tabs
+
+const rooftop = "Frames of Rooftop plate"
+const alley = "Frames of Alley plate"
+
+fn note(tab: BrowserTab) -> Text { tab.texts(css(".damage-note p")).join("") }
+
+test "each strip paints the frames that the order list names" {
+  tab = open_tab("/")
+  expect painted(tab, "Delivered frames", "missing") == "1001, 1020-1023, 1043-1047, 1079-1080"
+  expect painted(tab, rooftop, "missing") == "1000, 1031-1033, 1065-1071"
+  expect painted(tab, alley, "ready") == "2007-2019, 2031-2050"
+  expect painted(tab, alley, "spare") == "2009-2060"
+  expect tab.texts(css(".lane-name small")) == ["12 held up", "11 to order", "2 to order"]
+}
+
+test "a damaged frame that's frozen spoils the whole freeze" {
+  tab = open_tab("/")
+  expect note(tab) == "Alley plate 2031 would spoil 12 delivered frames: 1056-1067"
+  expect painted(tab, "Delivered frames", "spoiled") == "1056-1067"
+
+  // The ribbon starts 55 of 80 frames along the delivery, and ends 25 of 56 along the source.
+  expect tab.attribute(css(".spoils"), "d")
+    == "M68.750 50C68.750 112 44.643 112 44.643 174H46.429C46.429 112 83.750 112 83.750 50z"
+}
+
+test "a click picks a frame, whose damage spreads through the blur and the retime" {
+  tab = open_tab("/")
+  click_frame(tab, rooftop, 1010)
+  expect note(tab) == "Rooftop plate 1010 would spoil 3 delivered frames: 1006-1008"
+  expect painted(tab, "Delivered frames", "spoiled") == "1006-1008"
+  expect painted(tab, rooftop, "spoiled") == "1010" and painted(tab, alley, "spoiled") == ""
+  expect tab.attribute(css(`[data-box="3"] .spoiled`), "d") == "M8 0h3v1h-3z"
+}
+
+test "a frame that the freeze skips spoils nothing" {
+  tab = open_tab("/")
+  click_frame(tab, alley, 2025)
+  expect note(tab) == "Alley plate 2025 would spoil no delivered frames."
+}
+
+test "the arrows move the pick, and Shift stretches it from where it began" {
+  tab = open_tab("/")
+  tab.press_in(alley, "right")
+  expect note(tab) == "Alley plate 2032 would spoil 1 delivered frame: 1055"
+  tab.press_in(alley, "shift+right")
+  expect tab.value("Damaged") == "2032-2033"
+  for _ in 0..3 { tab.press_in(alley, "shift+left") }
+  expect note(tab) == "Alley plate 2030-2032 would spoil 13 delivered frames: 1055-1067"
+}
+
+test "a typed range can spoil frames with a gap between them" {
+  tab = open_tab("/")
+  choose(tab, "Hold the leap")
+  enter(tab, "Frame to hold", "1040")
+  enter(tab, "Damaged", "2046-2047")
+  expect note(tab) == "Alley plate 2046-2047 would spoil 14 delivered frames: 1040-1041, 1056-1067"
+}
+
+test "a damaged frame can be struck off, so that it's ordered again" {
+  tab = open_tab("/")
+  tab.click("Mark as missing")
+  expect order_rows(tab)[1].ends_with("| 2009-2030, 2032-2060 | 2007-2008, 2031 | 3")
+  tab.click("Mark as on hand")
+  expect order_rows(tab)[1].ends_with("| 2009-2060 | 2007-2008 | 2")
+}
+
+test "the damage goes when it's cleared, or its source is removed" {
+  tab = open_tab("/")
+  tab.click("Clear the damage")
+  expect note(tab).starts_with("Is a frame damaged?") and tab.count(css(".spoils")) == 0
+  click_frame(tab, rooftop, 1010)
+  choose(tab, "Rooftop plate")
+  tab.click("Remove")
+  expect note(tab).starts_with("Is a frame damaged?")
+  tab.click("Add Source")
+  expect note(tab).starts_with("Is a frame damaged?")
+}
+
+test "wider frames are still picked where they're drawn" {
+  tab = open_tab("/")
+  width = tab.bounding_box(rooftop).width
+  tab.click("Wider frames")
+  wait(1s)
+  expect (tab.bounding_box(rooftop).width - 2.0 * width).abs() < 1.0
+  click_frame(tab, rooftop, 1037)
+  expect tab.value("Damaged") == "1037"
+}
