@@ -18,7 +18,7 @@ body { background: var(--well) }
 
 main {
   display: grid;
-  grid-template-columns: minmax(0, 1fr) 20rem;
+  grid-template-columns: minmax(0, 1fr) 21rem;
   gap: 0.75rem;
   max-width: 120rem;
   margin: 0 auto;

@@ -3,6 +3,7 @@ import widgets/toasts
 import widgets/tooltips
 import ./state/dragging
 import ./state/editing
+import ./state/playhead
 import ./state/session
 import ./views/graph_panel { GraphPanel }
 import ./views/inspector { Inspector }
@@ -10,6 +11,7 @@ import ./views/orders { Orders }
 import ./views/timeline { Timeline }
 import ./views/toolbar { Toolbar }
 import ./views/verdict { Verdict }
+import ./views/viewer { Viewer }
 
 view Page() {
   <div class="app dark" on.keydown.escape={dragging.abandon()}>
@@ -20,6 +22,7 @@ view Page() {
       <Inspector key={editing.chosen.id} box={editing.chosen}/>
       if session.report is some(report) {
         <Timeline report={report}/>
+        if playhead.recipe is some(recipe) { <Viewer report={report} recipe={recipe}/> }
         <Orders report={report}/>
       }
     </main>

@@ -3,6 +3,7 @@ import ../rules/frames { FrameSet, Run }
 import ../rules/report { Report }
 import ../rules/ruler
 import ../state/picks
+import ../state/playhead
 
 // These are in pixels, and match timeline.css.
 const lane_height = 76
@@ -22,6 +23,12 @@ pub view Ribbons(report: Report) {
   >
     for at, source in report.sources {
       window = ruler.window_for(source) else continue
+      if playhead.recipe?.taken_from(source.id) is some(taken) and not taken.is_empty() {
+        <path
+          class="traces"
+          d={ribbons(FrameSet.of_frames([playhead.frame]), range, taken, window, at + 1)}
+        />
+      }
       if picks.damaged_in(source.id) is some(damaged) {
         spoiled = picks.spoiled_at(report.shot.delivery().id)
         <path class="spoils" d={ribbons(spoiled, range, FrameSet.of([damaged]), window, at + 1)}/>

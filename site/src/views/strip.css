@@ -1,5 +1,5 @@
-.lane { position: relative; height: var(--lane-height) }
-.ticks { position: relative; height: var(--strip-top) }
+.lane { height: var(--lane-height) }
+.ticks { position: relative; z-index: 2; height: var(--strip-top) }
 
 .ticks span {
   position: absolute;
@@ -32,6 +32,7 @@ path { vector-effect: non-scaling-stroke }
 .missing { fill: var(--missing); stroke: var(--missing); stroke-width: 0.75 }
 .spoiled { fill: var(--spoiled); stroke: var(--spoiled); stroke-width: 0.75 }
 .dividers { stroke: var(--card); stroke-width: 1.25 }
+.traced { fill: var(--traced); clip-path: inset(0 0 68% 0) }
 .outline { fill: none; stroke: white; stroke-width: 2 }
 
 @media (max-width: 600px) {

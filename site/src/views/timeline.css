@@ -11,7 +11,7 @@
 
 .tracks { display: grid; grid-template-columns: 8.5rem minmax(0, 1fr); flex: 1; padding: 0.75rem 0 0 0.9rem }
 #strips { padding-inline: 1.4rem; overflow: auto hidden }
-.lanes { position: relative }
+.lanes { position: relative; isolation: isolate }
 .delivered { --mark: var(--traced) }
 .source { --mark: var(--spoiled) }
 

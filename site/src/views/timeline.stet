@@ -6,6 +6,7 @@ import ../rules/report { Report, Source }
 import ../rules/ruler
 import ../state/editing
 import ../state/picks
+import ../state/playhead
 import ./damage_note { DamageNote }
 import ./ribbons { Ribbons }
 import ./strip { Layer, Strip }
@@ -105,8 +106,9 @@ view DeliveryStrip(report: Report, zoom: Int) {
       Layer { state: "missing", frames: report.blocked() },
       Layer { state: "spoiled", frames: picks.spoiled_at(report.shot.delivery().id) },
     ]}
-    marked={none}
-    cursor={range.first}
+    marked={Run.single(playhead.frame)}
+    cursor={playhead.frame}
+    on.pick={playhead.go_to(value.frame)}
   />
 }
 
@@ -126,6 +128,10 @@ view SourceStrip(source: Source, zoom: Int) {
         Layer {
           state: "spoiled",
           frames: if damaged is some(run) { FrameSet.of([run]) } else { FrameSet.empty() },
+        },
+        Layer {
+          state: "traced",
+          frames: playhead.recipe?.taken_from(source.id) else FrameSet.empty(),
         },
       ]}
       marked={damaged}

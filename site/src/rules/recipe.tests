@@ -1,0 +1,33 @@
+import ./examples { Example }
+import ./report { assess }
+
+fn report_of(example: Example) -> Report {
+  :listed(report) = assess(example.shot()) else panic("every example is listed")
+  report
+}
+
+test "a quarter of the way through the dissolve, a frame is one quarter the second clip" {
+  ingredients = recipe_for(report_of(:chase), 1039).ingredients
+  expect ingredients.map(it => "{it.frame}: {it.part.to_fixed(2)}")
+    == ["1057: 0.25", "1058: 0.25", "1059: 0.25", "2048: 0.25"]
+}
+
+test "a third of the way between two frames, the nearer one has twice the part" {
+  ingredients = recipe_for(report_of(:rewind), 1002).ingredients
+  expect ingredients.map(it => "{it.frame}: {it.part.to_fixed(2)}")
+    == ["1002: 0.50", "1001: 0.33", "1002: 0.17"]
+}
+
+test "the parts of every example's frames add up, and are of just the traced frames" (
+  example: Example,
+) {
+  report = report_of(example)
+  for frame in report.needs.wanted.frames() {
+    recipe = recipe_for(report, frame)
+    expect (recipe.ingredients.sum(it => it.part) - 1.0).abs() < 0.000001
+    expect recipe.ingredients.all(
+      it => it.part > 0.0 and recipe.taken_from(it.source).has(it.frame)
+    )
+    expect recipe.ingredients.size == recipe.taken.values().sum(set => set.count())
+  }
+}
