@@ -1,4 +1,5 @@
 // Which Frames Are Needed: works backward from a delivery to the source frames that it takes.
+import widgets/dialog
 import widgets/toasts
 import widgets/tooltips
 import ./state/dragging
@@ -17,6 +18,7 @@ view Page() {
   <div class="app dark" on.keydown.escape={dragging.abandon()}>
     <Toolbar/>
     <main>
+      <StorageProblem/>
       <Verdict/>
       <GraphPanel/>
       <Inspector key={editing.chosen.id} box={editing.chosen}/>
@@ -26,7 +28,20 @@ view Page() {
         <Orders report={report}/>
       }
     </main>
+    <dialog.ConfirmDialog/>
     <toasts.ToastList/>
     <tooltips.Tooltips/>
   </div>
+}
+
+view StorageProblem() {
+  if session.has_save_failed {
+    <p class="storage-problem alert danger" role="alert">
+      "This browser couldn't keep the latest change. Save it to a file before you leave."
+    </p>
+  } else if session.is_unreadable {
+    <p class="storage-problem alert warning" role="alert">
+      "The shot that this browser kept couldn't be read, so this is an example."
+    </p>
+  }
 }

@@ -10,11 +10,18 @@ const most_undo_steps = 200
 var history = undo.History<Shot>.new(most_undo_steps)
 
 // Undo would otherwise erase what another tab has just done.
-live store = storage.slot("shot", Example.chase.shot(), on.outside_change: @history.clear())
+live store = storage.slot(
+  "shot",
+  Example.chase.shot(),
+  shows_notice: false,
+  on.outside_change: @history.clear(),
+)
 
 pub live shot = @store.value
 pub live outcome = assess(@shot)
 pub live report: Report? = if @outcome is :listed(listed) { listed } else { none }
+pub live is_unreadable = @store.is_unreadable
+pub live has_save_failed = @store.has_failed
 pub live can_undo = @history.can_undo()
 pub live can_redo = @history.can_redo()
 

@@ -4,7 +4,7 @@ import ../rules/effects { Input }
 import ../rules/kinds { kind_of }
 import ../rules/notation
 import ../rules/settings { read_name, settings_of, with_setting }
-import ../rules/shot { Box, BoxId, Socket }
+import ../rules/shot { Box, Shot, Socket }
 import ../rules/wiring
 import ../state/editing
 import ../state/session
@@ -26,7 +26,14 @@ pub view Inspector(box: Box) {
     </header>
     <div class="fields">
       <p class="muted">{kind.purpose}</p>
-      if kind is not :delivery {
+      if kind is :delivery {
+        <Entry
+          label="Shot name"
+          text={session.shot.name}
+          parse={read_name}
+          on.enter={session.change_to(Shot { ..session.shot, name: value })}
+        />
+      } else {
         <Entry
           label="Name"
           text={box.name}
