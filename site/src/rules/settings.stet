@@ -4,11 +4,12 @@ import unicode
 import ./effects { Effect, Fade, Neighbors, Speed, Term, most_neighbors }
 import ./frames { Frame, FrameSet, Run }
 import ./kinds { write_speed }
+import ./listing
 import ./notation { ListError, write_run }
 import ./shot { Name, longest_name }
 
 pub table Setting | label: Str         | hint: Str {
-  on_hand         | "Frames on hand"   | "Such as 1001-1040, 1045, 1050-1060x2"
+  on_hand         | "Frames on hand"   | "Such as 1-40, 45, 50-60x2, or a file name on each line"
   delay           | "Frames later"     | "A negative number plays it earlier."
   reversed        | "Range to reverse" | "Its first and last frames swap places."
   speed           | "Speed"            | "Such as 150% or 1/3"
@@ -64,7 +65,18 @@ pub fn read_name(text: Str) -> Name fails Mistake {
   Name.of(unicode.trim(text)) else refuse("Give it a name of 1 to {longest_name} characters.")
 }
 
+pub fn read_listing(names: [Text]) -> FrameSet fails Mistake {
+  listing.frames_in(names) catch problem {
+    match problem {
+      :no_frames => refuse("Found no frames. Their files need names such as plate.1001.exr.")
+      :mixed(one, other) => refuse("Those are two sequences, {one} and {other}. Give just one.")
+    }
+  }
+}
+
+// A folder's listing may be pasted in place of a list of frames.
 fn read_list(text: Str) -> FrameSet fails Mistake {
+  if text.has('.') { return read_listing(text.lines().map(line => Text(line))) }
   notation.read(text) catch problem {
     match problem {
       :unreadable(piece) =>

@@ -32,3 +32,11 @@ test "any text is read or refused, and changes only its own setting" (effect: Ef
     expect settings_of(effect).all(shown => shown.0 == setting or after.has(shown))
   }
 }
+
+test "a listing can be pasted, but a stray dot in a list doesn't pass for one" {
+  source = Effect.source(FrameSet.empty())
+  expect settings_of(with_setting(source, :on_hand, "a.1.exr\na.2.exr\na.4.exr\n"))[0].1 == "1-2, 4"
+  expect with_setting(source, :on_hand, each("1.5", "1.2.3", "a.1.exr a.2.exr")) fails Mistake {
+    ..,
+  }
+}

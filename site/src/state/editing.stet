@@ -3,6 +3,7 @@ import widgets/toasts
 import ../rules/adding
 import ../rules/kinds { Kind }
 import ../rules/layout
+import ../rules/settings
 import ../rules/shot { Box, BoxId, Socket }
 import ../rules/wiring { Refusal }
 import ./camera
@@ -44,6 +45,21 @@ pub fn wire(feeder: BoxId?, socket: Socket) {
   session.change_to(wiring.disconnect(session.shot, socket) catch refusal {
     return explain(refusal)
   })
+}
+
+// Only the names are read. An empty file is left out, since that's what a failed render leaves.
+pub fn take_stock(id: BoxId, files: [File]) {
+  box = find(id) else return
+  names = files.filter(file => Files.size(file) > 0).map(file => Files.name(file))
+  on_hand = settings.read_listing(names) catch mistake {
+    return toasts.show(mistake.message, kind: :error)
+  }
+
+  update(Box { ..box, effect: :source(on_hand) })
+  toasts.show(
+    "{box.name} has {on_hand.count().with_noun("frame", "frames")} on hand.",
+    kind: :success,
+  )
 }
 
 pub fn add(kind: Kind) {

@@ -1,10 +1,11 @@
 // The chosen box's settings and wires.
 import icons { Icon }
+import uploads
 import ../rules/effects { Input }
 import ../rules/kinds { kind_of }
 import ../rules/notation
 import ../rules/settings { read_name, settings_of, with_setting }
-import ../rules/shot { Box, Shot, Socket }
+import ../rules/shot { Box, BoxId, Shot, Socket }
 import ../rules/wiring
 import ../state/editing
 import ../state/session
@@ -51,6 +52,7 @@ pub view Inspector(box: Box) {
           on.enter={editing.update(Box { ..box, effect: value })}
         />
       }
+      if kind is :source { <FilePicker id={box.id}/> }
       for input in box.effect.inputs() { <FeederChoice box={box} input={input}/> }
       if session.report?.needed_from(box.id) is some(needed) and kind is not :delivery {
         <p class="needed">
@@ -64,6 +66,15 @@ pub view Inspector(box: Box) {
       }
     </div>
   </section>
+}
+
+view FilePicker(id: BoxId) {
+  <uploads.DropZone class="files" on.files={editing.take_stock(id, value)}>
+    <uploads.FileButton class="small" on.files={editing.take_stock(id, value)}>
+      "List from files"
+    </uploads.FileButton>
+    <small class="muted">"or drop them all here"</small>
+  </uploads.DropZone>
 }
 
 view FeederChoice(box: Box, input: Input) {

@@ -95,3 +95,18 @@ test "two tabs show each other's changes, and Undo in one can't erase the other'
   enter(other, "Range to deliver", "1001-1020")
   expect one.value("Range to deliver") == "1001-1020" and one.is_disabled("Undo")
 }
+
+test "the frames on hand can be listed from files, leaving out an empty one" {
+  tab = open_tab("/")
+  choose(tab, "Alley plate")
+  for name in ["alley.2007.exr", "alley.2009.exr", "roof.1001.exr"] {
+    tab.add_file(name, "image/x-exr", "x".bytes)
+  }
+
+  tab.add_file("alley.2008.exr", "image/x-exr", [])
+  tab.drop_files(css(".files"), ["alley.2007.exr", "alley.2008.exr", "alley.2009.exr"])
+  expect tab.value("Frames on hand") == "2007, 2009"
+  tab.drop_files(css(".files"), ["alley.2007.exr", "roof.1001.exr"])
+  expect tab.is_visible("Those are two sequences, alley.#.exr and roof.#.exr. Give just one.")
+  expect tab.value("Frames on hand") == "2007, 2009"
+}
