@@ -2,11 +2,12 @@
 import widgets/dialog
 import widgets/toasts
 import widgets/tooltips
-import ./state/dragging
+import ./state/commands
 import ./state/editing
 import ./state/playhead
 import ./state/session
 import ./views/graph_panel { GraphPanel }
+import ./views/help { Help }
 import ./views/inspector { Inspector }
 import ./views/orders { Orders }
 import ./views/timeline { Timeline }
@@ -15,7 +16,7 @@ import ./views/verdict { Verdict }
 import ./views/viewer { Viewer }
 
 view Page() {
-  <div class="app dark" on.keydown.escape={dragging.abandon()}>
+  <div class="app dark" on.keydown={commands.press(event)}>
     <Toolbar/>
     <main>
       <StorageProblem/>
@@ -28,6 +29,7 @@ view Page() {
         <Orders report={report}/>
       }
     </main>
+    if commands.shows_help { <Help on.close={commands.show_help(false)}/> }
     <dialog.ConfirmDialog/>
     <toasts.ToastList/>
     <tooltips.Tooltips/>

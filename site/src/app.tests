@@ -1,5 +1,5 @@
-import test_tabs { css, open_tab }
-import ./helpers { order_rows, verdict }
+import test_tabs { css, open_tab, role }
+import ./helpers { choose, order_rows, verdict }
 
 with test_tabs
 
@@ -29,4 +29,45 @@ test "the order can be copied or downloaded" {
   expect file.name == "Rooftop chase order.csv"
   expect file.text().lines()[2]
     == `Alley plate,"frames 2007-2019, 2031-2050",frames 2009-2060,frames 2007-2008,2`
+}
+
+test "Delete removes the focused box, and the keys undo and redo that" {
+  tab = open_tab("/")
+  choose(tab, "Motion blur")
+  tab.press("delete")
+  expect order_rows(tab)[0].starts_with("Rooftop plate | 1001-1070 |")
+  tab.press("ctrl+z")
+  expect order_rows(tab)[0].starts_with("Rooftop plate | 1000-1071 |")
+  tab.press("ctrl+shift+z")
+  expect tab.count(css(".box")) == 8
+}
+
+test "Delete spares the delivery, and keys in a field are left to the field" {
+  tab = open_tab("/")
+  choose(tab, "Delivery")
+  tab.press("delete")
+  expect tab.is_visible("A shot always has one delivery.")
+  choose(tab, "Motion blur")
+  tab.press_in("Name", "backspace")
+  tab.press_in("Name", "p")
+  expect tab.count(css(".box")) == 9 and tab.is_visible("Play")
+}
+
+test "the help opens and closes" {
+  tab = open_tab("/")
+  tab.press("?")
+  expect tab.has_text(role(:dialog), "Tidy the graph")
+  tab.click("Close")
+  expect tab.count(role(:dialog)) == 0
+}
+
+test "the page fits a phone" {
+  tab = open_tab("/")
+  tab.resize(360, 740)
+  expect not tab.overflows_horizontally(css("html"))
+}
+
+test "the page survives random use" {
+  set_time_limit(120s)
+  open_tab("/").run_random_steps(80)
 }

@@ -78,8 +78,8 @@ pub fn tidy() {
   camera.show_all()
 }
 
-pub fn remove_chosen() {
-  removed = wiring.remove(session.shot, @chosen.id) catch refusal { return explain(refusal) }
+pub fn remove(id: BoxId) {
+  removed = wiring.remove(session.shot, id) catch refusal { return explain(refusal) }
   session.change_to(adding.kept_tidy(session.shot, removed))
   @chosen_id = none
 }

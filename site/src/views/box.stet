@@ -15,6 +15,16 @@ pub view BoxCard(box: Box, ...g) {
   live needed = session.report?.needed_from(box.id)
   live is_idle = @needed is some(set) and set.is_empty()
 
+  fn press_key(event: KeyEvent) {
+    match event.key {
+      "Enter" | " " => editing.choose(box.id)
+      "Delete" | "Backspace" => editing.remove(box.id)
+      else => return
+    }
+
+    event.prevent_default()
+  }
+
   <g
     class="box"
     role="button"
@@ -22,8 +32,7 @@ pub view BoxCard(box: Box, ...g) {
     aria-label={box.name}
     aria-pressed={editing.chosen.id == box.id}
     on.click={editing.choose(box.id)}
-    on.keydown.enter={editing.choose(box.id)}
-    on.keydown.space.prevent={editing.choose(box.id)}
+    on.keydown={press_key(event)}
     class.idle={@is_idle}
     data-box={box.id}
     transform="translate({box.x} {box.y})"

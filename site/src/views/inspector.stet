@@ -20,7 +20,7 @@ pub view Inspector(box: Box) {
       <KindIcon kind={kind} class="kind"/>
       <h2>{kind.label}</h2>
       if kind is not :delivery {
-        <button class="small ghost end" on.click={editing.remove_chosen()}>
+        <button class="small ghost end" on.click={editing.remove(box.id)}>
           <Icon name={icons.trash_2}/>"Remove"
         </button>
       }
@@ -54,6 +54,11 @@ pub view Inspector(box: Box) {
       }
       if kind is :source { <FilePicker id={box.id}/> }
       for input in box.effect.inputs() { <FeederChoice box={box} input={input}/> }
+      if kind is :delivery {
+        <p class="needed muted">
+          "Choose any box to change it, and drag between dots to rewire. Each box lists the frames that are needed from it, working back from here."
+        </p>
+      }
       if session.report?.needed_from(box.id) is some(needed) and kind is not :delivery {
         <p class="needed">
           if needed.is_empty() {

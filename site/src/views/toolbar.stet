@@ -3,6 +3,7 @@ import icons { Drawing, Icon }
 import uploads
 import widgets/menus
 import ../rules/examples { Example }
+import ../state/commands
 import ../state/documents
 import ../state/session
 
@@ -35,6 +36,7 @@ pub view Toolbar() {
         disabled={not session.can_redo}
         on.click={session.step_forward()}
       />
+      <Tool label="Help" icon={icons.circle_question_mark} on.click={commands.show_help(true)}/>
     </div>
   </header>
 }
