@@ -56,6 +56,7 @@ main {
 }
 
 .frames { font-family: var(--mono); font-size: 0.93em }
+.frames .piece { white-space: nowrap }
 
 @media (max-width: 900px) {
   main { grid-template-columns: minmax(0, 1fr); padding-inline: 0.5rem }

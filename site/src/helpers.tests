@@ -5,7 +5,7 @@ pub fn verdict(tab: BrowserTab) -> List<Text> { tab.texts(css(".verdict > *")) }
 
 // Each row of the order list, with bars between its cells.
 pub fn order_rows(tab: BrowserTab) -> List<Text> {
-  tab.texts(css(".orders td span")).chunks(5).map(cells => cells.join(" | "))
+  tab.texts(css(".orders .cell")).chunks(5).map(cells => cells.join(" | "))
 }
 
 pub fn choose(tab: BrowserTab, name: Str) { tab.click(css(`.box[aria-label="` + name + `"]`)) }

@@ -70,9 +70,9 @@ fn timelapse() -> List<Box> {
       a: 3,
     },
     source(2, "Title card", "1"),
-    Box { id: 5, name: "Hold the card", effect: :freeze(Run { first: 1, last: 48 }, 1), a: 2 },
+    Box { id: 5, name: "Hold the card", effect: :freeze(Run { first: 1, last: 44 }, 1), a: 2 },
     Box { id: 6, name: "Dissolve", effect: :dissolve(Fade { start: 28, end: 36 }), a: 4, b: 5 },
-    delivery(1, 48, from: 6),
+    delivery(1, 44, from: 6),
   ]
 }
 

@@ -3,15 +3,19 @@ import ./frames { Frame, FrameSet, Run, frame_limit }
 import ./report { Source }
 
 const least_surroundings = 24
+const least_width = 24
 
 // Every needed frame is shown, and so are those on hand nearby. A long clip isn't shown whole,
 // since that would shrink the part that matters to nothing.
 pub fn window_for(source: Source) -> Run? {
   known = try source.needed.plus(source.on_hand).extent()
-  needed = source.needed.extent() else return widened(known, 1)
+  needed = source.needed.extent() else return padded(known)
   nearby = widened(needed, max(needed.count() / 2, least_surroundings))
-  widened(Run { first: max(known.first, nearby.first), last: min(known.last, nearby.last) }, 1)
+  padded(Run { first: max(known.first, nearby.first), last: min(known.last, nearby.last) })
 }
+
+// A still would otherwise be drawn as wide as a whole clip.
+fn padded(run: Run) -> Run { widened(run, max(1, (least_width - run.count()) / 2)) }
 
 fn widened(run: Run, by: Int) -> Run {
   Run { first: max(run.first - by, -frame_limit), last: min(run.last + by, frame_limit) }

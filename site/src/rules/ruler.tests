@@ -13,9 +13,10 @@ fn window_of(needed: Str, on_hand: Str) -> Text? {
   notation.write_run(try window_for(source))
 }
 
-expect window_of("10-20", "5-18") == "4-21"
+expect window_of("10-40", "5-18") == "4-41"
 expect window_of("1000-1010", "1-99999") == "975-1035"
-expect window_of("", "5-18") == "4-19"
+expect window_of("", "5-38") == "4-39"
+expect window_of("20", "20") == "9-31"
 expect window_of("", "") is none
 
 expect ticks(Run { first: 1001, last: 1048 }, 5) == [1010, 1020, 1030, 1040]

@@ -10,6 +10,7 @@
 
 .damage-note :global(label) { display: flex; flex-wrap: wrap; align-items: center; gap: 0.5rem }
 .damage-note :global(input) { width: 7.5rem; font-family: var(--mono) }
-p { flex: 1 1 16rem; max-height: 7rem; margin: 0; overflow-y: auto }
+.words { flex: 1 1 16rem; line-height: 1.35 }
+p { max-height: 7rem; margin: 0; overflow-y: auto }
 strong { color: var(--spoiled) }
 .harmless { color: var(--ready) }

@@ -7,6 +7,7 @@ import ../rules/settings { read_range }
 import ../state/picks
 import ../state/session
 import ./entry { Entry }
+import ./marks { FrameList }
 
 pub view DamageNote() {
   <div class="damage-note">
@@ -18,7 +19,12 @@ pub view DamageNote() {
         parse={read_range}
         on.enter={picks.set_damage(Damage { source: source.id, frames: value })}
       />
-      <Consequence source={source} frames={damage.frames}/>
+      <div class="words">
+        <Consequence source={source} frames={damage.frames}/>
+        <small class="muted">
+          "Select any source frame to try another, or hold Shift for a range."
+        </small>
+      </div>
       <Marking source={source} frames={FrameSet.of([damage.frames])}/>
       <button
         class="small ghost icon"
@@ -47,7 +53,7 @@ view Consequence(source: Source, frames: Run) {
     } else {
       <strong>{@spoiled.count().with_noun("delivered frame", "delivered frames")}</strong>
       ": "
-      <span class="frames">{notation.write(@spoiled)}</span>
+      <FrameList text={notation.write(@spoiled)}/>
     }
   </p>
 }

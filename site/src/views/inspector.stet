@@ -10,7 +10,7 @@ import ../rules/wiring
 import ../state/editing
 import ../state/session
 import ./entry { Entry }
-import ./marks { KindIcon }
+import ./marks { FrameList, KindIcon }
 
 pub view Inspector(box: Box) {
   kind = kind_of(box.effect)
@@ -65,7 +65,7 @@ pub view Inspector(box: Box) {
             "No delivered frame shows this box."
           } else {
             "{needed.count().with_noun("frame", "frames")} needed: "
-            <span class="frames">{notation.write_briefly(needed, 12)}</span>
+            <FrameList text={notation.write_briefly(needed, 6)}/>
           }
         </p>
       }

@@ -19,6 +19,17 @@ pub view KindIcon(kind: Kind, ...svg) {
   <Icon name={name} .../>
 }
 
+// Takes a written list of frames. A browser would break its lines at the dashes, and "109-" would
+// then be easy to misread.
+pub view FrameList(text: Str, ...span) {
+  <span class="frames" ...>
+    for at, piece in text.words().list() key at {
+      if at > 0 { " " }
+      <span class="piece">{piece}</span>
+    }
+  </span>
+}
+
 // An SVG path with a bar for each run, in a drawing that's one unit high and has one unit across
 // for each frame of `shown`.
 pub fn bars(set: FrameSet, shown: Run) -> Text {

@@ -1,4 +1,4 @@
-.orders :global(td) { white-space: normal; }
-.orders :global(:is(th, td):first-child) { padding-inline-start: 0.9rem }
-.orders :global(:is(th, td):last-child) { padding-inline-end: 0.9rem }
+.sources { width: auto; margin-inline: 0.9rem; background: none; --row-background: var(--card) }
+.sources :global(:is(th, td)) { background: none; white-space: normal }
+.cell { margin-block: 0.4rem }
 .short { color: var(--missing); font-weight: 600 }

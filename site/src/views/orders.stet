@@ -8,6 +8,7 @@ import ../rules/frames { FrameSet }
 import ../rules/notation
 import ../rules/order
 import ../rules/report { Report, Source }
+import ./marks { FrameList }
 
 // The copy and the download have every piece, however many there are.
 const most_pieces_shown = 200
@@ -43,11 +44,11 @@ action copy_order(message: Text) {
 pub view Orders(report: Report) {
   live rows = report.sources.map(source => row_for(source))
   live columns = [
-    column("source", "Source"),
-    column("needed", "Needed", sortable: false, cell_class: "frames"),
-    column("on_hand", "On hand", sortable: false, cell_class: "frames"),
-    column("missing", "To order", sortable: false, cell_class: "frames"),
-    column("count", "Frames to order", numeric: true),
+    column("source", "Source", width: 200),
+    column("needed", "Needed", sortable: false),
+    column("on_hand", "On hand", sortable: false),
+    column("missing", "To order", sortable: false),
+    column("count", "Frames to order", width: 150, numeric: true),
   ]
   live table = data_table.table(@rows, row => "{row.id}", @columns, is_paged: false)
 
@@ -68,11 +69,17 @@ pub view Orders(report: Report) {
         <Icon name={icons.copy_icon}/>"Copy the order"
       </button>
     </header>
-    <data_table.Table table={@table} label="Sources" empty="The shot has no sources yet.">
+    <data_table.Table
+      table={@table}
+      class="sources"
+      label="Sources"
+      empty="The shot has no sources yet."
+    >
       view cell(row, field) {
-        <span class.short={row.count > 0 and field is "missing" | "count"}>
-          {@table.cell_text(row, field)}
-        </span>
+        text = @table.cell_text(row, field)
+        <div class="cell" class.short={row.count > 0 and field is "missing" | "count"}>
+          if field is "source" | "count" { {text} } else { <FrameList text={text}/> }
+        </div>
       }
     </data_table.Table>
   </section>

@@ -24,4 +24,5 @@
 @media (max-width: 600px) {
   .tracks { grid-template-columns: 5.5rem minmax(0, 1fr); font-size: 0.86rem }
   #strips { padding-inline: 1rem }
+  .legend { order: 1; flex-basis: 100%; margin: 0 }
 }

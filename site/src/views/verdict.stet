@@ -4,6 +4,7 @@ import ../rules/notation
 import ../rules/order
 import ../rules/report { Report }
 import ../state/session
+import ./marks { FrameList }
 
 pub view Verdict() {
   <section class="verdict" role="status" aria-label="Verdict">
@@ -29,7 +30,7 @@ view Findings(report: Report) {
   } else {
     <Line tone="short" headline="{missing.with_noun("frame", "frames")} to order">
       "That holds up {report.blocked().count().with_commas()} of {total.with_noun("delivered frame", "delivered frames")}: "
-      <span class="frames">{notation.write_briefly(report.blocked(), 6)}</span>
+      <FrameList class="blocked" text={notation.write_briefly(report.blocked(), 6)}/>
     </Line>
   }
 }

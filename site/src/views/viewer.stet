@@ -8,6 +8,7 @@ import ../rules/settings { read_frame }
 import ../state/picks
 import ../state/playhead
 import ./entry { Entry }
+import ./marks { FrameList }
 import ./picture { Picture, hue_of }
 
 pub view Viewer(report: Report, recipe: Recipe) {
@@ -57,7 +58,7 @@ view Contribution(source: Source, taken: FrameSet) {
   <li>
     <i style.background-color="hsl({hue_of(source.id)} 60% 55%)"></i>
     "{source.name} "
-    <span class="frames">{notation.write_briefly(taken, 6)}</span>
+    <FrameList class="taken" text={notation.write_briefly(taken, 6)}/>
     if not lacking.is_empty() {
       " " <small>"lacks {notation.write_briefly(lacking, 3)}"</small>
     }
