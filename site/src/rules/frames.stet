@@ -119,6 +119,8 @@ pub fn FrameSet.frames(self) -> List<Frame> {
 pub fn FrameSet.plus(take self, other: FrameSet) -> FrameSet {
   claim every frame: Int { result.holds(frame) == (@holds(frame) or other.holds(frame)) }
 
+  if other.is_empty() { return self }
+  if @is_empty() { return other }
   FrameSet.of(@runs + other.runs)
 }
 
@@ -135,6 +137,7 @@ pub fn FrameSet.shared_with(self, other: FrameSet) -> FrameSet {
     result.holds(frame) == (@holds(frame) and other.holds(frame))
   }
 
+  if other.is_empty() { return other }
   @minus(other.complement())
 }
 
@@ -145,6 +148,7 @@ fn FrameSet.complement(self) -> FrameSet {
 
   var gaps = List<Run>(), next: Int = -frame_limit
   for at, run in @runs {
+    invariant are_apart(gaps) and every gap in gaps { gap.last + 1 < next }
     invariant next == if at == 0 { -frame_limit } else { @runs[at - 1].last + 1 }
     invariant every frame: Int {
       covers(gaps, frame) == (-frame_limit <= frame < next and not @holds(frame))
@@ -155,7 +159,7 @@ fn FrameSet.complement(self) -> FrameSet {
   }
 
   if next <= frame_limit { gaps.push(Run { first: next, last: frame_limit }) }
-  FrameSet.of(gaps)
+  FrameSet { runs: gaps }
 }
 
 // A set is saved as its runs, and tidied as it's read, in case a file was written by hand.

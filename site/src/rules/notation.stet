@@ -13,18 +13,18 @@ pub fn write_run(run: Run) -> Text {
   if run.first == run.last { "{run.first}" } else { "{run.first}-{run.last}" }
 }
 
-pub fn write(set: FrameSet) -> Text { pieces(set).join(", ") }
+pub fn write(set: FrameSet) -> Text { pieces(set, set.runs.size).join(", ") }
 
 // For a label with little room.
 pub fn write_briefly(set: FrameSet, most_pieces: Size) -> Text {
-  all = pieces(set)
+  all = pieces(set, most_pieces + 1)
   if all.size <= most_pieces { return all.join(", ") }
   "{all[..most_pieces].join(", ")}, …"
 }
 
-fn pieces(set: FrameSet) -> List<Text> {
+fn pieces(set: FrameSet, most: Int) -> List<Text> {
   var written = List<Text>(), rest = set.runs[..]
-  while not rest.is_empty() {
+  while not rest.is_empty() and written.size < most {
     size = series_size(rest)
     if size >= shortest_series {
       written.push("{rest[0].first}-{rest[size - 1].first}x{rest[1].first - rest[0].first}")

@@ -10,6 +10,7 @@ import ../state/session
 import ./marks { KindIcon, bars }
 
 const margin = 11
+const strip_steps = 600
 
 pub view BoxCard(box: Box, ...g) {
   live needed = session.report?.needed_from(box.id)
@@ -58,12 +59,12 @@ view Demand(box: Box, needed: FrameSet) {
       preserveAspectRatio="none"
     >
       <rect class="track" width={extent.count()} height="1"/>
-      <path class="needed" d={bars(needed, extent)}/>
+      <path class="needed" d={bars(needed, extent, strip_steps)}/>
       <path
         class="missing"
-        d={bars(session.report?.held_up_at(box.id) else FrameSet.empty(), extent)}
+        d={bars(session.report?.held_up_at(box.id) else FrameSet.empty(), extent, strip_steps)}
       />
-      <path class="spoiled" d={bars(picks.spoiled_at(box.id), extent)}/>
+      <path class="spoiled" d={bars(picks.spoiled_at(box.id), extent, strip_steps)}/>
     </svg>
     <text class="demand" x={margin} y="77">{caption(needed)}</text>
   } else {

@@ -5,6 +5,7 @@ import ../rules/ruler
 import ./marks { bars }
 
 const ticks_in_view = 10
+const steps_in_view = 4000
 
 // With more frames than this in view, lines between them would hide them.
 const most_divided_frames = 200
@@ -83,13 +84,13 @@ pub view Strip(
     >
       <svg viewBox="0 0 {window.count()} 1" preserveAspectRatio="none">
         for layer in layers {
-          <path class={layer.state} d={bars(layer.frames, window)}/>
+          <path class={layer.state} d={bars(layer.frames, window, steps_in_view * zoom)}/>
         }
         if window.count() <= most_divided_frames * zoom {
           <path class="dividers" d={dividers(window)}/>
         }
         if marked is some(run) {
-          <path class="outline" d={bars(FrameSet.of([run]), window)}/>
+          <path class="outline" d={bars(FrameSet.of([run]), window, 1)}/>
         }
       </svg>
     </div>

@@ -1,0 +1,39 @@
+// The page at its limits.
+import json
+import test_tabs { css, open_blank_tab }
+import ./helpers { enter, verdict }
+import ./rules/effects { Speed }
+import ./rules/examples
+import ./rules/frames { Run }
+import ./rules/layout
+import ./rules/shot { Box, Shot, most_boxes }
+import ./rules/wiring
+
+with test_tabs
+
+// Each box before the retime is asked for 50,000 frames, of which no two are neighbors.
+fn largest_shot() -> Shot {
+  var shot = examples.blank()
+  shot = wiring.update(shot, Box {
+    ..shot.delivery(),
+    effect: :delivery(Run { first: 1, last: 50_000 }),
+  })
+
+  while shot.boxes.size < most_boxes - 1 {
+    shot = wiring.splice(shot, wiring.new_box(shot, "Shift", :shift(0)), 0)
+  }
+
+  double = wiring.new_box(shot, "Retime", :retime(Speed { frames_in: 2, frames_out: 1 }, 0))
+  layout.tidy(wiring.splice(shot, double, 0))
+}
+
+test "the most boxes, each with the most frames, still give an exact order" {
+  set_time_limit(5m)
+  tab = open_blank_tab()
+  tab.store(:local, "shot", json.encode(largest_shot()))
+  tab.visit("/")
+  expect verdict(tab)[0] == "49,976 frames to order"
+  expect tab.texts(css(".orders .short"))[0] == "2-1000x2, 1050-100000x2"
+  tab.press_in("Frames of Plate", "right")
+  expect tab.texts(css(".damage-note p")) == ["Plate 2 would spoil 1 delivered frame: 1"]
+}
