@@ -1,6 +1,6 @@
 // Works backward from the frames to deliver, to those that are needed from each node.
 import ./effects { Effect, Input }
-import ./frames { Frame, FrameSet, Run, covers, frame_limit }
+import ./frames { Frame, FrameSet, Run, covers }
 import ./graph { Graph }
 
 // The most frames that one node may be asked for, which is over half an hour of film. Past some

@@ -1,4 +1,5 @@
 import ./effects { Fade, Speed, Term }
+import ./frames { frame_limit }
 import ./graph { Node }
 import ./notation
 

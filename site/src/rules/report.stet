@@ -1,10 +1,9 @@
 // All that the page says about a shot, under the names of its boxes.
 import ./damage
-import ./effects { Input }
 import ./frames { FrameSet, Run }
-import ./needs { Needs, Overreach, most_frames }
+import ./needs { Needs, Overreach, is_seen, most_frames, needs_are_exact }
 import ./shortfall
-import ./shot { BoxId, Shot, Socket }
+import ./shot { Box, BoxId, Shot, Socket }
 
 pub data Source {
   key id: BoxId,
@@ -29,36 +28,107 @@ pub data Report {
 pub type Outcome = listed(Report) | unlisted(box: BoxId, reason: Text)
 
 pub fn assess(shot: Shot) -> Outcome {
+  // The report is about this shot's graph, and about the whole of its delivered range.
+  claim if result is :listed(report) {
+    report.shot == shot
+      and report.needs.graph == shot.graph()
+      and (every frame: Int { report.needs.wanted.holds(frame) == shot.range().has(frame) })
+      and are_all_listed(report.sources, shot, report.needs)
+  }
+
   needs = Needs.of(shot.graph(), FrameSet.of([shot.range()])) catch overreach {
     return unlisted(shot, overreach)
   }
 
-  var sources = List<Source>(), loose_ends = List<LooseEnd>(), lacking = List<FrameSet>()
+  lacking = List.filled_by(shot.boxes.size, node => shortfall.lacking(needs, node))
+  :listed(Report {
+    shot,
+    sources: sources_in(shot, needs),
+    loose_ends: loose_ends_in(shot, needs),
+    held_up: damage.spoiled_by(needs, lacking),
+    needs,
+  })
+}
+
+// Every source has a line, and every line is a true one about a source.
+pub spec fn are_all_listed(sources: [Source], shot: Shot, needs: Needs) -> Bool {
+  (every node, box in shot.boxes {
+    if box.effect is :source(_) {
+      any source in sources { is_line_for(source, box, needs, node) }
+    }
+  })
+    and every source in sources {
+      any node, box in shot.boxes { is_line_for(source, box, needs, node) }
+    }
+}
+
+spec fn is_line_for(source: Source, box: Box, needs: Needs, node: Int) -> Bool {
+  source.id == box.id
+    and source.name == box.name
+    and box.effect == :source(source.on_hand)
+    and every frame: Int {
+      source.needed.holds(frame) == is_seen(needs.graph, needs.wanted, node, frame)
+        and source.missing.holds(frame)
+          == (source.needed.holds(frame) and not source.on_hand.holds(frame))
+    }
+}
+
+fn sources_in(shot: Shot, needs: Needs) -> List<Source> {
+  proved require needs.graph.nodes.size == shot.boxes.size
+  proved require every node, box in shot.boxes { needs.graph.nodes[node].effect == box.effect }
+  claim are_all_listed(result, shot, needs)
+
+  var sources = List<Source>()
   for node, box in shot.boxes {
-    var absent = shortfall.to_order(needs, node)
-    if box.effect is :source(on_hand) {
-      sources.push(Source {
-        id: box.id,
-        name: box.name,
-        needed: needs.by_node[node],
-        on_hand,
-        missing: absent,
-      })
+    invariant every done in 0..node {
+      if shot.boxes[done].effect is :source(_) {
+        any source in sources { is_line_for(source, shot.boxes[done], needs, done) }
+      }
     }
 
-    for input in box.effect.inputs() {
-      frames = shortfall.stranded(needs, node, input)
-      if frames.is_empty() { continue }
-      loose_ends.push(LooseEnd { socket: Socket { box: box.id, input }, name: box.name, frames })
-      absent = absent.plus(frames)
+    invariant every source in sources {
+      any done in 0..node { is_line_for(source, shot.boxes[done], needs, done) }
     }
 
-    lacking.push(absent)
+    sources.push(line_for(box, needs, node) else continue)
   }
 
   // Rewiring can change the order of the boxes, but shouldn't change that of the sources.
-  sources.sort_by(source => source.id)
-  :listed(Report { shot, needs, sources, loose_ends, held_up: damage.spoiled_by(needs, lacking) })
+  sources.sorted_by(source => source.id)
+}
+
+fn line_for(box: Box, needs: Needs, node: Size) -> Source? {
+  proved require node < needs.graph.nodes.size and needs.graph.nodes[node].effect == box.effect
+  claim (result is none) == (box.effect is not :source(_))
+  claim if result is some(source) { is_line_for(source, box, needs, node) }
+
+  prove every frame: Int {
+    needs.by_node[node].holds(frame) == is_seen(needs.graph, needs.wanted, node, frame)
+  } by {
+    needs_are_exact(needs, node, frame)
+  }
+
+  :source(on_hand) = box.effect else return none
+  Source {
+    id: box.id,
+    name: box.name,
+    needed: needs.by_node[node],
+    on_hand,
+    missing: shortfall.to_order(needs, node),
+  }
+}
+
+fn loose_ends_in(shot: Shot, needs: Needs) -> List<LooseEnd> {
+  var ends = List<LooseEnd>()
+  for node, box in shot.boxes {
+    for input in box.effect.inputs() {
+      frames = shortfall.stranded(needs, node, input)
+      if frames.is_empty() { continue }
+      ends.push(LooseEnd { socket: Socket { box: box.id, input }, name: box.name, frames })
+    }
+  }
+
+  ends
 }
 
 fn unlisted(shot: Shot, overreach: Overreach) -> Outcome {

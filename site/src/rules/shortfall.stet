@@ -1,8 +1,7 @@
 // Compares the frames that are needed with those on hand.
-import ./damage { is_tainted }
-import ./effects { Effect, Input }
+import ./effects { Input }
 import ./frames { FrameSet }
-import ./graph { Graph, Node }
+import ./graph { Graph }
 import ./needs { Needs, is_seen, needs_are_exact }
 
 // Whether this is a source's frame, and one that isn't on hand.
@@ -43,7 +42,12 @@ pub proof fn the_order_is_enough(needs: Needs, node: Size, taken: Int, delivered
 // The needed frames that a node can't make, because they'd come through an input that has no wire.
 pub fn stranded(needs: Needs, node: Size, input: Input) -> FrameSet {
   box = needs.graph.nodes[node]
-  if box.feeder(input) is not none { return FrameSet.empty() }
+  if not box.effect.takes(input) or box.feeder(input) is not none { return FrameSet.empty() }
   needed = needs.by_node[node].frames()
   FrameSet.of_frames(needed.filter(frame => box.effect.asks(input, frame) is not none))
+}
+
+// The needed frames that a node can't make through a lack of its own, and not an earlier node's.
+pub fn lacking(needs: Needs, node: Size) -> FrameSet {
+  to_order(needs, node).plus(stranded(needs, node, :a)).plus(stranded(needs, node, :b))
 }
