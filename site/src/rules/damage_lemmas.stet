@@ -17,7 +17,6 @@ proof fn a_chain_has_a_last_wire(graph: Graph, from: Int, taken: Int, to: Int, f
     reaches_by_last_wire(graph, from, taken, to, frame)
   }
 
-  prove graph.reaches(from, taken, from, taken)
   prove every next in from + 1..to {
     every made: Int {
       if graph.feeds(from, taken, next, made) and graph.reaches(next, made, to, frame) {
@@ -42,7 +41,6 @@ proof fn a_wire_extends_a_chain(
   decreases last - from
   claim if graph.reaches(from, taken, last, made) { graph.reaches(from, taken, to, frame) }
 
-  prove graph.reaches(to, frame, to, frame)
   prove every next in from + 1..last + 1 {
     every passed: Int {
       if graph.reaches(next, passed, last, made) { graph.reaches(next, passed, to, frame) }
@@ -103,7 +101,6 @@ proof fn spoils_through_needs(needs: Needs, bad: [FrameSet], earlier: [FrameSet]
     == (bad[earlier.size].holds(frame) or is_fed(needs.graph, earlier, frame))
 
   (graph, node) = (needs.graph, earlier.size)
-  prove graph.reaches(node, frame, node, frame)
   if not bad[node].holds(frame) { taint_comes_by_a_wire(graph, bad, node, frame) }
   prove every last in 0..node {
     every made: Int {

@@ -47,6 +47,7 @@ pub fn FrameSet.of(runs: [Run]) -> FrameSet {
   sorted = runs.sorted_by(run => run.first)
   var merged = List<Run>()
   for at, run in sorted {
+    // The runs come in order, so a new one can touch only the latest of those that are kept.
     invariant are_apart(merged)
     invariant every kept in merged {
       every i in at..sorted.size { kept.first <= sorted[i].first }

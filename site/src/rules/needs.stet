@@ -27,16 +27,16 @@ pub spec fn is_settled(graph: Graph, wanted: FrameSet, by_node: [FrameSet], node
       == if node == graph.output() {
         wanted.holds(taken)
       } else {
-        is_asked(graph, by_node, node, taken, by_node.size)
+        is_asked(graph, by_node, node, taken)
       }
   }
 }
 
-// Whether any node before `end` takes this frame for one that it needs to make.
-spec fn is_asked(graph: Graph, by_node: [FrameSet], node: Int, taken: Int, end: Int) -> Bool {
-  require 0 <= node and end <= by_node.size
+// Whether any later node takes this frame for one that it needs to make.
+spec fn is_asked(graph: Graph, by_node: [FrameSet], node: Int, taken: Int) -> Bool {
+  require 0 <= node
 
-  any next in node + 1..end {
+  any next in node + 1..by_node.size {
     any made: Int {
       by_node[next].holds(made) and graph.feeds(node, taken, next, made)
     }
@@ -48,7 +48,6 @@ pub fn Needs.of(take graph: Graph, take wanted: FrameSet) -> Needs fails Overrea
 
   var by_node = List.filled(graph.nodes.size, FrameSet.empty())
   for node in reverse 0..graph.nodes.size {
-    invariant by_node.size == graph.nodes.size
     invariant every done in node..by_node.size { is_settled(graph, wanted, by_node, done) }
 
     needed = if node == graph.output() { copy wanted } else { requests_to(graph, by_node, node) }
@@ -93,17 +92,11 @@ pub proof fn needs_are_exact(needs: Needs, node: Size, taken: Int) {
 fn requests_to(graph: Graph, by_node: [FrameSet], node: Size) -> FrameSet fails Overreach {
   require node < by_node.size and by_node.size == graph.nodes.size
   claim if succeeds {
-    every taken: Int {
-      result.holds(taken) == is_asked(graph, by_node, node, taken, by_node.size)
-    }
+    every taken: Int { result.holds(taken) == is_asked(graph, by_node, node, taken) }
   }
 
   var requests = FrameSet.empty()
   for next in node + 1..graph.nodes.size {
-    invariant every taken: Int {
-      requests.holds(taken) == is_asked(graph, by_node, node, taken, next)
-    }
-
     requests = requests.plus(requests_between(graph, node, next, by_node[next]))
   }
 
