@@ -31,6 +31,16 @@ test "the order can be copied or downloaded" {
     == `Alley plate,"frames 2007-2019, 2031-2050",frames 2009-2060,frames 2007-2008,2`
 }
 
+test "a list that's too long for its box is counted there, and copied in full" {
+  tab = open_tab("/")
+  tab.click("New")
+  tab.click("Harbor timelapse")
+  expect tab.texts(css(`[data-box="1"] .demand`)) == ["70 frames, with gaps"]
+  tab.click("Copy the order")
+  expect (tab.copied() else "").lines()[1]
+    == "Harbor render: 97-98, 101-102, 105-106, 109-110, 113-114, 117-118, 121-122, 125-126, 129-130, 133-134, 137-138 (22 frames)"
+}
+
 test "Delete removes the focused box, and the keys undo and redo that" {
   tab = open_tab("/")
   choose(tab, "Motion blur")

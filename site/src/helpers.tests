@@ -31,10 +31,15 @@ pub fn painted(tab: BrowserTab, strip: Str, state: Str) -> Text {
   runs.join(", ")
 }
 
-pub fn click_frame(tab: BrowserTab, strip: Str, frame: Int) {
+// How many pixels along a strip the middle of a frame is.
+pub fn offset_of(tab: BrowserTab, strip: Str, frame: Int) -> F64 {
   first = number(tab.attribute(strip, "aria-valuemin"))
   count = number(tab.attribute(strip, "aria-valuemax")) - first + 1
-  tab.point_at(strip, tab.bounding_box(strip).width * (F64(frame - first) + 0.5) / F64(count), 10.0)
+  tab.bounding_box(strip).width * (F64(frame - first) + 0.5) / F64(count)
+}
+
+pub fn click_frame(tab: BrowserTab, strip: Str, frame: Int) {
+  tab.point_at(strip, offset_of(tab, strip, frame), 10.0)
   tab.pointer_down()
   tab.pointer_up()
 }

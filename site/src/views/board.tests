@@ -1,5 +1,5 @@
 import test_tabs { BrowserTab, css, open_tab }
-import ../helpers { choose, order_rows, verdict }
+import ../helpers { order_rows, verdict }
 
 with test_tabs
 
@@ -113,4 +113,21 @@ test "dragging the background pans, and Tidy brings everything back" {
   expect (tab.bounding_box(box(1)).x - before.x - 100.0).abs() < 1.0 and tab.is_disabled("Undo")
   tab.click("Tidy")
   expect tab.bounding_box(box(1)) == before
+}
+
+test "a wire that's moved to another socket leaves its first, in one step" {
+  tab = open_tab("/")
+  tab.drag(socket("8a"), socket("8b"))
+  expect has_wire(tab, "4-8b") and not has_wire(tab, "4-8a") and not has_wire(tab, "7-8b")
+  tab.click("Undo")
+  expect has_wire(tab, "4-8a") and has_wire(tab, "7-8b")
+}
+
+test "Zoom in makes the boxes larger, and Show all fits them again" {
+  tab = open_tab("/")
+  before = tab.bounding_box(box(4))
+  tab.click("Zoom in")
+  expect tab.bounding_box(box(4)).width > 1.3 * before.width
+  tab.click("Show all")
+  expect tab.bounding_box(box(4)) == before
 }

@@ -22,9 +22,10 @@ pub view Timeline(report: Report) {
 
     (some(frame), some(lanes)) = (page.rect("#strips"), page.rect(".lanes")) else return
     middle = (frame.x + frame.width / 2.0 - lanes.x) * F64(chosen) / F64(@zoom)
+    width_in_view = lanes.width / F64(@zoom)
     @zoom = chosen
     await next_draw()
-    Window.scroll("strips", (middle - frame.width / 2.0).to_int_clamped(0, 1 << 24), 0)
+    Window.scroll("strips", (middle - width_in_view / 2.0).to_int_clamped(0, 1 << 24), 0)
   }
 
   <section class="panel timeline" aria-label="Frames">

@@ -1,5 +1,5 @@
 import test_tabs { BrowserTab, css, open_tab, wait }
-import ../helpers { choose, click_frame, enter, order_rows, painted }
+import ../helpers { choose, click_frame, enter, offset_of, order_rows, painted }
 
 with test_tabs
 
@@ -88,4 +88,39 @@ test "wider frames are still picked where they're drawn" {
   expect (tab.bounding_box(rooftop).width - 2.0 * width).abs() < 1.0
   click_frame(tab, rooftop, 1037)
   expect tab.value("Damaged") == "1037"
+}
+
+test "widening the frames keeps the middle ones in the middle" {
+  tab = open_tab("/")
+  before = tab.bounding_box(rooftop)
+  tab.click("Wider frames")
+  wait(1s)
+  expect (tab.bounding_box(rooftop).x + before.width / 2.0 - before.x).abs() < 2.0
+}
+
+test "a drag along a strip moves the pick, which stays once the button is up" {
+  tab = open_tab("/")
+  tab.point_at(alley, offset_of(tab, alley, 2040), 10.0)
+  tab.pointer_down()
+  tab.point_at(alley, offset_of(tab, alley, 2045), 10.0)
+  tab.pointer_up()
+  tab.point_at(alley, offset_of(tab, alley, 2050), 10.0)
+  expect tab.value("Damaged") == "2045" and tab.texts(css(".ticks .hovered")) == ["2050"]
+}
+
+test "a finger picks a frame by tapping, and not by starting to scroll" {
+  tab = open_tab("/")
+  tab.finger_down(alley, offset_of(tab, alley, 2040), 10.0)
+  tab.cancel_touch()
+  expect tab.value("Damaged") == "2031"
+  tab.finger_down(alley, offset_of(tab, alley, 2040), 10.0)
+  tab.finger_up()
+  expect tab.value("Damaged") == "2040"
+}
+
+test "a ruler's number is above the middle of its frame" {
+  tab = open_tab("/")
+  label = tab.bounding_box(css(".ticks span", text: "2050"))
+  middle = tab.bounding_box(alley).x + offset_of(tab, alley, 2050)
+  expect (label.x + label.width / 2.0 - middle).abs() < 1.0
 }
