@@ -1,7 +1,7 @@
 // The page at its limits.
 import json
 import test_tabs { css, open_blank_tab }
-import ./helpers { enter, verdict }
+import ./helpers { verdict }
 import ./rules/effects { Speed }
 import ./rules/examples
 import ./rules/frames { Run }

@@ -1,5 +1,5 @@
 // Shots to start from. Each opens with a frame picked as damaged, to show what that does.
-import ./effects { Effect, Fade, Speed }
+import ./effects { Fade, Speed }
 import ./frames { Frame, Run }
 import ./layout
 import ./notation

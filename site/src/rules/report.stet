@@ -25,7 +25,7 @@ pub data Report {
 }
 
 // A shot that asks for too much has no report, since a part of an order would pass for all of it.
-pub type Outcome = listed(Report) | unlisted(box: BoxId, reason: Text)
+pub type Outcome = listed(Report) | unlisted(reason: Text)
 
 pub fn assess(shot: Shot) -> Outcome {
   // The report is about this shot's graph, and about the whole of its delivered range.
@@ -137,8 +137,7 @@ fn unlisted(shot: Shot, overreach: Overreach) -> Outcome {
     :off_the_timeline(node) => (node, "a frame number of more than eight digits")
   }
 
-  box = shot.boxes[node]
-  :unlisted(box.id, "{box.name} is asked for {problem}, so no frames can be listed.")
+  :unlisted("{shot.boxes[node].name} is asked for {problem}, so no frames can be listed.")
 }
 
 pub fn Report.missing_count(self) -> Int { @sources.sum(source => source.missing.count()) }
@@ -159,11 +158,8 @@ pub data Damage { source: BoxId, frames: Run }
 
 // For each box, the needed frames that the damage would spoil.
 pub fn Report.spoiled_by(self, harm: Damage) -> Map<BoxId, FrameSet> {
-  bad = @shot.boxes.map(box => if box.id == harm.source {
-    FrameSet.of([harm.frames])
-  } else {
-    FrameSet.empty()
-  })
+  var bad = List.filled(@shot.boxes.size, FrameSet.empty())
+  if @shot.position_of(harm.source) is some(node) { bad[node] = FrameSet.of([harm.frames]) }
 
   var by_box = Map<BoxId, FrameSet>()
   for node, spoiled in damage.spoiled_by(@needs, bad) { by_box[@shot.boxes[node].id] = spoiled }

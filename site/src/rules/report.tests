@@ -57,5 +57,5 @@ test "a shot that asks for too much says which box is asked" {
   shot = Example.chase.shot()
   long = Box { ..shot.delivery(), effect: :delivery(Run { first: -40_000, last: 1000 }) }
   expect assess(wiring.update(shot, long))
-    == :unlisted(3, "Motion blur is asked for more than 50,000 frames, so no frames can be listed.")
+    == :unlisted("Motion blur is asked for more than 50,000 frames, so no frames can be listed.")
 }

@@ -1,5 +1,5 @@
 // Which frames a strip shows, and where on it each one is.
-import ./frames { Frame, FrameSet, Run, frame_limit }
+import ./frames { Frame, Run, frame_limit }
 import ./report { Source }
 
 const least_surroundings = 24

@@ -5,7 +5,7 @@ import ./effects { Effect, Fade, Neighbors, Speed, Term, most_neighbors }
 import ./frames { Frame, FrameSet, Run }
 import ./kinds { write_speed }
 import ./listing
-import ./notation { ListError, write_run }
+import ./notation { write_run }
 import ./shot { Name, longest_name }
 
 pub table Setting | label: Str         | hint: Str {

@@ -1,5 +1,5 @@
 // Changes to a shot's boxes and wires. Each builds a new Shot, whose type checks that it's sound.
-import ./effects { Effect, Input }
+import ./effects { Effect }
 import ./shot { Box, BoxId, Name, Shot, Socket, most_boxes }
 
 pub table Refusal | reason: Str {

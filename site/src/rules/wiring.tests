@@ -1,5 +1,6 @@
 import json
-import ./frames { FrameSet, Run }
+import ./effects { Input }
+import ./frames { Run }
 import ./notation
 
 const plate = Effect.source(notation.read("1-9, 12"))

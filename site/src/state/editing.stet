@@ -42,9 +42,8 @@ pub fn move_wire(from: BoxId, lifted: Socket?, target: Socket?) {
 // With no feeder, this takes the socket's wire away.
 pub fn wire(feeder: BoxId?, socket: Socket) {
   if feeder is some(from) { return move_wire(from, none, socket) }
-  session.change_to(wiring.disconnect(session.shot, socket) catch refusal {
-    return explain(refusal)
-  })
+  unwired = wiring.disconnect(session.shot, socket) catch refusal { return explain(refusal) }
+  session.change_to(unwired)
 }
 
 // Only the names are read. An empty file is left out, since that's what a failed render leaves.

@@ -10,9 +10,7 @@ pub view Verdict() {
   <section class="verdict" role="status" aria-label="Verdict">
     match session.outcome {
       :listed(report) => <Findings report={report}/>
-      :unlisted(_, reason) => <Line tone="bad" headline="This shot asks for too much">
-        {reason}
-      </Line>
+      :unlisted(reason) => <Line tone="bad" headline="This shot asks for too much">{reason}</Line>
     }
   </section>
 }
