@@ -17,6 +17,8 @@ proof fn a_chain_has_a_last_wire(graph: Graph, from: Int, taken: Int, to: Int, f
     reaches_by_last_wire(graph, from, taken, to, frame)
   }
 
+  // A chain of one wire is that wire after an empty chain, and a longer one goes by induction.
+  prove graph.reaches(from, taken, from, taken)
   prove every next in from + 1..to {
     every made: Int {
       if graph.feeds(from, taken, next, made) and graph.reaches(next, made, to, frame) {
