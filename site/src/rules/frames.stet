@@ -1,4 +1,5 @@
 // Exact sets of whole frame numbers, with their gaps.
+part frames_lemmas
 
 // This leaves room for frames that are numbered by timecode, at any rate.
 pub const frame_limit = 99_999_999
@@ -80,7 +81,22 @@ pub fn FrameSet.is_empty(self) -> Bool {
   @runs.is_empty()
 }
 
-pub fn FrameSet.count(self) -> Int { @runs.sum(run => run.count()) }
+// How many of the frames before `end` are in the set, counted one at a time.
+pub spec fn FrameSet.tally_before(self, end: Int) -> Int {
+  range_list(-frame_limit, end).count(frame => @holds(frame))
+}
+
+pub spec fn FrameSet.tally(self) -> Int { @tally_before(frame_limit + 1) }
+
+pub fn FrameSet.count(self) -> Int {
+  claim never panics
+  claim result == @tally()
+  claim 0 <= result <= 2 * frame_limit + 1 and (result == 0) == @is_empty()
+
+  proof runs_add_up(self, @runs.size)
+  proof a_gap_adds_nothing(self, end_of(@runs), frame_limit + 1)
+  @runs.sum(run => run.count())
+}
 
 // The run from the set's first frame to its last.
 pub fn FrameSet.extent(self) -> Run? {
