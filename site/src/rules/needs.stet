@@ -3,6 +3,8 @@ import ./effects { Effect, Input }
 import ./frames { Frame, FrameSet, Run, covers }
 import ./graph { Graph }
 
+part needs_lemmas
+
 // The most frames that one node may be asked for, which is over half an hour of film. Past some
 // such limit, a few retimes and blends in a row would hang the page.
 pub const most_frames = 50_000
@@ -44,15 +46,25 @@ spec fn is_asked(graph: Graph, by_node: [FrameSet], node: Int, taken: Int) -> Bo
 }
 
 pub fn Needs.of(take graph: Graph, take wanted: FrameSet) -> Needs fails Overreach {
+  claim never panics
+  claim terminates
+  claim succeeds == is_within_limits(graph, wanted)
   claim if succeeds { result.graph == graph and result.wanted == wanted }
+  claim if fails overreach { is_true_of(overreach, graph, wanted) }
 
   var by_node = List.filled(graph.nodes.size, FrameSet.empty())
   for node in reverse 0..graph.nodes.size {
     invariant every done in node..by_node.size { is_settled(graph, wanted, by_node, done) }
+    invariant every done in node..by_node.size { node_is_within_limits(graph, wanted, done) }
 
-    needed = if node == graph.output() { copy wanted } else { requests_to(graph, by_node, node) }
-    if needed.count() > most_frames { fail Overreach.too_many(node) }
-    by_node[node] = needed
+    by_node[node] = if node == graph.output() {
+      copy wanted
+    } else {
+      requests_to(graph, wanted, by_node, node)
+    }
+
+    proof settled_needs_show_the_limits(graph, wanted, by_node, node)
+    if by_node[node].count() > most_frames { fail Overreach.too_many(node) }
   }
 
   Needs { graph, wanted, by_node }
@@ -65,34 +77,56 @@ pub spec fn is_seen(graph: Graph, wanted: FrameSet, node: Int, taken: Int) -> Bo
   }
 }
 
-// Every frame that would be seen is needed, and no other is.
-pub proof fn needs_are_exact(needs: Needs, node: Size, taken: Int) {
-  require node < needs.by_node.size
-  decreases needs.by_node.size - node
-  claim needs.by_node[node].holds(taken) == is_seen(needs.graph, needs.wanted, node, taken)
+// The limits are spelled out here as README.md gives them, so that the code's can't drift.
+pub spec fn sees_too_many(graph: Graph, wanted: FrameSet, node: Int) -> Bool {
+  range_list(-99_999_999, 100_000_000).count(taken => is_seen(graph, wanted, node, taken)) > 50_000
+}
 
-  prove every next in node + 1..needs.by_node.size {
-    every made: Int {
-      needs.by_node[next].holds(made) == is_seen(needs.graph, needs.wanted, next, made)
-    }
-  } by {
-    needs_are_exact(needs, next, made)
-  }
-
-  prove every next in node + 1..needs.by_node.size {
-    every made: Int {
-      if needs.graph.feeds(node, taken, next, made)
-          and is_seen(needs.graph, needs.wanted, next, made) {
-        is_seen(needs.graph, needs.wanted, node, taken)
-      }
-    }
+pub spec fn sees_nine_digits(graph: Graph, wanted: FrameSet, node: Int) -> Bool {
+  any taken: Int {
+    is_seen(graph, wanted, node, taken) and has_nine_digits(taken)
   }
 }
 
-fn requests_to(graph: Graph, by_node: [FrameSet], node: Size) -> FrameSet fails Overreach {
+pub spec fn has_nine_digits(frame: Int) -> Bool { not -99_999_999 <= frame <= 99_999_999 }
+
+pub spec fn node_is_within_limits(graph: Graph, wanted: FrameSet, node: Int) -> Bool {
+  not sees_too_many(graph, wanted, node) and not sees_nine_digits(graph, wanted, node)
+}
+
+pub spec fn is_within_limits(graph: Graph, wanted: FrameSet) -> Bool {
+  every node in 0..graph.nodes.size { node_is_within_limits(graph, wanted, node) }
+}
+
+pub spec fn is_true_of(overreach: Overreach, graph: Graph, wanted: FrameSet) -> Bool {
+  match overreach {
+    :too_many(node) => node < graph.nodes.size and sees_too_many(graph, wanted, node)
+    :off_the_timeline(node) => node < graph.nodes.size and sees_nine_digits(graph, wanted, node)
+  }
+}
+
+// Every frame that would be seen is needed, and no other is.
+pub proof fn needs_are_exact(needs: Needs, node: Size, taken: Int) {
+  require node < needs.by_node.size
+  claim needs.by_node[node].holds(taken) == is_seen(needs.graph, needs.wanted, node, taken)
+
+  settled_needs_are_exact(needs.graph, needs.wanted, needs.by_node, node, taken)
+}
+
+fn requests_to(graph: Graph, wanted: FrameSet, by_node: [FrameSet], node: Size) -> FrameSet
+    fails Overreach {
   require node < by_node.size and by_node.size == graph.nodes.size
+  proved require every next in node + 1..by_node.size { is_settled(graph, wanted, by_node, next) }
   claim if succeeds {
     every taken: Int { result.holds(taken) == is_asked(graph, by_node, node, taken) }
+  }
+
+  claim if fails overreach { is_true_of(overreach, graph, wanted) }
+
+  prove every taken: Int {
+    if is_asked(graph, by_node, node, taken) { is_seen(graph, wanted, node, taken) }
+  } by {
+    what_is_asked_is_seen(graph, wanted, by_node, node, taken)
   }
 
   var requests = FrameSet.empty()
@@ -114,6 +148,13 @@ fn requests_between(graph: Graph, from: Size, to: Size, made: FrameSet) -> Frame
     }
   }
 
+  claim if fails overreach {
+    overreach == :off_the_timeline(from) and any taken: Int {
+      has_nine_digits(taken)
+        and any frame: Int { made.holds(frame) and graph.feeds(from, taken, to, frame) }
+    }
+  }
+
   node = graph.nodes[to]
   by_a = if node.a == from { asked_of(node.effect, :a, made) } else { FrameSet.empty() }
   by_b = if node.b == from { asked_of(node.effect, :b, made) } else { FrameSet.empty() }
@@ -131,6 +172,13 @@ pub fn asked_of(effect: Effect, input: Input, made: FrameSet) -> FrameSet? {
     }
   }
 
+  claim if result is none {
+    any taken: Int {
+      has_nine_digits(taken)
+        and any frame: Int { made.holds(frame) and effect.weight(input, frame, taken) > 0 }
+    }
+  }
+
   frames = made.frames()
   var runs = List<Run>()
   for at, frame in frames {
@@ -139,6 +187,7 @@ pub fn asked_of(effect: Effect, input: Input, made: FrameSet) -> FrameSet? {
     }
 
     span = effect.asks(input, frame) else continue
+    prove effect.weight(input, frame, span.first) > 0 and effect.weight(input, frame, span.last) > 0
     runs.push(Run { first: try Frame.of(span.first), last: try Frame.of(span.last) })
   }
 

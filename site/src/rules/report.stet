@@ -1,7 +1,9 @@
 // All that the page says about a shot, under the names of its boxes.
 import ./damage
 import ./frames { FrameSet, Run }
-import ./needs { Needs, Overreach, is_seen, most_frames, needs_are_exact }
+import ./needs {
+  Needs, Overreach, is_seen, is_within_limits, node_is_within_limits, most_frames, needs_are_exact,
+}
 import ./shortfall
 import ./shot { Box, BoxId, Shot, Socket }
 
@@ -28,6 +30,19 @@ pub data Report {
 pub type Outcome = listed(Report) | unlisted(reason: Text)
 
 pub fn assess(shot: Shot) -> Outcome {
+  claim never panics
+  claim terminates
+
+  // Every shot within the limits gets a list. For any other, the reason names a box that's past
+  // them.
+  claim (result is :listed(_)) == is_within_limits(shot.graph(), shot.delivered())
+  claim if result is :unlisted(reason) {
+    any node, box in shot.boxes {
+      reason.starts_with("{box.name} is asked for ")
+        and not node_is_within_limits(shot.graph(), shot.delivered(), node)
+    }
+  }
+
   // The report is about this shot's graph, and about the whole of its delivered range.
   claim if result is :listed(report) {
     report.shot == shot
@@ -36,7 +51,7 @@ pub fn assess(shot: Shot) -> Outcome {
       and are_all_listed(report.sources, shot, report.needs)
   }
 
-  needs = Needs.of(shot.graph(), FrameSet.of([shot.range()])) catch overreach {
+  needs = Needs.of(shot.graph(), shot.delivered()) catch overreach {
     return unlisted(shot, overreach)
   }
 

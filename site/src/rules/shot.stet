@@ -1,7 +1,7 @@
 // The document that people edit: named boxes, and the wires between them.
 import json { Json }
 import ./effects { Effect, Input }
-import ./frames { Run }
+import ./frames { FrameSet, Run }
 import ./graph { Graph, Node }
 
 pub const most_boxes = 80
@@ -67,8 +67,20 @@ pub fn Shot.find(self, id: BoxId) -> read Box? { @boxes[try @position_of(id)] }
 pub fn Shot.delivery(self) -> read Box { @boxes[@boxes.size - 1] }
 
 pub fn Shot.range(self) -> Run {
+  claim every box in @boxes {
+    if box.effect is :delivery(range) { result == range }
+  }
+
   :delivery(range) = @delivery().effect else panic("the last box is the delivery")
   range
+}
+
+pub fn Shot.delivered(self) -> FrameSet {
+  claim every frame: Int {
+    result.holds(frame) == (@range().first <= frame <= @range().last)
+  }
+
+  FrameSet.of([@range()])
 }
 
 // The graph has a node for each box, in the same order and with the same wires.
