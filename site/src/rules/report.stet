@@ -18,13 +18,18 @@ pub data Source {
 // An input that has no wire, though the box needs it to make `frames`.
 pub data LooseEnd { key socket: Socket, name: Text, frames: FrameSet }
 
-pub data Report {
-  shot: Shot,
-  needs: Needs,
-  sources: List<Source>,
-  loose_ends: List<LooseEnd>,
-  held_up: List<FrameSet>,  // For each box, the needed frames that can't be made yet.
+// Only this file can make a Report, so whichever one the page shows is true of its shot.
+pub type Report {
+  pub readonly shot: Shot,
+  pub readonly needs: Needs,
+  pub readonly sources: List<Source>,
+  pub readonly loose_ends: List<LooseEnd>,
+  pub readonly held_up: List<FrameSet>,  // For each box, the needed frames that can't be made yet.
 }
+  // It's about this shot's graph, and about the whole of its delivered range.
+  claim @needs.graph == @shot.graph()
+  claim every frame: Int { @needs.wanted.holds(frame) == @shot.range().has(frame) }
+  claim are_all_listed(@sources, @shot, @needs)
 
 // A shot that asks for too much has no report, since a part of an order would pass for all of it.
 pub type Outcome = listed(Report) | unlisted(reason: Text)
@@ -43,13 +48,7 @@ pub fn assess(shot: Shot) -> Outcome {
     }
   }
 
-  // The report is about this shot's graph, and about the whole of its delivered range.
-  claim if result is :listed(report) {
-    report.shot == shot
-      and report.needs.graph == shot.graph()
-      and (every frame: Int { report.needs.wanted.holds(frame) == shot.range().has(frame) })
-      and are_all_listed(report.sources, shot, report.needs)
-  }
+  claim if result is :listed(report) { report.shot == shot }
 
   needs = Needs.of(shot.graph(), shot.delivered()) catch overreach {
     return unlisted(shot, overreach)
@@ -155,9 +154,31 @@ fn unlisted(shot: Shot, overreach: Overreach) -> Outcome {
   :unlisted("{shot.boxes[node].name} is asked for {problem}, so no frames can be listed.")
 }
 
+// Whether a box's frame shows in any delivered frame.
+pub spec fn Report.sees(self, node: Int, frame: Int) -> Bool {
+  is_seen(@needs.graph, @needs.wanted, node, frame)
+}
+
+proof fn all_needs_are_exact(needs: Needs) {
+  claim every node, needed in needs.by_node {
+    every frame: Int {
+      needed.holds(frame) == is_seen(needs.graph, needs.wanted, node, frame)
+    }
+  } by {
+    needs_are_exact(needs, node, frame)
+  }
+}
+
 pub fn Report.missing_count(self) -> Int { @sources.sum(source => source.missing.count()) }
 
 pub fn Report.needed_from(self, id: BoxId) -> FrameSet {
+  claim every node, box in @shot.boxes {
+    if box.id == id {
+      every frame: Int { result.holds(frame) == @sees(node, frame) }
+    }
+  }
+
+  proof all_needs_are_exact(@needs)
   @needs.by_node[@shot.position_of(id) else return FrameSet.empty()]
 }
 
@@ -171,12 +192,45 @@ pub fn Report.blocked(self) -> FrameSet { @held_up_at(@shot.delivery().id) }
 // Some frames of one source, which are supposed to be damaged.
 pub data Damage { source: BoxId, frames: Run }
 
+// Whether a damaged frame is in the picture that a box makes for `frame`.
+pub spec fn Report.shows(self, harm: Damage, node: Int, frame: Int) -> Bool {
+  any from, box in @shot.boxes {
+    box.id == harm.source and any taken: Int {
+      harm.frames.first <= taken <= harm.frames.last
+        and @needs.graph.reaches(from, taken, node, frame)
+    }
+  }
+}
+
 // For each box, the needed frames that the damage would spoil.
 pub fn Report.spoiled_by(self, harm: Damage) -> Map<BoxId, FrameSet> {
+  claim never panics
+  claim every node, box in @shot.boxes {
+    result.get(box.id) is some(spoiled) and every frame: Int {
+      spoiled.holds(frame) == (@sees(node, frame) and @shows(harm, node, frame))
+    }
+  }
+
+  // The delivery's are every delivered frame that shows the damage, and no other.
+  claim result.get(@shot.delivery().id) is some(spoiled) and every frame: Int {
+    spoiled.holds(frame) == (@shot.range().has(frame) and @shows(harm, @shot.boxes.size - 1, frame))
+  }
+
+  proof all_needs_are_exact(@needs)
   var bad = List.filled(@shot.boxes.size, FrameSet.empty())
   if @shot.position_of(harm.source) is some(node) { bad[node] = FrameSet.of([harm.frames]) }
 
-  var by_box = Map<BoxId, FrameSet>()
-  for node, spoiled in damage.spoiled_by(@needs, bad) { by_box[@shot.boxes[node].id] = spoiled }
-  by_box
+  prove every node in 0..bad.size {
+    every frame: Int {
+      bad[node].holds(frame) == (@shot.boxes[node].id == harm.source and harm.frames.has(frame))
+    }
+  }
+
+  prove every node in 0..bad.size {
+    every frame: Int {
+      damage.is_tainted(@needs.graph, bad, node, frame) == @shows(harm, node, frame)
+    }
+  }
+
+  @shot.by_id(damage.spoiled_by(@needs, bad))
 }

@@ -64,6 +64,21 @@ pub fn Shot.position_of(self, id: BoxId) -> Size? { position_in(@boxes, id) }
 
 pub fn Shot.find(self, id: BoxId) -> read Box? { @boxes[try @position_of(id)] }
 
+// Takes a set for each box, in the boxes' order.
+pub fn Shot.by_id(self, sets: [FrameSet]) -> Map<BoxId, FrameSet> {
+  require sets.size == @boxes.size
+  claim every at, box in @boxes { result.get(box.id) == sets[at] }
+
+  var by_id = Map<BoxId, FrameSet>()
+  for at, box in @boxes {
+    invariant by_id.size <= at and every done in 0..at { by_id.get(@boxes[done].id) == sets[done] }
+
+    by_id[box.id] = sets[at]
+  }
+
+  by_id
+}
+
 pub fn Shot.delivery(self) -> read Box { @boxes[@boxes.size - 1] }
 
 pub fn Shot.range(self) -> Run {
