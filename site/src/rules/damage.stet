@@ -15,6 +15,33 @@ pub spec fn is_tainted(graph: Graph, bad: [FrameSet], node: Int, frame: Int) -> 
   }
 }
 
+pub spec fn is_fed_by_tainted(graph: Graph, bad: [FrameSet], node: Int, frame: Int) -> Bool {
+  any previous in 0..node {
+    any made: Int {
+      is_tainted(graph, bad, previous, made) and graph.feeds(previous, made, node, frame)
+    }
+  }
+}
+
+pub proof fn taint_is_own_or_fed(graph: Graph, bad: [FrameSet], node: Size, frame: Int) {
+  require node < bad.size
+  claim is_tainted(graph, bad, node, frame)
+    == (bad[node].holds(frame) or is_fed_by_tainted(graph, bad, node, frame))
+
+  prove graph.reaches(node, frame, node, frame)
+
+  if not bad[node].holds(frame) { taint_comes_by_a_wire(graph, bad, node, frame) }
+  prove every last in 0..node {
+    every made: Int {
+      if graph.feeds(last, made, node, frame) and is_tainted(graph, bad, last, made) {
+        is_tainted(graph, bad, node, frame)
+      }
+    }
+  } by {
+    taint_follows_a_wire(graph, bad, last, made, node, frame)
+  }
+}
+
 // `bad` has each node's own bad frames. The result has each node's needed frames that show one.
 pub fn spoiled_by(needs: Needs, bad: [FrameSet]) -> List<FrameSet> {
   require bad.size == needs.by_node.size

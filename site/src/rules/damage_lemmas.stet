@@ -52,14 +52,6 @@ proof fn a_wire_extends_a_chain(
   }
 }
 
-spec fn is_fed_by_tainted(graph: Graph, bad: [FrameSet], node: Int, frame: Int) -> Bool {
-  any previous in 0..node {
-    any made: Int {
-      is_tainted(graph, bad, previous, made) and graph.feeds(previous, made, node, frame)
-    }
-  }
-}
-
 proof fn taint_comes_by_a_wire(graph: Graph, bad: [FrameSet], node: Size, frame: Int) {
   require node < bad.size and not bad[node].holds(frame)
   claim if is_tainted(graph, bad, node, frame) { is_fed_by_tainted(graph, bad, node, frame) }
@@ -103,15 +95,10 @@ proof fn spoils_through_needs(needs: Needs, bad: [FrameSet], earlier: [FrameSet]
     == (bad[earlier.size].holds(frame) or is_fed(needs.graph, earlier, frame))
 
   (graph, node) = (needs.graph, earlier.size)
-  if not bad[node].holds(frame) { taint_comes_by_a_wire(graph, bad, node, frame) }
+  taint_is_own_or_fed(graph, bad, node, frame)
   prove every last in 0..node {
     every made: Int {
-      if graph.feeds(last, made, node, frame) {
-        needs.by_node[last].holds(made)
-          and (not is_tainted(graph, bad, last, made) or is_tainted(graph, bad, node, frame))
-      }
+      if graph.feeds(last, made, node, frame) { needs.by_node[last].holds(made) }
     }
-  } by {
-    taint_follows_a_wire(graph, bad, last, made, node, frame)
   }
 }

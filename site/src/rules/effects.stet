@@ -99,6 +99,15 @@ pub fn Effect.asks(self, input: Input, frame: Frame) -> Span? {
   }
 }
 
+// Whether any frame of the input is in the picture for `frame`.
+pub fn Effect.uses(self, input: Input, frame: Frame) -> Bool {
+  claim result == any taken: Int { @weight(input, frame, taken) > 0 }
+
+  span = @asks(input, frame) else return false
+  prove @weight(input, frame, span.first) > 0
+  true
+}
+
 // The frame that a retimed frame lands on, or the two that it falls between.
 fn frames_around(speed: Speed, pivot: Frame, frame: Frame) -> Span {
   elapsed = (Int(frame) - pivot) * speed.frames_in

@@ -40,3 +40,19 @@ pub spec fn Graph.reaches(self, from: Int, taken: Int, to: Int, frame: Int) -> B
     }
   }
 }
+
+// Whether a node could render `frame` today. A source has to have it on hand, and any other node
+// has to be wired to a node that can render each frame with some weight in it.
+pub spec fn Graph.can_make(self, node: Int, frame: Int) -> Bool {
+  require 0 <= node < @nodes.size
+  decreases node
+
+  if @nodes[node].effect is :source(on_hand) { return on_hand.holds(frame) }
+  every input: Input {
+    every taken: Int {
+      if @nodes[node].effect.weight(input, frame, taken) > 0 {
+        @nodes[node].feeder(input) is some(from) and @can_make(from, taken)
+      }
+    }
+  }
+}

@@ -113,6 +113,16 @@ pub proof fn needs_are_exact(needs: Needs, node: Size, taken: Int) {
   settled_needs_are_exact(needs.graph, needs.wanted, needs.by_node, node, taken)
 }
 
+pub proof fn all_needs_are_exact(needs: Needs) {
+  claim every node, needed in needs.by_node {
+    every frame: Int {
+      needed.holds(frame) == is_seen(needs.graph, needs.wanted, node, frame)
+    }
+  } by {
+    needs_are_exact(needs, node, frame)
+  }
+}
+
 fn requests_to(graph: Graph, wanted: FrameSet, by_node: [FrameSet], node: Size) -> FrameSet
     fails Overreach {
   require node < by_node.size and by_node.size == graph.nodes.size

@@ -2,7 +2,8 @@
 import ./damage
 import ./frames { FrameSet, Run }
 import ./needs {
-  Needs, Overreach, is_seen, is_within_limits, node_is_within_limits, most_frames, needs_are_exact,
+  Needs, Overreach, all_needs_are_exact, is_seen, is_within_limits, node_is_within_limits,
+  most_frames, needs_are_exact,
 }
 import ./shortfall
 import ./shot { Box, BoxId, Shot, Socket }
@@ -30,6 +31,7 @@ pub type Report {
   claim @needs.graph == @shot.graph()
   claim every frame: Int { @needs.wanted.holds(frame) == @shot.range().has(frame) }
   claim are_all_listed(@sources, @shot, @needs)
+  claim shortfall.are_held_up(@held_up, @needs)
 
 // A shot that asks for too much has no report, since a part of an order would pass for all of it.
 pub type Outcome = listed(Report) | unlisted(reason: Text)
@@ -54,12 +56,11 @@ pub fn assess(shot: Shot) -> Outcome {
     return unlisted(shot, overreach)
   }
 
-  lacking = List.filled_by(shot.boxes.size, node => shortfall.lacking(needs, node))
   :listed(Report {
     shot,
     sources: sources_in(shot, needs),
     loose_ends: loose_ends_in(shot, needs),
-    held_up: damage.spoiled_by(needs, lacking),
+    held_up: shortfall.held_up(needs),
     needs,
   })
 }
@@ -159,16 +160,6 @@ pub spec fn Report.sees(self, node: Int, frame: Int) -> Bool {
   is_seen(@needs.graph, @needs.wanted, node, frame)
 }
 
-proof fn all_needs_are_exact(needs: Needs) {
-  claim every node, needed in needs.by_node {
-    every frame: Int {
-      needed.holds(frame) == is_seen(needs.graph, needs.wanted, node, frame)
-    }
-  } by {
-    needs_are_exact(needs, node, frame)
-  }
-}
-
 pub fn Report.missing_count(self) -> Int { @sources.sum(source => source.missing.count()) }
 
 pub fn Report.needed_from(self, id: BoxId) -> FrameSet {
@@ -183,11 +174,28 @@ pub fn Report.needed_from(self, id: BoxId) -> FrameSet {
 }
 
 pub fn Report.held_up_at(self, id: BoxId) -> FrameSet {
+  claim every node, box in @shot.boxes {
+    if box.id == id {
+      every frame: Int {
+        result.holds(frame) == (@sees(node, frame) and not @needs.graph.can_make(node, frame))
+      }
+    }
+  }
+
+  proof all_needs_are_exact(@needs)
   @held_up[@shot.position_of(id) else return FrameSet.empty()]
 }
 
 // The delivered frames that can't be made yet.
-pub fn Report.blocked(self) -> FrameSet { @held_up_at(@shot.delivery().id) }
+pub fn Report.blocked(self) -> FrameSet {
+  claim every frame: Int { result.holds(frame) == @is_blocked(frame) }
+
+  @held_up_at(@shot.delivery().id)
+}
+
+pub spec fn Report.is_blocked(self, frame: Int) -> Bool {
+  @shot.range().has(frame) and not @needs.graph.can_make(@needs.graph.output(), frame)
+}
 
 // Some frames of one source, which are supposed to be damaged.
 pub data Damage { source: BoxId, frames: Run }

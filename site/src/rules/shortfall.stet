@@ -1,8 +1,11 @@
 // Compares the frames that are needed with those on hand.
+import ./damage { is_tainted }
 import ./effects { Input }
 import ./frames { FrameSet }
 import ./graph { Graph }
-import ./needs { Needs, is_seen, needs_are_exact }
+import ./needs { Needs, is_seen, all_needs_are_exact, needs_are_exact }
+
+part shortfall_lemmas
 
 // Whether this is a source's frame, and one that isn't on hand.
 pub spec fn is_absent(graph: Graph, node: Int, frame: Int) -> Bool {
@@ -39,15 +42,68 @@ pub proof fn the_order_is_enough(needs: Needs, node: Size, taken: Int, delivered
   }
 }
 
+// Whether this input has no wire, though it has some weight in the node's `frame`.
+pub spec fn is_cut_off(graph: Graph, node: Int, input: Input, frame: Int) -> Bool {
+  0 <= node < graph.nodes.size
+    and graph.nodes[node].feeder(input) is none
+    and any taken: Int { graph.nodes[node].effect.weight(input, frame, taken) > 0 }
+}
+
 // The needed frames that a node can't make, because they'd come through an input that has no wire.
 pub fn stranded(needs: Needs, node: Size, input: Input) -> FrameSet {
+  require node < needs.by_node.size
+  claim every frame: Int {
+    result.holds(frame)
+      == (needs.by_node[node].holds(frame) and is_cut_off(needs.graph, node, input, frame))
+  }
+
   box = needs.graph.nodes[node]
   if not box.effect.takes(input) or box.feeder(input) is not none { return FrameSet.empty() }
   needed = needs.by_node[node].frames()
-  FrameSet.of_frames(needed.filter(frame => box.effect.asks(input, frame) is not none))
+  FrameSet.of_frames(needed.filter(frame => box.effect.uses(input, frame)))
+}
+
+// For each node, the needed frames that can't be made yet.
+pub fn held_up(needs: Needs) -> List<FrameSet> {
+  claim are_held_up(result, needs)
+
+  lacks = List.filled_by(needs.by_node.size, node => lacking(needs, node))
+  prove every node in 0..lacks.size {
+    every frame: Int {
+      if needs.by_node[node].holds(frame) {
+        is_tainted(needs.graph, lacks, node, frame) == not needs.graph.can_make(node, frame)
+      }
+    }
+  } by {
+    a_lack_holds_up_what_shows_it(needs, lacks, node, frame)
+  }
+
+  damage.spoiled_by(needs, lacks)
+}
+
+pub spec fn are_held_up(sets: [FrameSet], needs: Needs) -> Bool {
+  sets.size == needs.by_node.size and every node in 0..sets.size {
+    every frame: Int {
+      sets[node].holds(frame)
+        == (needs.by_node[node].holds(frame) and not needs.graph.can_make(node, frame))
+    }
+  }
+}
+
+pub spec fn is_lacking(needs: Needs, node: Int, frame: Int) -> Bool {
+  require 0 <= node < needs.by_node.size
+
+  needs.by_node[node].holds(frame)
+    and (is_absent(needs.graph, node, frame)
+      or is_cut_off(needs.graph, node, :a, frame)
+      or is_cut_off(needs.graph, node, :b, frame))
 }
 
 // The needed frames that a node can't make through a lack of its own, and not an earlier node's.
-pub fn lacking(needs: Needs, node: Size) -> FrameSet {
+fn lacking(needs: Needs, node: Size) -> FrameSet {
+  require node < needs.by_node.size
+  claim every frame: Int { result.holds(frame) == is_lacking(needs, node, frame) }
+
+  proof all_needs_are_exact(needs)
   to_order(needs, node).plus(stranded(needs, node, :a)).plus(stranded(needs, node, :b))
 }

@@ -1,0 +1,26 @@
+// Held-up frames are found by spreading each lack as if it were damage. These lemmas show that this
+// finds just the frames that can't be made.
+part of shortfall
+
+proof fn a_lack_holds_up_what_shows_it(needs: Needs, lacks: [FrameSet], node: Size, frame: Int) {
+  require node < lacks.size == needs.by_node.size and needs.by_node[node].holds(frame)
+  require every at in 0..lacks.size {
+    every own: Int { lacks[at].holds(own) == is_lacking(needs, at, own) }
+  }
+
+  decreases node
+  claim is_tainted(needs.graph, lacks, node, frame) == not needs.graph.can_make(node, frame)
+
+  graph = needs.graph
+  damage.taint_is_own_or_fed(graph, lacks, node, frame)
+  prove every from in 0..node {
+    every taken: Int {
+      if graph.feeds(from, taken, node, frame) {
+        is_tainted(graph, lacks, from, taken) == not graph.can_make(from, taken)
+      }
+    }
+  } by {
+    prove needs.by_node[from].holds(taken)
+    a_lack_holds_up_what_shows_it(needs, lacks, from, taken)
+  }
+}
