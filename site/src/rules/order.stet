@@ -1,8 +1,9 @@
 // The order as it leaves the page, in a message or a spreadsheet.
 import csv
 import ./frames { FrameSet }
+import ./loose_ends { LooseEnd }
 import ./notation
-import ./report { LooseEnd, Report }
+import ./report { Report }
 
 pub fn as_message(report: Report) -> Text {
   var lines: List<Text> = [

@@ -1,12 +1,13 @@
 // All that the page says about a shot, under the names of its boxes.
 import ./damage
 import ./frames { FrameSet, Run }
+import ./loose_ends { LooseEnd, are_all_reported, loose_ends_in }
 import ./needs {
   Needs, Overreach, all_needs_are_exact, is_seen, is_within_limits, node_is_within_limits,
   most_frames, needs_are_exact,
 }
 import ./shortfall
-import ./shot { Box, BoxId, Shot, Socket }
+import ./shot { Box, BoxId, Shot }
 
 pub data Source {
   key id: BoxId,
@@ -15,9 +16,6 @@ pub data Source {
   on_hand: FrameSet,
   missing: FrameSet,
 }
-
-// An input that has no wire, though the box needs it to make `frames`.
-pub data LooseEnd { key socket: Socket, name: Text, frames: FrameSet }
 
 // Only this file can make a Report, so whichever one the page shows is true of its shot.
 pub type Report {
@@ -31,6 +29,10 @@ pub type Report {
   claim @needs.graph == @shot.graph()
   claim every frame: Int { @needs.wanted.holds(frame) == @shot.range().has(frame) }
   claim are_all_listed(@sources, @shot, @needs)
+  claim every later in 0..@sources.size {
+    every earlier in 0..later { @sources[earlier].id < @sources[later].id }
+  }
+  claim are_all_reported(@loose_ends, @shot, @needs)
   claim shortfall.are_held_up(@held_up, @needs)
 
 // A shot that asks for too much has no report, since a part of an order would pass for all of it.
@@ -92,6 +94,9 @@ fn sources_in(shot: Shot, needs: Needs) -> List<Source> {
   proved require needs.graph.nodes.size == shot.boxes.size
   proved require every node, box in shot.boxes { needs.graph.nodes[node].effect == box.effect }
   claim are_all_listed(result, shot, needs)
+  claim every later in 0..result.size {
+    every earlier in 0..later { result[earlier].id < result[later].id }
+  }
 
   var sources = List<Source>()
   for node, box in shot.boxes {
@@ -104,6 +109,8 @@ fn sources_in(shot: Shot, needs: Needs) -> List<Source> {
     invariant every source in sources {
       any done in 0..node { is_line_for(source, shot.boxes[done], needs, done) }
     }
+
+    invariant sources.all_distinct(source => source.id)
 
     sources.push(line_for(box, needs, node) else continue)
   }
@@ -133,19 +140,6 @@ fn line_for(box: Box, needs: Needs, node: Size) -> Source? {
   }
 }
 
-fn loose_ends_in(shot: Shot, needs: Needs) -> List<LooseEnd> {
-  var ends = List<LooseEnd>()
-  for node, box in shot.boxes {
-    for input in box.effect.inputs() {
-      frames = shortfall.stranded(needs, node, input)
-      if frames.is_empty() { continue }
-      ends.push(LooseEnd { socket: Socket { box: box.id, input }, name: box.name, frames })
-    }
-  }
-
-  ends
-}
-
 fn unlisted(shot: Shot, overreach: Overreach) -> Outcome {
   (node, problem) = match overreach {
     :too_many(node) => (node, "more than {most_frames.with_commas()} frames")
@@ -160,7 +154,12 @@ pub spec fn Report.sees(self, node: Int, frame: Int) -> Bool {
   is_seen(@needs.graph, @needs.wanted, node, frame)
 }
 
-pub fn Report.missing_count(self) -> Int { @sources.sum(source => source.missing.count()) }
+pub fn Report.missing_count(self) -> Int {
+  claim result == @sources.sum(source => source.missing.tally())
+  claim result >= 0 and (result == 0) == every source in @sources { source.missing.is_empty() }
+
+  @sources.sum(source => source.missing.count())
+}
 
 pub fn Report.needed_from(self, id: BoxId) -> FrameSet {
   claim every node, box in @shot.boxes {

@@ -1,7 +1,7 @@
 // The answers here were worked out by hand.
 import ./examples { Example }
 import ./notation { write }
-import ./shot { Box }
+import ./shot { Socket }
 import ./wiring
 
 fn report_of(shot: Shot) -> Report {

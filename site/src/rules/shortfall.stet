@@ -42,19 +42,21 @@ pub proof fn the_order_is_enough(needs: Needs, node: Size, taken: Int, delivered
   }
 }
 
-// Whether this input has no wire, though it has some weight in the node's `frame`.
-pub spec fn is_cut_off(graph: Graph, node: Int, input: Input, frame: Int) -> Bool {
-  0 <= node < graph.nodes.size
-    and graph.nodes[node].feeder(input) is none
-    and any taken: Int { graph.nodes[node].effect.weight(input, frame, taken) > 0 }
+// Whether a frame is needed, and gives some weight to an input that has no wire.
+pub spec fn is_stranded(needs: Needs, node: Int, input: Input, frame: Int) -> Bool {
+  0 <= node < needs.by_node.size
+    and needs.by_node[node].holds(frame)
+    and needs.graph.nodes[node].feeder(input) is none
+    and any taken: Int {
+      needs.graph.nodes[node].effect.weight(input, frame, taken) > 0
+    }
 }
 
 // The needed frames that a node can't make, because they'd come through an input that has no wire.
 pub fn stranded(needs: Needs, node: Size, input: Input) -> FrameSet {
   require node < needs.by_node.size
   claim every frame: Int {
-    result.holds(frame)
-      == (needs.by_node[node].holds(frame) and is_cut_off(needs.graph, node, input, frame))
+    result.holds(frame) == is_stranded(needs, node, input, frame)
   }
 
   box = needs.graph.nodes[node]
@@ -95,8 +97,8 @@ pub spec fn is_lacking(needs: Needs, node: Int, frame: Int) -> Bool {
 
   needs.by_node[node].holds(frame)
     and (is_absent(needs.graph, node, frame)
-      or is_cut_off(needs.graph, node, :a, frame)
-      or is_cut_off(needs.graph, node, :b, frame))
+      or is_stranded(needs, node, :a, frame)
+      or is_stranded(needs, node, :b, frame))
 }
 
 // The needed frames that a node can't make through a lack of its own, and not an earlier node's.
