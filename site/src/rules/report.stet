@@ -28,7 +28,7 @@ pub type Report {
   // It's about this shot's graph, and about the whole of its delivered range.
   claim @needs.graph == @shot.graph()
   claim every frame: Int { @needs.wanted.holds(frame) == @shot.range().has(frame) }
-  claim are_all_listed(@sources, @shot, @needs)
+  claim are_all_listed(@sources, @shot, @needs) and @sources.size <= @shot.boxes.size
   claim every later in 0..@sources.size {
     every earlier in 0..later { @sources[earlier].id < @sources[later].id }
   }
@@ -93,7 +93,7 @@ spec fn is_line_for(source: Source, box: Box, needs: Needs, node: Int) -> Bool {
 fn sources_in(shot: Shot, needs: Needs) -> List<Source> {
   proved require needs.graph.nodes.size == shot.boxes.size
   proved require every node, box in shot.boxes { needs.graph.nodes[node].effect == box.effect }
-  claim are_all_listed(result, shot, needs)
+  claim are_all_listed(result, shot, needs) and result.size <= shot.boxes.size
   claim every later in 0..result.size {
     every earlier in 0..later { result[earlier].id < result[later].id }
   }
@@ -110,7 +110,7 @@ fn sources_in(shot: Shot, needs: Needs) -> List<Source> {
       any done in 0..node { is_line_for(source, shot.boxes[done], needs, done) }
     }
 
-    invariant sources.all_distinct(source => source.id)
+    invariant sources.size <= node and sources.all_distinct(source => source.id)
 
     sources.push(line_for(box, needs, node) else continue)
   }

@@ -109,3 +109,37 @@ fn lacking(needs: Needs, node: Size) -> FrameSet {
   proof all_needs_are_exact(needs)
   to_order(needs, node).plus(stranded(needs, node, :a)).plus(stranded(needs, node, :b))
 }
+
+pub spec fn lacks_nothing(needs: Needs) -> Bool {
+  every node in 0..needs.by_node.size {
+    every frame: Int { not is_lacking(needs, node, frame) }
+  }
+}
+
+pub proof fn all_can_be_made_unless_one_is_lacking(needs: Needs) {
+  claim lacks_nothing(needs) == every frame: Int {
+    if needs.wanted.holds(frame) { needs.graph.can_make(needs.graph.output(), frame) }
+  }
+
+  (graph, output) = (needs.graph, needs.graph.output())
+  if lacks_nothing(needs) {
+    prove every frame: Int {
+      if needs.wanted.holds(frame) { graph.can_make(output, frame) }
+    } by {
+      with_no_lack_a_needed_frame_can_be_made(needs, output, frame)
+    }
+  } else {
+    prove every node in 0..needs.by_node.size {
+      every taken: Int {
+        if is_lacking(needs, node, taken) {
+          any frame: Int {
+            needs.wanted.holds(frame) and not graph.can_make(output, frame)
+          }
+        }
+      }
+    } by {
+      prove not graph.can_make(node, taken)
+      an_unmade_frame_blocks_a_wanted_one(needs, node, taken)
+    }
+  }
+}

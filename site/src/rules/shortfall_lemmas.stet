@@ -24,3 +24,41 @@ proof fn a_lack_holds_up_what_shows_it(needs: Needs, lacks: [FrameSet], node: Si
     a_lack_holds_up_what_shows_it(needs, lacks, from, taken)
   }
 }
+
+proof fn with_no_lack_a_needed_frame_can_be_made(needs: Needs, node: Size, frame: Int) {
+  require lacks_nothing(needs) and node < needs.by_node.size and needs.by_node[node].holds(frame)
+  decreases node
+  claim needs.graph.can_make(node, frame)
+
+  prove not is_lacking(needs, node, frame)
+  prove every from in 0..node {
+    every taken: Int {
+      if needs.graph.feeds(from, taken, node, frame) { needs.graph.can_make(from, taken) }
+    }
+  } by {
+    prove needs.by_node[from].holds(taken)
+    with_no_lack_a_needed_frame_can_be_made(needs, from, taken)
+  }
+}
+
+proof fn an_unmade_frame_blocks_a_wanted_one(needs: Needs, node: Size, taken: Int) {
+  require node < needs.by_node.size
+    and needs.by_node[node].holds(taken)
+    and not needs.graph.can_make(node, taken)
+  decreases needs.by_node.size - node
+  claim any frame: Int {
+    needs.wanted.holds(frame) and not needs.graph.can_make(needs.graph.output(), frame)
+  }
+
+  prove every next in node + 1..needs.by_node.size {
+    every made: Int {
+      if needs.by_node[next].holds(made) and needs.graph.feeds(node, taken, next, made) {
+        any frame: Int {
+          needs.wanted.holds(frame) and not needs.graph.can_make(needs.graph.output(), frame)
+        }
+      }
+    }
+  } by {
+    an_unmade_frame_blocks_a_wanted_one(needs, next, made)
+  }
+}

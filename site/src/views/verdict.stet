@@ -2,6 +2,7 @@
 import icons { Icon }
 import ../rules/notation
 import ../rules/order
+import ../rules/readiness { readiness_of }
 import ../rules/report { Report }
 import ../state/session
 import ./marks { FrameList }
@@ -16,19 +17,19 @@ pub view Verdict() {
 }
 
 view Findings(report: Report) {
-  missing = report.missing_count()
   total = report.shot.range().count()
 
-  if report.loose_ends.first() is some(end) {
-    <Line tone="bad" headline="A wire is missing">{order.describe(end)}</Line>
-  } else if missing == 0 {
-    <Line tone="good" headline="Every needed frame is on hand">
+  match readiness_of(report) {
+    :unwired(end) => <Line tone="bad" headline="A wire is missing">{order.describe(end)}</Line>
+    :ready => <Line tone="good" headline="Every needed frame is on hand">
       "The delivery's {total.with_noun("frame", "frames")} can be made now."
     </Line>
-  } else {
-    <Line tone="short" headline="{missing.with_noun("frame", "frames")} to order">
-      "That holds up {report.blocked().count().with_commas()} of {total.with_noun("delivered frame", "delivered frames")}: "
-      <FrameList class="blocked" text={notation.write_briefly(report.blocked(), 6)}/>
+    :short(to_order, blocked) => <Line
+      tone="short"
+      headline="{to_order.with_noun("frame", "frames")} to order"
+    >
+      "That holds up {blocked.count().with_commas()} of {total.with_noun("delivered frame", "delivered frames")}: "
+      <FrameList class="blocked" text={notation.write_briefly(blocked, 6)}/>
     </Line>
   }
 }
