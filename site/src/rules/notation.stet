@@ -1,5 +1,8 @@
 // Frame lists as render farms write them, such as "1001-1040, 1043, 1050-1060x2".
-import ./frames { Frame, FrameSet, Run }
+import ./frames { Frame, FrameSet, Run, covers }
+import ./spelling { Series, ends_in, names, pieces_in, series_in, spells, unspaced }
+
+part notation_lemmas
 
 // A shorter series is easier to read when it's written out.
 const shortest_series = 4
@@ -10,42 +13,126 @@ const most_runs = 100_000
 pub type ListError = unreadable(piece: Text) | too_long
 
 pub fn write_run(run: Run) -> Text {
+  claim ends_in(result) == some((Int(run.first), Int(run.last)))
+  claim is_range_text(result)
+
+  proof a_range_reads_back(run.first, run.last)
   if run.first == run.last { "{run.first}" } else { "{run.first}-{run.last}" }
 }
 
-pub fn write(set: FrameSet) -> Text { pieces(set, set.runs.size).join(", ") }
+pub fn write(set: FrameSet) -> Text {
+  claim spells(result, set)
+  claim not result.has('\n')
+
+  joined(pieces(set, set.runs.size))
+}
 
 // For a label with little room.
 pub fn write_briefly(set: FrameSet, most_pieces: Size) -> Text {
+  // A part of a list never passes for all of it.
+  claim spells(result, set) or result.ends_with(", …")
+  claim not result.has('\n')
+
   all = pieces(set, most_pieces + 1)
-  if all.size <= most_pieces { return all.join(", ") }
-  "{all[..most_pieces].join(", ")}, …"
+  if all.size <= most_pieces { return joined(all) }
+  "{joined(all[..most_pieces])}, …"
 }
 
-fn pieces(set: FrameSet, most: Int) -> List<Text> {
-  var written = List<Text>(), rest = set.runs[..]
-  while not rest.is_empty() and written.size < most {
-    size = series_size(rest)
-    if size >= shortest_series {
-      written.push("{rest[0].first}-{rest[size - 1].first}x{rest[1].first - rest[0].first}")
-      rest = rest[size..]
-    } else {
-      written.push(write_run(rest[0]))
-      rest = rest[1..]
+type Step = Int where it >= 1
+
+// Every `step`th frame of a run.
+data Piece { run: Run, step: Step }
+
+spec fn Piece.holds(self, frame: Int) -> Bool {
+  @run.has(frame) and (frame - @run.first) % @step == 0
+}
+
+fn Piece.text(self) -> Text {
+  claim series_in(result) == some(Series { first: @run.first, last: @run.last, step: @step })
+  claim is_piece_text(result)
+
+  range = write_run(@run)
+  proof a_step_reads_back(range, @step)
+  if @step == 1 { range } else { "{range}x{@step}" }
+}
+
+fn joined(pieces: [Piece]) -> Text {
+  claim every text in pieces_in(result) { series_in(text) is not none }
+  claim every frame: Int {
+    (any text in pieces_in(result) { names(text, frame) })
+      == any piece in pieces { piece.holds(frame) }
+  }
+
+  claim not result.has('\n')
+
+  texts = pieces.map(piece => piece.text())
+  proof joined_pieces_read_back(texts)
+  texts.join(", ")
+}
+
+// The set's first pieces, up to `most` of them.
+fn pieces(set: FrameSet, most: Int) -> List<Piece> {
+  claim if result.size < most or most >= set.runs.size {
+    every frame: Int {
+      set.holds(frame) == any piece in result { piece.holds(frame) }
     }
   }
 
-  written
+  var found = List<Piece>(), done: Size = 0
+  while done < set.runs.size and found.size < most {
+    invariant found.size <= done <= set.runs.size
+    invariant every frame: Int {
+      covers(set.runs[..done], frame) == any piece in found { piece.holds(frame) }
+    }
+
+    (piece, size) = first_piece(set.runs[done..])
+    found.push(piece)
+    done += size
+  }
+
+  found
+}
+
+// The piece that the runs start with, and how many of them it stands for.
+fn first_piece(runs: [Run]) -> (Piece, Size) {
+  require not runs.is_empty()
+  proved require runs.size < 2 or runs[0].last < runs[1].first
+  claim 1 <= result.1 <= runs.size
+  claim every frame: Int { result.0.holds(frame) == covers(runs[..result.1], frame) }
+
+  size = series_size(runs)
+  if size < shortest_series { return (Piece { run: runs[0], step: 1 }, 1) }
+  step = runs[1].first - runs[0].first
+  proof evenly_spaced_frames_are_a_series(runs[..size], step)
+  (Piece { run: Run { first: runs[0].first, last: runs[size - 1].first }, step }, size)
 }
 
 // How many of the first runs are single frames that are evenly spaced.
 fn series_size(runs: [Run]) -> Size {
+  claim result <= runs.size
+  claim if result >= 2 {
+    are_evenly_spaced(runs[..result], runs[1].first - runs[0].first)
+  }
+
   for at, run in runs {
     if run.count() > 1 { return at }
     if at >= 2 and run.first - runs[at - 1].first != runs[1].first - runs[0].first { return at }
   }
 
   runs.size
+}
+
+spec fn are_evenly_spaced(runs: [Run], step: Int) -> Bool {
+  (every run in runs { run.first == run.last })
+    and every at in 1..runs.size { runs[at].first == runs[at - 1].first + step }
+}
+
+pub spec fn is_range_text(text: [u8]) -> Bool {
+  text.size > 0 and every byte in text { byte is '0'..='9' | '-' }
+}
+
+spec fn is_piece_text(text: [u8]) -> Bool {
+  text.size > 0 and every byte in text { byte is '0'..='9' | '-' | 'x' }
 }
 
 pub fn read(text: Str) -> FrameSet {

@@ -1,0 +1,53 @@
+// What a written list of frames means to whoever receives it. This is for claims alone, and shares
+// no code with the reader and the writer in notation.stet.
+import ./frames { FrameSet }
+
+// Every `step`th frame from `first`, as far as `last`.
+pub spec data Series { first: Int, last: Int, step: Int }
+
+// A piece is "7", "1-40" or "50-60x2". A dash at the start of a number is a minus sign.
+pub spec fn series_in(piece: [u8]) -> Series? {
+  (range, step_text) = piece.cut('x')
+  (first, last) = try ends_in(range)
+  step = if step_text is some(text) { try parsed_int(text) } else { 1 }
+  if first <= last and step >= 1 { Series { first, last, step } } else { none }
+}
+
+pub spec fn ends_in(range: [u8]) -> (Int, Int)? {
+  if range.size == 0 { return none }
+  (first_text, last_text) = range[1..].cut('-')
+  first = try parsed_int(range[..1] + first_text)
+  if last_text is some(text) { (first, try parsed_int(text)) } else { (first, first) }
+}
+
+pub spec fn names(piece: [u8], frame: Int) -> Bool {
+  series_in(piece) is some(series)
+    and series.step > 0
+    and series.first <= frame <= series.last
+    and (frame - series.first) % series.step == 0
+}
+
+// The pieces are between commas, each of which may have a space after it.
+pub spec fn pieces_in(list: [u8]) -> [[u8]] {
+  if list.size == 0 { [] } else { list.parts(',').map(part => unspaced(part)) }
+}
+
+pub spec fn unspaced(part: [u8]) -> [u8] {
+  if part.size > 0 and part[0] == ' ' { part[1..] } else { part }
+}
+
+// Whether every piece makes sense, and together they name each frame of the set, and no other.
+pub spec fn spells(list: [u8], set: FrameSet) -> Bool {
+  (every piece in pieces_in(list) { series_in(piece) is not none }) and every frame: Int {
+    set.holds(frame) == any piece in pieces_in(list) { names(piece, frame) }
+  }
+}
+
+// These were worked out by hand, so that the meaning above isn't taken on trust.
+pub proof fn pieces_mean_what_they_should(frame: Int) {
+  claim names("7", frame) == (frame == 7)
+  claim names("1-40", frame) == (1 <= frame <= 40)
+  claim names("-8--2", frame) == (-8 <= frame <= -2)
+  claim names("1-9x3", frame) == (frame is 1 | 4 | 7)
+  claim series_in("9-5") is none and series_in("1-") is none and series_in("1-9x0") is none
+}
