@@ -1,6 +1,4 @@
-// The order as it leaves the page, in a message or a spreadsheet.
-import csv
-import ./frames { FrameSet }
+// The order as it leaves the page, in a message.
 import ./loose_ends { LooseEnd }
 import ./notation
 import ./report { Report, Source }
@@ -64,26 +62,6 @@ proof fn joined_lines_read_back(lines: [[u8]]) {
   (earlier, last) = (lines[..lines.size - 1], lines[lines.size - 1])
   parts_join(earlier.join("\n"), '\n', last)
   if earlier.size > 0 { joined_lines_read_back(earlier) }
-}
-
-pub fn as_csv(report: Report) -> Text {
-  var out = csv.Writer.for_people(',')
-  out.write_row(["Source", "Needed", "On hand", "To order", "Frames to order"])
-  for source in report.sources {
-    lists = [source.needed, source.on_hand, source.missing].map(set => for_cell(set))
-    out.write_row([source.name] + lists + ["{source.missing.count()}"])
-  }
-
-  for end in report.loose_ends {
-    out.write_row(["Incomplete: {describe(end)}", "", "", "", ""])
-  }
-
-  out.take_text()
-}
-
-// Without a word in front, a spreadsheet would take "1-12" for a date.
-fn for_cell(set: FrameSet) -> Text {
-  if set.is_empty() { "" } else { "frames {notation.write(set)}" }
 }
 
 pub fn describe(end: LooseEnd) -> Text {

@@ -1,6 +1,8 @@
+import csv
 import json
 import ./examples { Example }
 import ./report
+import ./sheet
 import ./shot { Box, BoxId, Name, Shot, Socket }
 import ./wiring
 
@@ -13,7 +15,7 @@ test "an order says so if a missing wire may hide more frames" {
     "Dust element: 1021-1025 (5 frames)",
     warning,
   ]
-  expect csv.rows(as_csv(found), ',')[3][0] == warning
+  expect csv.rows(sheet.as_csv(found), ',')[3][0] == warning
 }
 
 fn renamed(shot: Shot, id: BoxId, name: Name) -> Shot {

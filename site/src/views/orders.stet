@@ -8,6 +8,7 @@ import ../rules/frames { FrameSet }
 import ../rules/notation
 import ../rules/order
 import ../rules/report { Report, Source }
+import ../rules/sheet
 import ./marks { FrameList }
 
 // The copy and the download have every piece, however many there are.
@@ -57,7 +58,7 @@ pub view Orders(report: Report) {
       <h2>"Order list"</h2>
       <button
         class="small ghost end"
-        on.click={Files.download(File([order.as_csv(report)], "{report.shot.name} order.csv"))}
+        on.click={Files.download(File([sheet.as_csv(report)], "{report.shot.name} order.csv"))}
       >
         <Icon name={icons.download}/>"Download CSV"
       </button>
