@@ -2,6 +2,7 @@
 import widgets/dialog
 import widgets/toasts
 import widgets/tooltips
+import ./rules/order
 import ./state/commands
 import ./state/editing
 import ./state/playhead
@@ -14,6 +15,11 @@ import ./views/timeline { Timeline }
 import ./views/toolbar { Toolbar }
 import ./views/verdict { Verdict }
 import ./views/viewer { Viewer }
+
+// Whatever the page copies is an order, just as it was proved.
+claim before Clipboard.write(text) {
+  any order.as_message(_) returned message { text == message }
+}
 
 view Page() {
   <div class="app dark" on.keydown={commands.press(event)}>
