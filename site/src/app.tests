@@ -32,6 +32,15 @@ test "the order can be copied or downloaded" {
     == `Alley plate,"frames 2007-2019, 2031-2050",frames 2009-2060,frames 2007-2008,2`
 }
 
+test "the CSV is marked as UTF-8, so that Excel keeps a name's accents" {
+  tab = open_tab("/")
+  choose(tab, "Alley plate")
+  enter(tab, "Name", "Allée")
+  tab.click("Download CSV")
+  file = tab.downloads()[0]
+  expect file.body.starts_with("\u{feff}Source,") and csv.rows(file.text(), ',')[2][0] == "Allée"
+}
+
 test "what's sent out follows the latest edit, and warns of a missing wire" {
   tab = open_tab("/")
   tab.click("Copy the order")

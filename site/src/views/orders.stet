@@ -42,6 +42,11 @@ action copy_order(message: Text) {
   }
 }
 
+// Without the byte order mark, Excel garbles a name's accents.
+fn download_order(report: Report) {
+  Files.download(File(["\u{feff}{sheet.as_csv(report)}"], "{report.shot.name} order.csv"))
+}
+
 pub view Orders(report: Report) {
   live rows = report.sources.map(source => row_for(source))
   live columns = [
@@ -56,10 +61,7 @@ pub view Orders(report: Report) {
   <section class="panel orders" aria-label="Order list">
     <header>
       <h2>"Order list"</h2>
-      <button
-        class="small ghost end"
-        on.click={Files.download(File([sheet.as_csv(report)], "{report.shot.name} order.csv"))}
-      >
+      <button class="small ghost end" on.click={download_order(report)}>
         <Icon name={icons.download}/>"Download CSV"
       </button>
       <button
