@@ -1,6 +1,8 @@
 // Frame lists as render farms write them, such as "1001-1040, 1043, 1050-1060x2".
 import ./frames { Frame, FrameSet, Run, covers }
-import ./spelling { Series, ends_in, names, pieces_in, series_in, spells, unspaced }
+import ./spelling {
+  Series, ends_in, is_readable, typed_pieces_in, names, pieces_in, series_in, spells, unspaced,
+}
 
 part notation_lemmas
 
@@ -136,41 +138,105 @@ spec fn is_piece_text(text: [u8]) -> Bool {
 }
 
 pub fn read(text: Str) -> FrameSet {
+  spec typed = typed_pieces_in(text)
+  claim if succeeds {
+    (every piece in typed { is_readable(piece) }) and every frame: Int {
+      result.holds(frame) == any piece in typed { names(piece, frame) }
+    }
+  }
+
+  claim if fails ListError.unreadable(named) {
+    any piece in typed { piece == named and not is_readable(piece) }
+  }
+
+  claim if fails ListError.too_long {
+    any piece in typed { series_in(piece) is some(series) and series.step > 1 }
+  }
+
+  spaced = with_plain_dashes(text).replace(",", " ")
   var runs = List<Run>()
-  for piece in with_plain_dashes(text).replace(",", " ").words() {
-    (run, step) = read_piece(piece) else fail ListError.unreadable(piece)
-    if step == 1 {
-      runs.push(run)
-      continue
+  for at, word in spaced.words().list() {
+    invariant every piece in typed[..at] { is_readable(piece) }
+    invariant every frame: Int {
+      covers(runs, frame) == any piece in typed[..at] { names(piece, frame) }
     }
 
-    if runs.size + run.count().ceil_div(step) > most_runs { fail ListError.too_long }
-    for frame in run.first..=run.last by step { runs.push(Run.single(frame)) }
+    piece = read_piece(word) else fail ListError.unreadable(word)
+    if piece.step > 1 and runs.size + piece.run.count().ceil_div(piece.step) > most_runs {
+      fail ListError.too_long
+    }
+
+    runs.append(piece.runs())
   }
 
   FrameSet.of(runs)
 }
 
-fn read_piece(piece: Str) -> (Run, Int)? {
-  (range, step_text) = piece.cut('x')
+fn Piece.runs(self) -> List<Run> {
+  claim every frame: Int { covers(result, frame) == @holds(frame) }
+
+  if @step == 1 { return [@run] }
+  runs =
+    List.filled_by((@run.last - @run.first) / @step + 1, at => Run.single(@run.first + at * @step))
+  proof evenly_spaced_frames_are_a_series(runs, @step)
+  prove every frame: Int {
+    if runs[runs.size - 1].first < frame <= @run.last { not @holds(frame) }
+  } by {
+    no_multiple_is_between_two(frame - @run.first, runs.size, @step)
+  }
+
+  runs
+}
+
+fn read_piece(text: Str) -> Piece? {
+  proved require has_no_space(text)
+  claim (result is not none) == is_readable(text)
+  claim if result is some(piece) {
+    series_in(text)
+      == some(Series { first: piece.run.first, last: piece.run.last, step: piece.step })
+  }
+
+  (range, step_text) = text.cut('x')
   step = try Frame.of(try (step_text else "1").to_int())
   if step < 1 { return none }
-  (try read_run(range), Int(step))
+  Piece { run: try read_plain_run(range), step }
 }
 
 // Reads "1001-1040" or "1001". Frames may be negative, as in "-8--2".
-pub fn read_run(text: Str) -> Run? {
-  plain = with_plain_dashes(text.trim())
-  if read_frame(plain) is some(frame) { return Run.single(frame) }
+pub fn read_run(text: Str) -> Run? { read_plain_run(with_plain_dashes(text.trim())) }
 
-  sign_size = if plain.starts_with("-") { 1 } else { 0 }
-  dash = sign_size + try plain[sign_size..].find('-')
-  (first, last) = (try read_frame(plain[..dash]), try read_frame(plain[dash + 1..]))
+fn read_plain_run(text: Str) -> Run? {
+  claim if has_no_space(text) {
+    (result is not none)
+      == (ends_in(text) is some((first, last)) and -99_999_999 <= first <= last <= 99_999_999)
+  }
+
+  claim if has_no_space(text) and result is some(run) {
+    ends_in(text) == some((Int(run.first), Int(run.last)))
+  }
+
+  if read_frame(text) is some(frame) { return Run.single(frame) }
+
+  sign_size = if text.starts_with("-") { 1 } else { 0 }
+  dash = sign_size + try text[sign_size..].find('-')
+  (first, last) = (try read_frame(text[..dash]), try read_frame(text[dash + 1..]))
   if first > last { return none }
   Run { first, last }
 }
 
-pub fn read_frame(text: Str) -> Frame? { Frame.of(try text.trim().to_int()) }
+spec fn has_no_space(text: [u8]) -> Bool {
+  every byte in text { byte is not ' ' | '\t' | '\n' | '\r' | 12 }
+}
+
+pub fn read_frame(text: Str) -> Frame? {
+  claim if has_no_space(text) {
+    (result is not none)
+        == (parsed_int(text) is some(number) and -99_999_999 <= number <= 99_999_999)
+      and (result is not some(frame) or parsed_int(text) == some(Int(frame)))
+  }
+
+  Frame.of(try text.trim().to_int())
+}
 
 // A range that's pasted from an email often has an en dash, or spaces round its dash.
 fn with_plain_dashes(text: Str) -> Text { text.replace("–", "-").replace(" - ", "-") }

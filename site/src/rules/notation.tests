@@ -18,6 +18,8 @@ test "a piece that isn't frames is named" {
   expect read("1, {piece}, 3") fails ListError.unreadable(named) and named == piece
 }
 
+expect read("2-200000x2").count() == 100_000
+expect read("0-200000x2") fails ListError.too_long
 expect read("1-99999999x2") fails ListError.too_long
 expect read("1-99999999").count() == 99_999_999
 

@@ -43,6 +43,19 @@ pub spec fn spells(list: [u8], set: FrameSet) -> Bool {
   }
 }
 
+// People also part their pieces with spaces, and paste en dashes, or dashes with spaces round them.
+pub spec fn typed_pieces_in(list: [u8]) -> [[u8]] {
+  list.replace("–", "-").replace(" - ", "-").replace(",", " ").word_list()
+}
+
+// Whether a piece makes sense, and has no number of more than eight digits.
+pub spec fn is_readable(piece: [u8]) -> Bool {
+  series_in(piece) is some(series)
+    and -99_999_999 <= series.first
+    and series.last <= 99_999_999
+    and series.step <= 99_999_999
+}
+
 // These were worked out by hand, so that the meaning above isn't taken on trust.
 pub proof fn pieces_mean_what_they_should(frame: Int) {
   claim names("7", frame) == (frame == 7)
