@@ -1,7 +1,7 @@
 // What one delivered frame is made from.
 import ./effects { Effect, Input, Span }
 import ./frames { Frame, FrameSet }
-import ./needs { Needs }
+import ./needs { Needs, all_needs_are_exact }
 import ./report { Report }
 import ./shot { BoxId }
 
@@ -14,13 +14,27 @@ pub fn Recipe.taken_from(self, id: BoxId) -> FrameSet { @taken.get(id) else Fram
 
 // `frame` has to be one that's delivered.
 pub fn recipe_for(report: Report, frame: Frame) -> Recipe {
+  spec graph = report.needs.graph
+  claim every node, box in report.shot.boxes {
+    if box.effect is :source(_) {
+      every taken: Int {
+        result.taken_from(box.id).holds(taken) == graph.reaches(node, taken, graph.output(), frame)
+      }
+    }
+  }
+
   traced = Needs.of(report.needs.graph, FrameSet.of_frames([frame])) catch _ {
     panic("one delivered frame needs no more than all of them")
   }
 
+  proof all_needs_are_exact(traced)
   parts = parts_by_node(traced, frame)
   var recipe = Recipe { taken: Map(), ingredients: [] }
   for node, box in report.shot.boxes {
+    invariant every done, earlier in report.shot.boxes[..node] {
+      if earlier.effect is :source(_) { recipe.taken.get(earlier.id) == traced.by_node[done] }
+    }
+
     if box.effect is not :source(_) { continue }
     recipe.taken[box.id] = traced.by_node[node]
     for taken, part in parts[node] {
