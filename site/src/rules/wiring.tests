@@ -47,6 +47,14 @@ test "removing a box joins the wires on each side of it" {
   expect remove(simple_shot(), 0) fails Refusal.one_delivery
 }
 
+test "removing a box with two inputs keeps its A, or else its B" {
+  over = splice(simple_shot(), new_box(simple_shot(), "Over", :over), 0)
+  shot = add_source(over, new_box(over, "Smoke", plate), 3)
+  expect wires(remove(shot, 3)) == ["Plate>Shift.a", "Shift>Delivery.a"]
+  expect wires(remove(disconnect(shot, Socket { box: 3, input: :a }), 3))
+    == ["Plate>Shift.a", "Smoke>Delivery.a"]
+}
+
 test "a shot holds 80 boxes, and no more" {
   var shot = simple_shot()
   while shot.boxes.size < 80 { shot = splice(shot, new_box(shot, "Shift", :shift(1)), 0) }

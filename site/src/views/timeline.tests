@@ -1,5 +1,10 @@
-import test_tabs { BrowserTab, css, open_tab, wait }
-import ../helpers { choose, click_frame, enter, offset_of, order_rows, painted }
+import json
+import test_tabs { BrowserTab, css, open_blank_tab, open_tab, wait }
+import ../helpers { choose, click_frame, enter, offset_of, order_rows, painted, verdict }
+import ../rules/examples { Example }
+import ../rules/notation
+import ../rules/shot { Box, Shot }
+import ../rules/wiring
 
 with test_tabs
 
@@ -123,4 +128,53 @@ test "a ruler's number is above the middle of its frame" {
   label = tab.bounding_box(css(".ticks span", text: "2050"))
   middle = tab.bounding_box(alley).x + offset_of(tab, alley, 2050)
   expect (label.x + label.width / 2.0 - middle).abs() < 1.0
+}
+
+test "every spoiled frame is listed, however scattered they are" {
+  tab = open_blank_tab()
+  tab.store(:local, "shot", json.encode(stutter()))
+  tab.visit("/")
+  tab.press_in("Frames of Plate", "right")
+  expect note(tab)
+    == "Plate 1 would spoil 17 delivered frames: 1, 4-5, 8-9, 12-13, 16-17, 20-21, 24-25, 28-29, 32-33"
+
+  // The verdict has less room, and shows that it leaves some out.
+  tab.click("Mark as missing")
+  expect verdict(tab)[1]
+    == "That holds up 17 of 40 delivered frames: 1, 4-5, 8-9, 12-13, 16-17, 20-21, …"
+}
+
+// Eight freezes each go back to frame 1 for two frames.
+fn stutter() -> Shot {
+  var boxes: List<Box> = [Box { id: 1, name: "Plate", effect: :source(notation.read("1-40")) }]
+  for n in 1..=8 {
+    during = Run { first: 4 * n, last: 4 * n + 1 }
+    boxes.push(Box { id: n + 1, name: "Freeze {n}", effect: :freeze(during, 1), a: n })
+  }
+
+  boxes.push(Box { id: 0, name: "Delivery", effect: :delivery(Run { first: 1, last: 40 }), a: 9 })
+  Shot { name: "Stutter", boxes }
+}
+
+test "the whole of a damaged range is struck off, or put on hand" {
+  tab = open_tab("/")
+  enter(tab, "Damaged", "2007-2011")
+  tab.click("Mark as missing")
+  expect order_rows(tab)[1].ends_with("| 2012-2060 | 2007-2011 | 5")
+  tab.click("Mark as on hand")
+  expect order_rows(tab)[1].ends_with("| 2007-2060 | None | 0")
+}
+
+test "a box that takes over a damaged source's id isn't taken to be damaged" {
+  (tab, other) = (open_tab("/"), open_tab("/"))
+  shot = Example.chase.shot()
+  alley_plate = shot.find(2) else panic("the example has its alley")
+  other.store(:local, "shot", json.encode(wiring.update(shot, Box {
+    ..alley_plate,
+    effect: :over,
+  })))
+
+  wait(1s)
+  expect note(tab).starts_with("Is a frame damaged?")
+  expect painted(tab, "Delivered frames", "spoiled") == ""
 }

@@ -22,6 +22,14 @@ test "a frame in the dissolve is made from both plates, and the one that ends it
     == "M58.750 50C58.750 112 58.929 112 58.929 174H60.714C60.714 112 60.000 112 60.000 50z"
 }
 
+test "the frames at both ends of a held-up run are flagged, and their neighbors aren't" {
+  tab = open_tab("/")
+  for (frame, is_held_up) in [(1019, false), (1020, true), (1023, true), (1024, false)] {
+    enter(tab, "Delivered frame", "{frame}")
+    expect flags(tab).has("Held up") == is_held_up
+  }
+}
+
 test "a spoiled frame is flagged, and its picture shows the damage" {
   tab = open_tab("/")
   enter(tab, "Delivered frame", "1067")
