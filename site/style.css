@@ -55,6 +55,27 @@ main {
   .graph, .inspector { height: 23.5rem }
 }
 
+/* A reason appears as its field is left. If it took up room, it would move what's being clicked. */
+:is(.viewer, .damage-note) label { position: relative }
+
+:is(.viewer, .damage-note) label small.danger {
+  position: absolute;
+  z-index: 2;
+  left: 0;
+  width: max-content;
+  max-width: 18rem;
+  padding: 0.2rem 0.5rem;
+  border: 1px solid var(--border);
+  border-radius: 6px;
+  background: var(--card);
+  font-size: 0.86rem;
+  font-weight: 400;
+  pointer-events: none;
+}
+
+.viewer label small.danger { top: calc(100% + 0.25rem) }
+.damage-note label small.danger { bottom: calc(100% + 0.25rem) }
+
 .frames { font-family: var(--mono); font-size: 0.93em }
 .frames .piece { white-space: nowrap }
 

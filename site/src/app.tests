@@ -119,6 +119,14 @@ test "the help opens and closes" {
   expect tab.count(role(:dialog)) == 0
 }
 
+// The reason appears as the field is left, which is between the press and the release.
+test "the reason for a refused frame doesn't move a button from under the pointer" {
+  tab = open_tab("/")
+  tab.type(each("Delivered frame", "Damaged"), "0.5")
+  tab.click("Download CSV")
+  expect tab.downloads().size == 1 and tab.count(css("small.danger")) == 1
+}
+
 test "the page fits a phone" {
   tab = open_tab("/")
   tab.resize(360, 740)
