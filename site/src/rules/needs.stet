@@ -106,20 +106,13 @@ pub spec fn is_true_of(overreach: Overreach, graph: Graph, wanted: FrameSet) -> 
 }
 
 // Every frame that would be seen is needed, and no other is.
-pub proof fn needs_are_exact(needs: Needs, node: Size, taken: Int) {
-  require node < needs.by_node.size
-  claim needs.by_node[node].holds(taken) == is_seen(needs.graph, needs.wanted, node, taken)
-
-  settled_needs_are_exact(needs.graph, needs.wanted, needs.by_node, node, taken)
-}
-
-pub proof fn all_needs_are_exact(needs: Needs) {
+pub proof fn needs_are_exact(needs: Needs) {
   claim every node, needed in needs.by_node {
     every frame: Int {
       needed.holds(frame) == is_seen(needs.graph, needs.wanted, node, frame)
     }
   } by {
-    needs_are_exact(needs, node, frame)
+    settled_needs_are_exact(needs.graph, needs.wanted, needs.by_node, node, frame)
   }
 }
 

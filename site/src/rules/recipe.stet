@@ -1,7 +1,7 @@
 // What one delivered frame is made from.
 import ./effects { Effect, Input, Span }
 import ./frames { Frame, FrameSet }
-import ./needs { Needs, all_needs_are_exact }
+import ./needs { Needs, needs_are_exact }
 import ./report { Report }
 import ./shot { BoxId }
 
@@ -27,7 +27,7 @@ pub fn recipe_for(report: Report, frame: Frame) -> Recipe {
     panic("one delivered frame needs no more than all of them")
   }
 
-  proof all_needs_are_exact(traced)
+  proof needs_are_exact(traced)
   parts = parts_by_node(traced, frame)
   var recipe = Recipe { taken: Map(), ingredients: [] }
   for node, box in report.shot.boxes {

@@ -3,8 +3,7 @@ import ./damage
 import ./frames { FrameSet, Run }
 import ./loose_ends { LooseEnd, are_all_reported, loose_ends_in }
 import ./needs {
-  Needs, Overreach, all_needs_are_exact, is_seen, is_within_limits, node_is_within_limits,
-  most_frames, needs_are_exact,
+  Needs, Overreach, needs_are_exact, is_seen, is_within_limits, node_is_within_limits, most_frames,
 }
 import ./shortfall
 import ./shot { Box, BoxId, Shot }
@@ -124,12 +123,7 @@ fn line_for(box: Box, needs: Needs, node: Size) -> Source? {
   claim (result is none) == (box.effect is not :source(_))
   claim if result is some(source) { is_line_for(source, box, needs, node) }
 
-  prove every frame: Int {
-    needs.by_node[node].holds(frame) == is_seen(needs.graph, needs.wanted, node, frame)
-  } by {
-    needs_are_exact(needs, node, frame)
-  }
-
+  proof needs_are_exact(needs)
   :source(on_hand) = box.effect else return none
   Source {
     id: box.id,
@@ -168,7 +162,7 @@ pub fn Report.needed_from(self, id: BoxId) -> FrameSet {
     }
   }
 
-  proof all_needs_are_exact(@needs)
+  proof needs_are_exact(@needs)
   @needs.by_node[@shot.position_of(id) else return FrameSet.empty()]
 }
 
@@ -181,7 +175,7 @@ pub fn Report.held_up_at(self, id: BoxId) -> FrameSet {
     }
   }
 
-  proof all_needs_are_exact(@needs)
+  proof needs_are_exact(@needs)
   @held_up[@shot.position_of(id) else return FrameSet.empty()]
 }
 
@@ -223,7 +217,7 @@ pub fn Report.spoiled_by(self, harm: Damage) -> Map<BoxId, FrameSet> {
     spoiled.holds(frame) == (@shot.range().has(frame) and @shows(harm, @shot.boxes.size - 1, frame))
   }
 
-  proof all_needs_are_exact(@needs)
+  proof needs_are_exact(@needs)
   var bad = List.filled(@shot.boxes.size, FrameSet.empty())
   if @shot.position_of(harm.source) is some(node) { bad[node] = FrameSet.of([harm.frames]) }
 

@@ -3,7 +3,7 @@ import ./damage { is_tainted }
 import ./effects { Input }
 import ./frames { FrameSet }
 import ./graph { Graph }
-import ./needs { Needs, is_seen, all_needs_are_exact, needs_are_exact }
+import ./needs { Needs, is_seen, needs_are_exact }
 
 part shortfall_lemmas
 
@@ -22,12 +22,7 @@ pub fn to_order(needs: Needs, node: Size) -> FrameSet {
       == (is_absent(needs.graph, node, frame) and is_seen(needs.graph, needs.wanted, node, frame))
   }
 
-  prove every frame: Int {
-    needs.by_node[node].holds(frame) == is_seen(needs.graph, needs.wanted, node, frame)
-  } by {
-    needs_are_exact(needs, node, frame)
-  }
-
+  proof needs_are_exact(needs)
   :source(on_hand) = needs.graph.nodes[node].effect else return FrameSet.empty()
   needs.by_node[node].minus(on_hand)
 }
@@ -106,7 +101,7 @@ fn lacking(needs: Needs, node: Size) -> FrameSet {
   require node < needs.by_node.size
   claim every frame: Int { result.holds(frame) == is_lacking(needs, node, frame) }
 
-  proof all_needs_are_exact(needs)
+  proof needs_are_exact(needs)
   to_order(needs, node).plus(stranded(needs, node, :a)).plus(stranded(needs, node, :b))
 }
 
