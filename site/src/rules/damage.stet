@@ -28,8 +28,6 @@ pub proof fn taint_is_own_or_fed(graph: Graph, bad: [FrameSet], node: Size, fram
   claim is_tainted(graph, bad, node, frame)
     == (bad[node].holds(frame) or is_fed_by_tainted(graph, bad, node, frame))
 
-  prove graph.reaches(node, frame, node, frame)
-
   if not bad[node].holds(frame) { taint_comes_by_a_wire(graph, bad, node, frame) }
   prove every last in 0..node {
     every made: Int {

@@ -94,11 +94,5 @@ proof fn spoils_through_needs(needs: Needs, bad: [FrameSet], earlier: [FrameSet]
   claim is_tainted(needs.graph, bad, earlier.size, frame)
     == (bad[earlier.size].holds(frame) or is_fed(needs.graph, earlier, frame))
 
-  (graph, node) = (needs.graph, earlier.size)
-  taint_is_own_or_fed(graph, bad, node, frame)
-  prove every last in 0..node {
-    every made: Int {
-      if graph.feeds(last, made, node, frame) { needs.by_node[last].holds(made) }
-    }
-  }
+  taint_is_own_or_fed(needs.graph, bad, earlier.size, frame)
 }

@@ -94,7 +94,6 @@ pub fn FrameSet.count(self) -> Int {
   claim 0 <= result <= 2 * frame_limit + 1 and (result == 0) == @is_empty()
 
   proof runs_add_up(self, @runs.size)
-  proof a_gap_adds_nothing(self, end_of(@runs), frame_limit + 1)
   @runs.sum(run => run.count())
 }
 

@@ -31,5 +31,7 @@ proof fn runs_add_up(set: FrameSet, size: Size) {
   run = set.runs[size - 1]
   runs_add_up(set, size - 1)
   a_gap_adds_nothing(set, end_of(set.runs[..size - 1]), run.first)
+
+  // Only the run's own frames are added, after the gap that leads up to it.
   a_run_adds_its_frames(set, run.first, run.last + 1)
 }

@@ -41,11 +41,7 @@ pub fn loose_ends_in(shot: Shot, needs: Needs) -> List<LooseEnd> {
 
   var ends = List<LooseEnd>()
   for node, box in shot.boxes {
-    invariant ends.size <= 2 * node
     invariant every done in 0..node { is_reported(ends, shot.boxes[done], needs, done) }
-    invariant every end in ends {
-      any done in 0..node { is_loose_end_of(end, shot.boxes[done], needs, done) }
-    }
 
     if loose_end_at(box, needs, node, :a) is some(end) { ends.push(end) }
     if loose_end_at(box, needs, node, :b) is some(end) { ends.push(end) }

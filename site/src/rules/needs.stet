@@ -54,8 +54,8 @@ pub fn Needs.of(take graph: Graph, take wanted: FrameSet) -> Needs fails Overrea
 
   var by_node = List.filled(graph.nodes.size, FrameSet.empty())
   for node in reverse 0..graph.nodes.size {
+    // Only later nodes ask a node for frames, and they're all settled by now.
     invariant every done in node..by_node.size { is_settled(graph, wanted, by_node, done) }
-    invariant every done in node..by_node.size { node_is_within_limits(graph, wanted, done) }
 
     by_node[node] = if node == graph.output() {
       copy wanted

@@ -72,10 +72,4 @@ proof fn settled_needs_show_the_limits(
   } by {
     settled_needs_are_exact(graph, wanted, by_node, node, taken)
   }
-
-  count_same(
-    range_list(-99_999_999, 100_000_000),
-    taken => by_node[node].holds(taken),
-    taken => is_seen(graph, wanted, node, taken),
-  )
 }

@@ -54,7 +54,6 @@ fn Piece.text(self) -> Text {
   claim is_piece_text(result)
 
   range = write_run(@run)
-  proof a_step_reads_back(range, @step)
   if @step == 1 { range } else { "{range}x{@step}" }
 }
 
@@ -156,7 +155,6 @@ pub fn read(text: Str) -> FrameSet {
   spaced = with_plain_dashes(text).replace(",", " ")
   var runs = List<Run>()
   for at, word in spaced.words().list() {
-    invariant every piece in typed[..at] { is_readable(piece) }
     invariant every frame: Int {
       covers(runs, frame) == any piece in typed[..at] { names(piece, frame) }
     }
@@ -179,11 +177,6 @@ fn Piece.runs(self) -> List<Run> {
   runs =
     List.filled_by((@run.last - @run.first) / @step + 1, at => Run.single(@run.first + at * @step))
   proof evenly_spaced_frames_are_a_series(runs, @step)
-  prove every frame: Int {
-    if runs[runs.size - 1].first < frame <= @run.last { not @holds(frame) }
-  } by {
-    no_multiple_is_between_two(frame - @run.first, runs.size, @step)
-  }
 
   runs
 }

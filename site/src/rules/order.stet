@@ -59,9 +59,7 @@ proof fn joined_lines_read_back(lines: [[u8]]) {
   decreases lines.size
   claim lines.join("\n").parts('\n') == lines
 
-  (earlier, last) = (lines[..lines.size - 1], lines[lines.size - 1])
-  parts_join(earlier.join("\n"), '\n', last)
-  if earlier.size > 0 { joined_lines_read_back(earlier) }
+  if lines.size > 1 { joined_lines_read_back(lines[..lines.size - 1]) }
 }
 
 pub fn describe(end: LooseEnd) -> Text {

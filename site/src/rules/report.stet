@@ -223,12 +223,6 @@ pub fn Report.spoiled_by(self, harm: Damage) -> Map<BoxId, FrameSet> {
 
   prove every node in 0..bad.size {
     every frame: Int {
-      bad[node].holds(frame) == (@shot.boxes[node].id == harm.source and harm.frames.has(frame))
-    }
-  }
-
-  prove every node in 0..bad.size {
-    every frame: Int {
       damage.is_tainted(@needs.graph, bad, node, frame) == @shows(harm, node, frame)
     }
   }

@@ -90,7 +90,7 @@ fn written(table: [List<Text>]) -> Text {
 
   var out = csv.Writer.for_people(',')
   for at, row in table {
-    invariant out.escapes_formulas() and out.separator_byte() == ',' and out.is_between_rows()
+    // What's written so far reads back as the rows so far.
     invariant csv.is_written_table(out.pending_text(), table[..at], ',', true)
 
     spec before = out.pending_text()

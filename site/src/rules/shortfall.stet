@@ -133,7 +133,6 @@ pub proof fn all_can_be_made_unless_one_is_lacking(needs: Needs) {
         }
       }
     } by {
-      prove not graph.can_make(node, taken)
       an_unmade_frame_blocks_a_wanted_one(needs, node, taken)
     }
   }

@@ -20,7 +20,6 @@ proof fn a_lack_holds_up_what_shows_it(needs: Needs, lacks: [FrameSet], node: Si
       }
     }
   } by {
-    prove needs.by_node[from].holds(taken)
     a_lack_holds_up_what_shows_it(needs, lacks, from, taken)
   }
 }
@@ -30,13 +29,11 @@ proof fn with_no_lack_a_needed_frame_can_be_made(needs: Needs, node: Size, frame
   decreases node
   claim needs.graph.can_make(node, frame)
 
-  prove not is_lacking(needs, node, frame)
   prove every from in 0..node {
     every taken: Int {
       if needs.graph.feeds(from, taken, node, frame) { needs.graph.can_make(from, taken) }
     }
   } by {
-    prove needs.by_node[from].holds(taken)
     with_no_lack_a_needed_frame_can_be_made(needs, from, taken)
   }
 }

@@ -70,11 +70,7 @@ pub fn Shot.by_id(self, sets: [FrameSet]) -> Map<BoxId, FrameSet> {
   claim every at, box in @boxes { result.get(box.id) == sets[at] }
 
   var by_id = Map<BoxId, FrameSet>()
-  for at, box in @boxes {
-    invariant by_id.size <= at and every done in 0..at { by_id.get(@boxes[done].id) == sets[done] }
-
-    by_id[box.id] = sets[at]
-  }
+  for at, box in @boxes { by_id[box.id] = sets[at] }
 
   by_id
 }
