@@ -17,7 +17,7 @@ It's written in Stet, whose pages are experimental. It has been tried only in Ch
 
 ## The rules that it keeps
 
-- Needed frames are exact sets of whole numbers, and a gap is never filled in.
+- Needed frames are exact sets of whole numbers, and a gap is never filled in. Only a drawing may hide one, if it's too narrow to see.
 - A time between two frames takes both, and a time on a frame takes only that one. Speeds are exact fractions, so 1/3 isn't 33.33%.
 - An input that contributes nothing to a frame is never asked for it.
 
@@ -29,31 +29,56 @@ Where the brief is silent, the page decides as follows. Check these against your
 - **A reverse** goes on backward outside its range, so a blend after it gets its handles.
 - **Over** always takes both inputs, since the page can't know what's transparent.
 - **An input with no wire** is reported if a delivered frame needs it. The order then says that it's incomplete.
+- **Each source box is ordered by itself,** even if two have the same name. To use one clip twice, wire one box to both places.
 - **A picked frame is only supposed to be damaged.** It isn't ordered until it's marked as missing.
-- **The limits** are 80 boxes, 50,000 needed frames for each, and frame numbers of eight digits. A shot that asks for more gets a reason and no list, and never a partial one. With 80 boxes of 50,000 frames, a change takes a few seconds.
+- **The limits** are 80 boxes, 50,000 needed frames for each, and frame numbers of eight digits. A shot that asks for more gets a reason and no list, and never a partial one. With 80 boxes of 50,000 frames, a change takes a few seconds. A typed list's `x` pieces can't take it past 100,000 separate frames.
 
 ## What's proved
 
-`Effect.weight`, in rules/effects.stet, says how much of each input frame is in a box's picture. A source frame *shows* in a delivered frame if a chain of nonzero weights joins them. The proofs take that as what the boxes mean. They cover every shot that gets a list.
+The proofs take three definitions in site/src/rules as given:
 
-- Each box asks for just the frames that have some weight. A retime between two frames asks for both, and a dissolve asks nothing of a clip that has gone or hasn't come.
-- Every source is listed. Its needed frames are exactly those that show in the delivered range, and its frames to order are exactly the needed ones that aren't on hand. So once the order has come, no source frame that shows is absent.
-- Given some bad frames, the spoiled frames that are found are exactly the needed frames in which one of them shows. Turning the page's pick into those bad frames, and reading off the delivery's, is only tested.
-- Joining, subtracting and intersecting sets of frames neither adds nor loses one.
+- `Effect.weight` says how much of each input frame is in a box's picture. A source frame *shows* in a delivered frame if a chain of nonzero weights joins them.
+- `Graph.can_make` says that a frame *can be made* if a source has it on hand, or if each frame with some weight in it is wired in and can be made.
+- spelling.stet says which frames a list such as `1-9, 20-30x2` *names*.
 
-That a shot has one delivery, and no loop or stray wire, is checked at every edit and whenever one is loaded.
+**Every shot within the limits gets a list,** and working it out always ends, without a panic. A shot is refused just when some box would be asked for more than 50,000 frames, or for a frame number of more than eight digits. The reason names such a box. For a shot with a list:
+
+- **Needs.** Each box asks for just the frames that have some weight. A retime between two frames asks for both, and a dissolve asks nothing of a clip that has gone or hasn't come.
+- **What to order.** Every source is listed once. Its needed frames are exactly those that show in the delivered range, and its frames to order are exactly the needed ones that aren't on hand. So once the order has come, no source frame that shows is absent.
+- **Damage.** Given a source and a range of damaged frames, `Report.spoiled_by` finds every delivered frame in which one of them shows, and no other. It does the same for each box's needed frames.
+- **Held-up frames** are exactly the needed ones that can't be made, at the delivery and at each box.
+- **Missing wires.** An input with no wire is reported just when a needed frame gives it some weight, along with exactly those frames.
+- **The verdict** is "Every needed frame is on hand" if, and only if, every delivered frame can be made. Otherwise it's the first missing wire, or else the number to order and the held-up frames.
+- **Counts.** A set's count is the number of frames in it, and the total to order is the sum of the sources' counts.
+- **Tracing.** The source frames listed for one delivered frame are exactly those that show in it.
+- **The copied order** has a heading, a line for each source that's short, a line starting "Incomplete" for each missing wire, and no other line. A source's line has its name, names exactly its frames to order, and counts them. The page's code copies no other text, which rests on Stet's experimental model of pages.
+- **The CSV** reads back as the headings, a row for each source, and an "Incomplete" row for each missing wire. A source's row has its name, names exactly its needed frames, those on hand and those to order, and counts the last. No cell can run as a formula. This rests on the claims of Stet's csv library.
+
+And for any set of frames:
+
+- A written list names exactly its frames, unless it's shortened for a label, and then it ends in "…".
+- A typed list that's accepted is read as exactly the frames that it names. It's refused only for a piece that makes no sense or has more than eight digits, or if it has an `x` and is too long.
+- Joining, subtracting and intersecting sets neither adds nor loses a frame.
+
+The proofs stop at the functions in rules/. None says what a view draws, or what it passes to them. Apart from working out the list, the verdict and the damage, they don't rule out a panic.
+
+## What's checked as it runs
+
+That a shot has one delivery, at most 80 boxes, and no loop or stray wire is checked at every edit, and whenever one is loaded.
 
 ## What's only tested
 
 - That the boxes mean the right thing. Needs and damage are compared with a separate forward renderer on random graphs, and with answers worked out by hand.
-- That a shot is refused a list only when it's past the limits.
-- The counts of frames, the held-up frames, missing wires, and what one delivered frame is made from.
-- Reading and writing frame lists, speeds and file names, and the copied and downloaded order.
-- Editing, Undo, saving, and all that's drawn. Page tests read back the lists, strips, wires and ribbons. Pinching and Ctrl with the wheel aren't tested, and nor is how the stand-in picture looks.
+- That a click or a key picks the right frames, that each panel shows the right answer in the right words, and that the buttons send the order for the latest edit. Page tests read back the lists, strips, wires, ribbons, clipboard and download.
+- The rest of the order's heading and warnings, which frames a shortened list shows, and that evenly spaced frames are written with an `x`.
+- Reading speeds, single ranges and file names, and just where a typed list becomes too long.
+- Editing, Undo and saving.
+
+Pinching and Ctrl with the wheel aren't tested, and nor is how the stand-in picture looks.
 
 ## The code
 
-In site/src, rules/ has plain functions and their claims, state/ has the page's vars, and views/ draws them. Start at rules/effects.stet, and go on to graph.stet, needs.stet and damage.stet.
+In site/src, rules/ has plain functions and their claims, state/ has the page's vars, and views/ draws them. Start at rules/effects.stet, and go on to graph.stet, needs.stet, damage.stet and report.stet. What's sent out is in order.stet and sheet.stet. Files named *_lemmas.stet hold only proofs.
 
 The page uses Stet's look, data_table, undo, gestures, zoomable's buttons, uploads, icons, dialog, menus, toasts, tooltips and shortcuts. It leaves these:
 

@@ -3,7 +3,7 @@ import ./damage
 import ./frames { FrameSet, Run }
 import ./loose_ends { LooseEnd, are_all_reported, loose_ends_in }
 import ./needs {
-  Needs, Overreach, needs_are_exact, is_seen, is_within_limits, node_is_within_limits, most_frames,
+  Needs, Overreach, is_seen, is_within_limits, most_frames, needs_are_exact, node_is_within_limits,
 }
 import ./shortfall
 import ./shot { Box, BoxId, Shot }
