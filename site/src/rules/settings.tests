@@ -40,3 +40,15 @@ test "a listing can be pasted, but a stray dot in a list doesn't pass for one" {
     ..,
   }
 }
+
+test "a paste is refused if some of its frames would be passed over" {
+  pasted = each(
+    "1001-1030, 1034-1064\nplate.1031.exr",
+    "1001-1030, plate.1031.exr",
+    "plate.1001.exr, plate.1002.exr, plate.1003.exr",
+    "plate.1001.exr  plate.1003.exr\nplate.1002.exr",
+    "plate.1001-1040.exr\nplate.1042.exr",
+    "plate.1001.exr 12 MB\nplate.1002.exr 12.5 MB",
+  )
+  expect with_setting(:source(FrameSet.empty()), :on_hand, pasted) fails Mistake { .. }
+}
