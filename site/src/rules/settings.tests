@@ -52,3 +52,53 @@ test "a paste is refused if some of its frames would be passed over" {
   )
   expect with_setting(:source(FrameSet.empty()), :on_hand, pasted) fails Mistake { .. }
 }
+
+type Gap = Int where 0 <= it <= 2
+type Length = Int where 1 <= it <= 3
+
+// The ways in which people and their tools write down a run of frames.
+type Style = names | quoted_names | names_with_sizes | range | collapsed | bracketed
+
+table Separator | text: Str {
+  line          | "\n"
+  other_file    | "\nThumbs.db\n"
+  space         | " "
+  tab           | "\t"
+  comma         | ","
+  comma_space   | ", "
+  semicolon     | "; "
+}
+
+fn written_in(style: Style, run: Run) -> List<Text> {
+  frames = FrameSet.of([run]).frames()
+  match style {
+    :names => frames.map(frame => "plate.{frame}.exr")
+    :quoted_names => frames.map(frame => "\"plate.{frame}.exr\"")
+    :names_with_sizes => frames.map(frame => "plate.{frame}.exr {["12", "12.5"][frame % 2]} MB")
+    :range => [write_run(run)]
+    :collapsed => ["plate.{write_run(run)}.exr"]
+    :bracketed => ["plate.[{write_run(run)}].exr"]
+  }
+}
+
+test "a paste that's accepted has every frame that it mentions, and no other" (
+  parts: List<(Gap, Length, Style, Separator)>,
+) {
+  var pasted = "", runs = List<Run>(), next = 1001
+  for (gap, length, style, separator) in parts[..min(parts.size, 3)] {
+    run = Run { first: next + gap, last: next + gap + length - 1 }
+    for item in written_in(style, run) { pasted.add("{item}{separator.text}") }
+    runs.push(run)
+    next = run.last + 1
+  }
+
+  accepted = read_list(pasted) catch _ { return }
+  expect accepted == FrameSet.of(runs)
+}
+
+test "a folder's listing is accepted, whatever else is in the folder" (frames: List<Frame>) {
+  prefix = each("plate.", "010-020_bg_v2.", "Take 2, wide_", "/jobs/a_1.old/sh 010/plate.")
+  others = ["Thumbs.db", "", "010-020_ref.mov", "notes 2027-01-08.txt", "{prefix}7.exr.tmp"]
+  names = (frames + [1, 2]).map(frame => "{prefix}{frame}.exr")
+  expect read_list("{others.join("\n")}\n{names.join("\n")}") == FrameSet.of_frames(frames + [1, 2])
+}
