@@ -1,7 +1,8 @@
 // Reads frame numbers from the names of an image sequence's files, such as plate.1001.exr.
 import ./frames { Frame, FrameSet }
+import ./notation
 
-pub type ListingError = no_frames | mixed(one: Text, other: Text)
+pub type ListingError = no_frames | mixed(one: Text, other: Text) | unclear(line: Text)
 
 // Other files are passed over. Two sequences are refused, since one's frames would hide the other's
 // gaps.
@@ -18,16 +19,59 @@ pub fn frames_in(names: [Text]) -> FrameSet {
   FrameSet.of_frames(frames)
 }
 
-// The number has to follow a dot or an underscore, so that a version, as in plate_v002.mov, isn't
-// taken for a frame.
+// Pasted text has a file's name on each line. A line that mentions any other frames is refused,
+// since they'd be passed over, and then ordered again.
+pub fn frames_in_text(text: Str) -> FrameSet {
+  lines = text.lines().map(line => Text(line.trim()))
+
+  // The 2 in "Take 2 wide.1001.exr" is known to be part of the name only once that has come twice.
+  named = lines.filter(line => split_name(line) is not none)
+  name_words = if named.size >= 2 { words_in(named[0]) } else { [] }
+  for line in lines {
+    words = words_in(line)
+    names_read = if split_name(line) is none { 0 } else { 1 }
+    if words.count(word => is_numbered_name(word)) > names_read
+        or words.any(word => is_bare_number(word) and not name_words.has(word)) {
+      fail ListingError.unclear(line)
+    }
+  }
+
+  frames_in(lines)
+}
+
+fn words_in(line: Str) -> List<Text> {
+  line.replace(",", " ").replace(";", " ").words().list().map(word => Text(word))
+}
+
+// Such as 1001, 1050-1060x2 or [1001-1040].
+fn is_bare_number(word: Str) -> Bool {
+  word.bytes.any(byte => byte.is_digit())
+    and not word.bytes.any(byte => byte is 'a'..='w' | 'y' | 'z' | 'A'..='Z')
+}
+
+// The name of one frame, or of a whole run, such as plate.[1001-1040].exr or plate.1-99x2#.exr.
+fn is_numbered_name(word: Str) -> Bool {
+  (_, number, extension) = parts_of(word) else return false
+  if extension.has('/') or extension.has('\\') { return false }
+  plain = number.replace("[", "").replace("]", "").replace("#", "").replace("@", "")
+  (range, step) = plain.cut('x')
+
+  // A size, as in ref_1920x1080.mov, has an x but no range.
+  notation.read_run(range) is some(run) and (step is none or run.count() > 1)
+}
+
 fn split_name(name: Str) -> (Text, Frame)? {
+  (prefix, number, extension) = try parts_of(name)
+  ("{prefix}#.{extension}", try Frame.of(try number.to_int()))
+}
+
+// What comes before the place for a frame's number, what's in it, and the extension. That place
+// follows a dot or an underscore, so that a version, as in plate_v002.mov, isn't taken for a frame.
+fn parts_of(name: Str) -> (Str, Str, Str)? {
   (stem, some(extension)) = name.cut_last('.') else return none
   if extension.to_int() is not none { return none }
   start = 1 + try stem.bytes.find_last_where(byte => byte is '.' | '_')
-
-  // This is several names on one line, of which only the last would be read.
-  if stem.contains(".{extension} ") or stem.contains(".{extension}\t") { return none }
-  ("{stem[..start]}#.{extension}", try Frame.of(try stem[start..].to_int()))
+  (stem[..start], stem[start..], extension)
 }
 
 expect frames_in(["a.0998.exr", "a.1000.exr", "Thumbs.db", "a.0999.exr", "a.-001.exr"]).frames()
@@ -36,3 +80,6 @@ expect frames_in(["a.0998.exr", "a.1000.exr", "Thumbs.db", "a.0999.exr", "a.-001
 expect frames_in(["sh_010_v2_7.dpx"]).frames() == [7]
 expect frames_in(["plate_v002.mov", "1001", ""]) fails ListingError.no_frames
 expect frames_in(["a_v1.1.exr", "a_v2.2.exr"]) fails ListingError.mixed("a_v1.#.exr", "a_v2.#.exr")
+
+expect frames_in_text("a.1.exr\nref_1920x1080.mov").frames() == [1]
+expect frames_in_text("a.1.exr\na.3-9x2#.exr") fails ListingError.unclear("a.3-9x2#.exr")

@@ -4,7 +4,7 @@ import unicode
 import ./effects { Effect, Fade, Neighbors, Speed, Term, most_neighbors }
 import ./frames { Frame, FrameSet, Run }
 import ./kinds { write_speed }
-import ./listing
+import ./listing { ListingError }
 import ./notation { write_run }
 import ./shot { Name, longest_name }
 
@@ -66,17 +66,24 @@ pub fn read_name(text: Str) -> Name fails Mistake {
 }
 
 pub fn read_listing(names: [Text]) -> FrameSet fails Mistake {
-  listing.frames_in(names) catch problem {
-    match problem {
-      :no_frames => refuse("Found no frames. Their files need names such as plate.1001.exr.")
-      :mixed(one, other) => refuse("Those are two sequences, {one} and {other}. Give just one.")
-    }
+  listing.frames_in(names) catch problem { refuse(reason_for(problem)) }
+}
+
+fn reason_for(problem: ListingError) -> Text {
+  match problem {
+    :no_frames => "Found no frames. Their files need names such as plate.1001.exr."
+    :mixed(one, other) => "Those are two sequences, {one} and {other}. Give just one."
+    :unclear(line) =>
+      "“{line.first_bytes(40)}” isn't one file's name. Give a name on each line, or only numbers."
   }
 }
 
 // A folder's listing may be pasted in place of a list of frames.
 fn read_list(text: Str) -> FrameSet fails Mistake {
-  if text.has('.') { return read_listing(text.lines().map(line => Text(line))) }
+  if text.has('.') {
+    return listing.frames_in_text(text) catch problem { refuse(reason_for(problem)) }
+  }
+
   notation.read(text) catch problem {
     match problem {
       :unreadable(piece) =>
