@@ -47,6 +47,14 @@ test "an entry that's left without Enter goes to its own box, and not to the nex
   expect verdict(tab)[0] == "2 frames to order"
 }
 
+test "a refused entry is still reported when its field goes with the next box chosen" {
+  tab = open_tab("/")
+  choose(tab, "Speed up")
+  tab.type("Speed", "200")
+  choose(tab, "Alley plate")
+  expect tab.texts(css(".toast")).any(text => text.starts_with("“Speed” wasn't changed. Type a"))
+}
+
 test "Undo and Redo take each change in one step, and the fields follow" {
   tab = open_tab("/")
   choose(tab, "Rooftop plate")
