@@ -1,4 +1,4 @@
-import test_tabs { css, open_tab, role }
+import test_tabs { css, open_tab, role, wait }
 import ../helpers { choose, enter, order_rows, verdict }
 
 with test_tabs
@@ -53,6 +53,29 @@ test "a refused entry is still reported when its field goes with the next box ch
   tab.type("Speed", "200")
   choose(tab, "Alley plate")
   expect tab.texts(css(".toast")).any(text => text.starts_with("“Speed” wasn't changed. Type a"))
+}
+
+// By then the field may have gone, or be scrolled out of sight.
+test "however a field is left, an entry that's refused is announced" {
+  set_time_limit(120s)
+  tab = open_tab("/")
+  way_out = each(css(`[data-box="5"]`), css(".lane-name:last-child"), css(".orders h2"))
+  for (box, field) in [
+    ("Delivery", "Range to deliver"),
+    ("Rooftop plate", "Frames on hand"),
+    ("Motion blur", "Name"),
+    ("Delivery", "Damaged"),
+    ("Delivery", "Delivered frame"),
+  ] {
+    choose(tab, box)
+    tab.type(field, "?".repeat(61))
+    tab.click(way_out)
+    expect tab.texts(css(".toast")).count(text => text.starts_with("“{field}” wasn't changed."))
+      == 1
+    wait(1m)
+  }
+
+  expect tab.is_disabled("Undo")
 }
 
 test "Undo and Redo take each change in one step, and the fields follow" {
