@@ -76,6 +76,10 @@ main {
 .viewer label small.danger { top: calc(100% + 0.25rem) }
 .damage-note label small.danger { bottom: calc(100% + 0.25rem) }
 
+/* A toast can appear over a button between its press and its release. */
+.toast { pointer-events: none }
+.toast button { pointer-events: auto }
+
 .frames { font-family: var(--mono); font-size: 0.93em }
 .frames .piece { white-space: nowrap }
 

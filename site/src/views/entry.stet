@@ -1,4 +1,5 @@
 // A field for text that may not make sense, which takes effect at Enter or when it's left.
+import widgets/toasts
 import ../rules/settings { Mistake }
 
 // Text that's refused stays in the field, above the reason, until it's mended or Escape is pressed.
@@ -30,6 +31,13 @@ pub view Entry<T: Copy + Equal + Owned>(
     reset()
   }
 
+  // Whoever leaves the field may never see its reason, which goes when another box is chosen.
+  fn leave() {
+    if @problem is some(message) {
+      toasts.show("“{label}” wasn't changed. {message}", kind: :warning, duration: 10s)
+    }
+  }
+
   <label>
     {label}
     if is_long {
@@ -40,6 +48,7 @@ pub view Entry<T: Copy + Equal + Owned>(
         spellcheck="false"
         value={edit @typed}
         on.change={submit()}
+        on.blur={leave()}
         on.keydown.enter.prevent={submit()}
         on.keydown.escape={reset()}
       ></textarea>
@@ -50,6 +59,7 @@ pub view Entry<T: Copy + Equal + Owned>(
         autocomplete="off"
         value={edit @typed}
         on.change={submit()}
+        on.blur={leave()}
         on.keydown.escape={reset()}
       />
     }
