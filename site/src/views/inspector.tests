@@ -1,4 +1,4 @@
-import test_tabs { css, open_tab, role, wait }
+import test_tabs { BrowserTab, css, open_tab, role, wait }
 import ../helpers { choose, enter, order_rows, verdict }
 
 with test_tabs
@@ -76,6 +76,22 @@ test "however a field is left, an entry that's refused is announced" {
   }
 
   expect tab.is_disabled("Undo")
+}
+
+fn retype_last(tab: BrowserTab, field: Str, char: Str) {
+  tab.press_in(field, "end")
+  tab.press("backspace")
+  tab.press(char)
+}
+
+test "a list that's entered, and then typed back as it was, goes back" {
+  tab = open_tab("/")
+  choose(tab, "Alley plate")
+  retype_last(tab, "Frames on hand", "1")
+  tab.press("enter")
+  retype_last(tab, "Frames on hand", "0")
+  tab.press("tab")
+  expect order_rows(tab)[1] == "Alley plate | 2007-2019, 2031-2050 | 2009-2060 | 2007-2008 | 2"
 }
 
 test "Undo and Redo take each change in one step, and the fields follow" {
