@@ -94,6 +94,35 @@ test "a list that's entered, and then typed back as it was, goes back" {
   expect order_rows(tab)[1] == "Alley plate | 2007-2019, 2031-2050 | 2009-2060 | 2007-2008 | 2"
 }
 
+test "a field that's left shows what the shot has, or else a reason, whatever was typed before" {
+  set_time_limit(120s)
+  (box, field, stem) = each(
+    ("Alley plate", "Frames on hand", "2009-206"),
+    ("Delivery", "Range to deliver", "1001-108"),
+  )
+  tab = open_tab("/")
+  choose(tab, box)
+  for first in ["1", "?"] {
+    for key in ["enter", "escape"] {
+      for second in ["0", "1", "?"] {
+        retype_last(tab, field, first)
+        tab.press(key)
+        retype_last(tab, field, second)
+        tab.press("tab")
+
+        entered = if first == "1" and key == "enter" { "1" } else { "0" }
+        kept = if second == "?" { entered } else { second }
+        expect tab.texts(css(".orders .cell, .box .summary")).has("{stem}{kept}")
+        expect tab.value(field) == "{stem}{second}"
+        expect tab.is_visible(css(".inspector .danger")) == (second == "?")
+
+        retype_last(tab, field, "0")
+        tab.press("tab")
+      }
+    }
+  }
+}
+
 test "Undo and Redo take each change in one step, and the fields follow" {
   tab = open_tab("/")
   choose(tab, "Rooftop plate")
