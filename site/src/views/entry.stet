@@ -13,17 +13,18 @@ pub view Entry<T: Copy + Equal + Owned>(
 ) {
   var typed: Text = text
   var problem: Text? = none
+  var is_pending = false  // Whether there's typing that has been neither entered nor refused.
 
   task follow {
     restart on text
     reset()
   }
 
-  fn reset() { (@typed, @problem) = (text, none) }
+  fn reset() { (@typed, @problem, @is_pending) = (text, none, false) }
 
   fn submit() {
     entered = parse(@typed) catch mistake {
-      @problem = mistake.message
+      (@problem, @is_pending) = (mistake.message, false)
       return
     }
 
@@ -31,8 +32,11 @@ pub view Entry<T: Copy + Equal + Owned>(
     reset()
   }
 
-  // Whoever leaves the field may never see its reason, which goes when another box is chosen.
   fn leave() {
+    // A text area sends no change if it's left as it was found, even if Enter was pressed meanwhile.
+    if @is_pending { submit() }
+
+    // Whoever leaves the field may never see its reason, which goes when another box is chosen.
     if @problem is some(message) {
       toasts.show("“{label}” wasn't changed. {message}", kind: :warning, duration: 10s)
     }
@@ -47,6 +51,7 @@ pub view Entry<T: Copy + Equal + Owned>(
         aria-invalid={@problem is not none}
         spellcheck="false"
         value={edit @typed}
+        on.input={@is_pending = true}
         on.change={submit()}
         on.blur={leave()}
         on.keydown.enter.prevent={submit()}
@@ -58,6 +63,7 @@ pub view Entry<T: Copy + Equal + Owned>(
         aria-invalid={@problem is not none}
         autocomplete="off"
         value={edit @typed}
+        on.input={@is_pending = true}
         on.change={submit()}
         on.blur={leave()}
         on.keydown.escape={reset()}
