@@ -1,11 +1,12 @@
 // The page at its limits.
 import json
-import test_tabs { css, open_blank_tab }
+import test_tabs { css, open_blank_tab, open_tab }
 import ./helpers { verdict }
 import ./rules/effects { Speed }
 import ./rules/examples
 import ./rules/frames { Run }
 import ./rules/layout
+import ./rules/notation
 import ./rules/shot { Box, Shot, most_boxes }
 import ./rules/wiring
 
@@ -36,4 +37,25 @@ test "the most boxes, each with the most frames, still give an exact order" {
   expect tab.texts(css(".orders .short"))[0] == "2-1000x2, 1050-100000x2"
   tab.press_in("Frames of Plate", "right")
   expect tab.texts(css(".damage-note p")) == ["Plate 2 would spoil 1 delivered frame: 1"]
+}
+
+// Each added source has the longest list that can be typed, which takes 3.7 MB of the file.
+fn with_long_lists(count: Int) -> Shot {
+  var shot = examples.blank()
+  on_hand = notation.read("-10200000--10000002x2")
+  for _ in 0..count {
+    shot = wiring.add_source(shot, wiring.new_box(shot, "Render", :source(on_hand)), 0)
+  }
+
+  shot
+}
+
+test "a saved shot can be opened, however long its lists are" {
+  set_time_limit(5m)
+  saved = json.encode(with_long_lists(6))
+  tab = open_tab("/")
+  tab.add_file("long.json", "application/json", saved.bytes)
+  tab.type("Open", "long.json")
+  expect tab.texts(css(".toast")) == []
+  expect tab.texts(css(".box .summary")).count(summary => summary == "100,000 on hand") == 6
 }
