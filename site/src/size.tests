@@ -50,12 +50,20 @@ fn with_long_lists(count: Int) -> Shot {
   shot
 }
 
-test "a saved shot can be opened, however long its lists are" {
+// The most boxes, with the longest names, at the far corner of the board.
+fn crowded_shot() -> Shot {
+  name = "é\"\n".repeat(20)
+  boxes = largest_shot().boxes.map(box => Box { ..box, name, x: -100_000, y: 100_000 })
+  wiring.update(Shot { name, boxes }, examples.blank().delivery())
+}
+
+test "a shot at any of the limits opens from its file, with nothing lost" {
   set_time_limit(5m)
-  saved = json.encode(with_long_lists(6))
+  saved = json.encode(if each(true, false) { crowded_shot() } else { with_long_lists(6) })
   tab = open_tab("/")
-  tab.add_file("long.json", "application/json", saved.bytes)
-  tab.type("Open", "long.json")
+  tab.add_file("shot.json", "application/json", saved.bytes)
+  tab.type("Open", "shot.json")
   expect tab.texts(css(".toast")) == []
-  expect tab.texts(css(".box .summary")).count(summary => summary == "100,000 on hand") == 6
+  tab.click("Save")
+  expect tab.downloads()[0].text() == saved
 }
