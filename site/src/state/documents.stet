@@ -12,9 +12,6 @@ import ./picks
 import ./playhead
 import ./session
 
-// A shot's file is far smaller, so this is probably footage that was chosen by mistake.
-const largest_file = 20_000_000
-
 // The shot as it was last saved to a file, or opened.
 var filed: Shot? = none
 
@@ -33,12 +30,19 @@ pub action open_blank() {
 pub action open_file(file: File) {
   skip if running
 
-  text = if Files.size(file) <= largest_file { await Files.read_text(file) } else { none }
+  text = if await starts_as_json(file) { await Files.read_text(file) } else { none }
   if json.try_decode<Shot>(text else "") is some(opened) {
     await replace_with(opened, none)
   } else {
     toasts.show("{Files.name(file)} isn't a shot that this page saved.", kind: :error)
   }
+}
+
+// Footage that's chosen by mistake may be too large to read. Size can't tell it from a shot, whose
+// lists of frames may take many megabytes.
+fn starts_as_json(file: File) -> Bool {
+  start = await Files.read_bytes(Files.slice(file, 0, 1024)) else return false
+  (start.strip_prefix("\u{feff}") else start[..]).trim().starts_with("\{")
 }
 
 pub fn save_file() {

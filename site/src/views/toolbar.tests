@@ -1,5 +1,7 @@
+import json
 import test_tabs { BrowserTab, css, open_tab }
 import ../helpers { enter, order_rows, verdict }
+import ../rules/examples
 
 with test_tabs
 
@@ -44,10 +46,21 @@ test "a saved file opens in another browser, with the same order" {
 
 test "a file that isn't a shot is refused" {
   tab = open_tab("/")
-  tab.add_file("notes.json", "application/json", `{"name":"Notes","boxes":[]}`.bytes)
+  tab.add_file(
+    "notes.json",
+    "application/json",
+    each(`{"name":"Notes","boxes":[]}`, "moov", "").bytes,
+  )
   tab.type("Open", "notes.json")
   expect tab.is_visible("notes.json isn't a shot that this page saved.")
   expect shot_name(tab) == "Rooftop chase"
+}
+
+test "a file from a text editor opens, with a byte order mark and a blank line" {
+  tab = open_tab("/")
+  tab.add_file("edited.json", "application/json", "\u{feff}\n{json.encode(examples.blank())}".bytes)
+  tab.type("Open", "edited.json")
+  expect shot_name(tab) == "Untitled shot"
 }
 
 test "a stored shot that can't be read isn't passed off as the example" {
