@@ -127,6 +127,13 @@ test "the reason for a refused frame doesn't move a button from under the pointe
   expect tab.downloads().size == 1 and tab.count(css("small.danger")) == 1
 }
 
+test "a damaged range that's just been typed is marked as missing at the first click" {
+  tab = open_tab("/")
+  tab.type("Damaged", "2007-2011")
+  tab.click("Mark as missing")
+  expect order_rows(tab)[1].ends_with("| 2012-2060 | 2007-2011 | 5")
+}
+
 test "the page fits a phone" {
   tab = open_tab("/")
   tab.resize(360, 740)
