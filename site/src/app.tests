@@ -1,5 +1,5 @@
 import csv
-import test_tabs { css, open_tab, role }
+import test_tabs { css, open_tab, role, wait }
 import ./helpers { choose, enter, order_rows, verdict }
 
 with test_tabs
@@ -132,6 +132,31 @@ test "a damaged range that's just been typed is marked as missing at the first c
   tab.type("Damaged", "2007-2011")
   tab.click("Mark as missing")
   expect order_rows(tab)[1].ends_with("| 2012-2060 | 2007-2011 | 5")
+}
+
+// Each entry changes the size of something, and a click that misses fails the test.
+test "no entry, accepted or refused, makes the next click miss" {
+  set_time_limit(5m)
+  tab = open_tab("/")
+  tab.resize(each(390, 1280), 800)
+  for (field, text, control) in [
+    ("Shot name", " ", "Input"),
+    ("Range to deliver", "1001-1030", "Download CSV"),
+    ("Range to deliver", "1001-1300", "Copy the order"),
+    ("Range to deliver", "?", "Wider frames"),
+    ("Damaged", "2007-2011", "Mark as missing"),
+    ("Range to deliver", "1002-1019", "Tidy"),
+    ("Shot name", "The long take on the roof, just before the leap to the alley", "Save"),
+  ] {
+    tab.type(field, text)
+    tab.click(control)
+    tab.press_in(field, "escape")
+    wait(1m)
+  }
+
+  expect tab.downloads().size == 2 and tab.is_enabled("Narrower frames")
+  expect (tab.copied() else "").starts_with("Frames to order for Rooftop chase (1001-1300)")
+  expect order_rows(tab)[1] == "Alley plate | None | 2012-2060 | None | 0"
 }
 
 test "the page fits a phone" {
