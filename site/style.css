@@ -76,8 +76,8 @@ main {
 .viewer label small.danger { top: calc(100% + 0.25rem) }
 .damage-note label small.danger { bottom: calc(100% + 0.25rem) }
 
-/* A toast can appear over a button between its press and its release. */
-.toast { pointer-events: none }
+/* A toast can appear over a button in the middle of a tap. */
+.toast, :has(> .toast) { pointer-events: none }
 .toast button { pointer-events: auto }
 
 .frames { font-family: var(--mono); font-size: 0.93em }

@@ -7,6 +7,7 @@ import ./state/commands
 import ./state/editing
 import ./state/playhead
 import ./state/session
+import ./views/entry
 import ./views/graph_panel { GraphPanel }
 import ./views/help { Help }
 import ./views/inspector { Inspector }
@@ -22,7 +23,7 @@ claim before Clipboard.write(text) {
 }
 
 view Page() {
-  <div class="app dark" on.keydown={commands.press(event)}>
+  <div class="app dark" on.keydown={commands.press(event)} on.pointerdown={entry.keep_press(event)}>
     <Toolbar/>
     <main>
       <StorageProblem/>

@@ -1,5 +1,5 @@
 import csv
-import test_tabs { css, open_tab, role, wait }
+import test_tabs { css, open_blank_tab, open_tab, role, wait }
 import ./helpers { choose, enter, order_rows, verdict }
 
 with test_tabs
@@ -140,7 +140,6 @@ test "no entry, accepted or refused, makes the next click miss" {
   tab = open_tab("/")
   tab.resize(each(390, 1280), 800)
   for (field, text, control) in [
-    ("Shot name", " ", "Input"),
     ("Range to deliver", "1001-1030", "Download CSV"),
     ("Range to deliver", "1001-1300", "Copy the order"),
     ("Range to deliver", "?", "Wider frames"),
@@ -154,9 +153,23 @@ test "no entry, accepted or refused, makes the next click miss" {
     wait(1m)
   }
 
+  choose(tab, "Alley plate")
+  tab.type("Name", " ")
+  tab.click("List from files")
+
   expect tab.downloads().size == 2 and tab.is_enabled("Narrower frames")
   expect (tab.copied() else "").starts_with("Frames to order for Rooftop chase (1001-1300)")
   expect order_rows(tab)[1] == "Alley plate | None | 2012-2060 | None | 0"
+}
+
+test "a toast that appears under a finger doesn't take its tap" {
+  tab = open_blank_tab()
+  tab.add_touch_screen()
+  tab.resize(390, 720)
+  tab.visit("/")
+  tab.type("Delivered frame", "0.5")
+  tab.tap("Download CSV")
+  expect tab.downloads().size == 1 and tab.count(css(".toast")) == 1
 }
 
 test "the page fits a phone" {

@@ -1,4 +1,5 @@
 // A field for text that may not make sense, which takes effect at Enter or when it's left.
+import browser
 import widgets/toasts
 import ../rules/settings { Mistake }
 
@@ -75,4 +76,12 @@ pub view Entry<T: Copy + Equal + Owned>(
       <small>{hint}</small>
     }
   </label>
+}
+
+// An entry takes effect at the press that leaves its field, and that can move what's being pressed.
+// So a button keeps such a press, and gets its click wherever the pointer is let go.
+pub fn keep_press(event: PointerEvent) {
+  if document.active_element?.closest("input, textarea") is none { return }
+  pressed = browser.event_of(event.handle)?.target?.as<Element>() else return
+  if pressed.closest("button") is some(control) { control.set_pointer_capture(event.id) }
 }
