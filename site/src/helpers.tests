@@ -43,3 +43,10 @@ pub fn click_frame(tab: BrowserTab, strip: Str, frame: Int) {
   tab.pointer_down()
   tab.pointer_up()
 }
+
+// Whether the middle of one element is inside another.
+pub fn is_within(tab: BrowserTab, inner: Str, outer: Str) -> Bool {
+  (part, whole) = (tab.bounding_box(inner), tab.bounding_box(outer))
+  0.0 <= part.x + part.width / 2.0 - whole.x <= whole.width
+    and 0.0 <= part.y + part.height / 2.0 - whole.y <= whole.height
+}

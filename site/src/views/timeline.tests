@@ -1,6 +1,6 @@
 import json
 import test_tabs { BrowserTab, css, open_blank_tab, open_tab, wait }
-import ../helpers { choose, click_frame, enter, offset_of, order_rows, painted, verdict }
+import ../helpers { choose, click_frame, enter, is_within, offset_of, order_rows, painted, verdict }
 import ../rules/examples { Example }
 import ../rules/notation
 import ../rules/shot { Box, Shot }
@@ -177,4 +177,11 @@ test "a box that takes over a damaged source's id isn't taken to be damaged" {
   wait(1s)
   expect note(tab).starts_with("Is a frame damaged?")
   expect painted(tab, "Delivered frames", "spoiled") == ""
+}
+
+test "End brings the last of some widened frames into view" {
+  tab = open_tab("/")
+  tab.click("Wider frames")
+  tab.press_in(alley, "end")
+  expect is_within(tab, css(".source .marked"), css("#strips"))
 }
