@@ -1,5 +1,5 @@
 import test_tabs { BrowserTab, css, open_tab }
-import ../helpers { order_rows, verdict }
+import ../helpers { is_within, order_rows, verdict }
 
 with test_tabs
 
@@ -130,4 +130,15 @@ test "Zoom in makes the boxes larger, and Show all fits them again" {
   expect tab.bounding_box(box(4)).width > 1.3 * before.width
   tab.click("Show all")
   expect tab.bounding_box(box(4)) == before
+}
+
+test "each box that Tab comes to is in view, however far the board is zoomed in" {
+  set_time_limit(120s)
+  tab = open_tab("/")
+  for _ in 0..3 { tab.click("Zoom in") }
+  tab.focus("Tidy")
+  for _ in 0..tab.count(css(".box")) {
+    tab.press("tab")
+    expect is_within(tab, css(".box:focus"), css(".board"))
+  }
 }

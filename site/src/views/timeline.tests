@@ -185,3 +185,15 @@ test "End brings the last of some widened frames into view" {
   tab.press_in(alley, "end")
   expect is_within(tab, css(".source .marked"), css("#strips"))
 }
+
+test "whichever key moves along a widened strip, its frame stays in view" {
+  set_time_limit(120s)
+  tab = open_tab("/")
+  for _ in 0..4 { tab.click("Wider frames") }
+  for (strip, lane) in [("Delivered frames", ".delivered"), (rooftop, ".source")] {
+    for key in ["home", "pageup", "right", "right", "right", "end", "pagedown", "left"] {
+      tab.press_in(strip, key)
+      expect is_within(tab, css("{lane} .marked"), css("#strips"))
+    }
+  }
+}
