@@ -1,8 +1,8 @@
 // Which part of the board is in view.
 import page
 import extra/gestures { Motion, Placement }
-import ../rules/layout { Point }
-import ../rules/shot { Shot }
+import ../rules/layout { Point, box_height, box_width }
+import ../rules/shot { Box, Shot }
 import ./session
 
 const margin = 20.0
@@ -49,6 +49,18 @@ pub fn zoom(factor: F64) {
 }
 
 pub fn show_all() { @chosen = none }
+
+// Moves a box to the middle, unless all of it is in view.
+pub fn bring_into_view(box: Box) {
+  place = @placement
+  x = place.x + F64(box.x + box_width / 2) * place.scale
+  y = place.y + F64(box.y + box_height / 2) * place.scale
+  (dx, dy) = (@frame.x / 2.0 - x, @frame.y / 2.0 - y)
+  if 2.0 * dx.abs() + F64(box_width) * place.scale > @frame.x
+      or 2.0 * dy.abs() + F64(box_height) * place.scale > @frame.y {
+    follow(Motion { x: x + dx, y: y + dy, dx, dy })
+  }
+}
 
 // Stops following the shot, so that a box stays where it's dropped.
 pub fn hold_still() { @chosen = @placement }

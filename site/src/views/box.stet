@@ -4,6 +4,7 @@ import ../rules/kinds { kind_of, summary }
 import ../rules/layout { box_height, box_width }
 import ../rules/notation
 import ../rules/shot { Box }
+import ../state/camera
 import ../state/editing
 import ../state/picks
 import ../state/session
@@ -34,6 +35,7 @@ pub view BoxCard(box: Box, ...g) {
     aria-pressed={editing.chosen.id == box.id}
     on.click={editing.choose(box.id)}
     on.keydown={press_key(event)}
+    on.keyup={if event.key == "Tab" { camera.bring_into_view(box) }}
     class.idle={@is_idle}
     data-box={box.id}
     transform="translate({box.x} {box.y})"

@@ -1,4 +1,5 @@
 // A row of frames under a ruler, from which a pointer or the arrow keys pick one.
+import page
 import ../rules/frames { Frame, FrameSet, Run }
 import ../rules/notation
 import ../rules/ruler
@@ -54,6 +55,7 @@ pub view Strip(
     frame = stepped(window, cursor, event.key) else return
     event.prevent_default()
     on.pick(Pick { frame, extends: event.shift })
+    scroll_to(window, frame)
   }
 
   <div class="lane" ...>
@@ -110,6 +112,15 @@ fn is_crowded(window: Run, zoom: Int, tick: Frame, marked: Run?) -> Bool {
   run = marked else return false
   distance = (Int(run.first) + run.last - 2 * tick).abs() / 2
   distance * 2 * ticks_in_view * zoom < window.count()
+}
+
+// The arrows pick and don't scroll, so the timeline follows a pick that leaves its view.
+fn scroll_to(window: Run, frame: Frame) {
+  (some(shown), some(lanes)) = (page.rect("#strips"), page.rect(".lanes")) else return
+  (left, right) = ruler.edges(window, Run.single(frame))
+  along = lanes.width * (left + right) / 200.0
+  if 0.0 < lanes.x + along - shown.x < shown.width { return }
+  Window.scroll("strips", (along - shown.width / 2.0).to_int_clamped(0, 1 << 24), 0)
 }
 
 fn stepped(window: Run, from: Frame, key: Str) -> Frame? {
