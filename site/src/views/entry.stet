@@ -34,7 +34,7 @@ pub view Entry<T: Copy + Equal + Owned>(
   }
 
   fn leave() {
-    // A text area sends no change if it's left as it was found, even if Enter was pressed meanwhile.
+    // A text area sends no change if it's left as it was found, even after Enter.
     if @is_pending { submit() }
 
     // Whoever leaves the field may never see its reason, which goes when another box is chosen.
