@@ -134,6 +134,13 @@ pub proof fn an_unseen_clip_is_not_asked_for(fade: Fade, frame: Frame) {
   claim if frame <= fade.start { Effect.dissolve(fade).asks(:b, frame) is none }
 }
 
+// `weight` and `asks` both rely on `takes`, so a slip there could drop a clip from both alike.
+pub proof fn a_mix_asks_for_both_clips(fade: Fade, input: Input, frame: Frame) {
+  spec same_frame = Span { first: frame, last: frame }
+  claim Effect.over.asks(input, frame) == same_frame
+  claim if fade.start < frame < fade.end { Effect.dissolve(fade).asks(input, frame) == same_frame }
+}
+
 // No frame is made from nothing, which would leave a hole that no order could show.
 pub proof fn every_frame_is_made_from_something(effect: Effect, frame: Frame) {
   require effect is not :source(_)
