@@ -8,10 +8,18 @@ A web page for visual effects coordinators. Wire up a shot's retimes, holds and 
 
 It's written in Stet, whose pages are experimental. It has been tried only in Chromium.
 
+## Questions for the owner
+
+The brief doesn't settle these, and each could lead to a wrong order.
+
+1. **Should two sources be allowed the same name?** Today they are, and the order then has two lines that its reader can't tell apart. A rename could be refused instead.
+2. **Should a list that looks like a slip be refused?** Today `1,001-1,040` is frames 1 and 40, and `1001 -1040` is frames -1040 and 1001. The field shows what was read, but gives no warning.
+3. **Are the choices under "The rules that it keeps" your compositor's?** The likeliest to differ are that two retimes aren't merged, and that a dissolve's first and last frames each take only one clip.
+
 ## Using it
 
 1. **Wire the shot.** Add boxes that shift, reverse, retime, freeze, blend, dissolve, cut or layer, and drag between their dots. New has three examples and a blank shot. Save and Open use a file.
-2. **Give the Delivery its range, and each source its frames on hand.** Type a list such as `1001-1040, 1050-1060x2`, paste file names, or choose the files themselves. Only their names and sizes are read.
+2. **Give the Delivery its range, and each source its frames on hand.** Type a list such as `1001-1040, 1050-1060x2`, paste file names, one on each line, or choose the files themselves. Each of these replaces the list. Only the files' names and sizes are read, and an empty one doesn't count.
 3. **Read the order,** and copy it or download it as CSV. The page also says which delivered frames are held up.
 4. **Select a source frame** to see every delivered frame that it would spoil. Select a delivered frame to see what it's made from, or press Play. The picture is a stand-in, and not your footage.
 
@@ -31,6 +39,7 @@ Where the brief is silent, the page decides as follows. Check these against your
 - **An input with no wire** is reported if a delivered frame needs it. The order then says that it's incomplete.
 - **Each source box is ordered by itself,** even if two have the same name. To use one clip twice, wire one box to both places.
 - **A picked frame is only supposed to be damaged.** It isn't ordered until it's marked as missing.
+- **An entry that's refused changes nothing,** and a notice says so when its field is left. A paste of file names is refused if a line mentions other frames too, as a list or a second name does. Lines for other files are passed over.
 - **The limits** are 80 boxes, 50,000 needed frames for each, and frame numbers of eight digits. A shot that asks for more gets a reason and no list, and never a partial one. With 80 boxes of 50,000 frames, a change takes a few seconds. A typed list's `x` pieces can't take it past 100,000 separate frames.
 
 ## What's proved
@@ -43,7 +52,7 @@ The proofs take three definitions in site/src/rules as given:
 
 **Every shot within the limits gets a list,** and working it out always ends, without a panic. A shot is refused just when some box would be asked for more than 50,000 frames, or for a frame number of more than eight digits. The reason names such a box. For a shot with a list:
 
-- **Needs.** Each box asks for just the frames that have some weight. A retime between two frames asks for both, and a dissolve asks nothing of a clip that has gone or hasn't come.
+- **Needs.** Each box asks for just the frames that have some weight. A retime between two frames asks for both. Over, and a dissolve that's under way, ask for both clips. A dissolve asks nothing of a clip that has gone or hasn't come.
 - **What to order.** Every source is listed once. Its needed frames are exactly those that show in the delivered range, and its frames to order are exactly the needed ones that aren't on hand. So once the order has come, no source frame that shows is absent.
 - **Damage.** Given a source and a range of damaged frames, `Report.spoiled_by` finds every delivered frame in which one of them shows, and no other. It does the same for each box's needed frames.
 - **Held-up frames** are exactly the needed ones that can't be made, at the delivery and at each box.
@@ -51,13 +60,13 @@ The proofs take three definitions in site/src/rules as given:
 - **The verdict** is "Every needed frame is on hand" if, and only if, every delivered frame can be made. Otherwise it's the first missing wire, or else the number to order and the held-up frames.
 - **Counts.** A set's count is the number of frames in it, and the total to order is the sum of the sources' counts.
 - **Tracing.** The source frames listed for one delivered frame are exactly those that show in it.
-- **The copied order** has a heading, a line for each source that's short, a line starting "Incomplete" for each missing wire, and no other line. A source's line has its name, names exactly its frames to order, and counts them. The page's code copies no other text, which rests on Stet's experimental model of pages.
+- **The copied order** has a heading, a line for each source that's short, a line starting "Incomplete" for each missing wire, and no other line. A source's line has its name, names exactly its frames to order, and counts them. The page's code copies nothing but such an order, which rests on Stet's experimental model of pages. That it's the latest one is only tested.
 - **The CSV** reads back as the headings, a row for each source, and an "Incomplete" row for each missing wire. A source's row has its name, names exactly its needed frames, those on hand and those to order, and counts the last. No cell can run as a formula. This rests on the claims of Stet's csv library.
 
 And for any set of frames:
 
 - A written list names exactly its frames, unless it's shortened for a label, and then it ends in "…".
-- A typed list that's accepted is read as exactly the frames that it names. It's refused only for a piece that makes no sense or has more than eight digits, or if it has an `x` and is too long.
+- A typed list of numbers that's accepted is read as exactly the frames that it names. One with no `x` is refused only for a piece that makes no sense or has more than eight digits. Text with a dot in it is taken for file names, and isn't covered.
 - Joining, subtracting and intersecting sets neither adds nor loses a frame.
 
 The proofs stop at the functions in rules/. None says what a view draws, or what it passes to them. Apart from working out the list, the verdict and the damage, they don't rule out a panic.
@@ -71,10 +80,15 @@ That a shot has one delivery, at most 80 boxes, and no loop or stray wire is che
 - That the boxes mean the right thing. Needs and damage are compared with a separate forward renderer on random graphs, and with answers worked out by hand.
 - That a click or a key picks the right frames, that each panel shows the right answer in the right words, and that the buttons send the order for the latest edit. Page tests read back the lists, strips, wires, ribbons, clipboard and download.
 - The rest of the order's heading and warnings, which frames a shortened list shows, and that evenly spaced frames are written with an `x`.
-- Reading speeds, single ranges and file names, and just where a typed list becomes too long.
-- Editing, Undo and saving.
+- Reading speeds, single ranges and file names, and when a typed list with an `x` is too long.
+- Editing, Undo and saving, and that what's typed in a field reaches the shot.
 
 Pinching and Ctrl with the wheel aren't tested, and nor is how the stand-in picture looks.
+
+## Known gaps
+
+- On a touch screen, the tap that ends an entry can miss a button if the entry moves it. A second tap works.
+- The keyboard can't place a box by hand, though Tidy lines them up.
 
 ## The code
 
