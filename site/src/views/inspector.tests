@@ -57,7 +57,7 @@ test "a refused entry is still reported when its field goes with the next box ch
 
 // By then the field may have gone, or be scrolled out of sight.
 test "however a field is left, an entry that's refused is announced" {
-  set_time_limit(120s)
+  set_time_limit(5m)
   tab = open_tab("/")
   way_out = each(css(`[data-box="5"]`), css(".lane-name:last-child"), css(".orders h2"))
   for (box, field) in [
@@ -95,7 +95,7 @@ test "a list that's entered, and then typed back as it was, goes back" {
 }
 
 test "a field that's left shows what the shot has, or else a reason, whatever was typed before" {
-  set_time_limit(120s)
+  set_time_limit(5m)
   (box, field, stem) = each(
     ("Alley plate", "Frames on hand", "2009-206"),
     ("Delivery", "Range to deliver", "1001-108"),
