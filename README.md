@@ -8,14 +8,6 @@ A web page for visual effects coordinators. Wire up a shot's retimes, holds and 
 
 It's written in Stet, whose pages are experimental. It has been tried only in Chromium.
 
-## Questions for the owner
-
-The brief doesn't settle these, and each could lead to a wrong order.
-
-1. **Should two sources be allowed the same name?** Today they are, and the order then has two lines that its reader can't tell apart. A rename could be refused instead.
-2. **Should a list that looks like a slip be refused?** Today `1,001-1,040` is frames 1 and 40, and `1001 -1040` is frames -1040 and 1001. The field shows what was read, but gives no warning.
-3. **Are the choices under "The rules that it keeps" your compositor's?** The likeliest to differ are that two retimes aren't merged, and that a dissolve's first and last frames each take only one clip.
-
 ## Using it
 
 1. **Wire the shot.** Add boxes that shift, reverse, retime, freeze, blend, dissolve, cut or layer, and drag between their dots. New has three examples and a blank shot. Save and Open use a file.
@@ -29,17 +21,23 @@ The brief doesn't settle these, and each could lead to a wrong order.
 - A time between two frames takes both, and a time on a frame takes only that one. Speeds are exact fractions, so 1/3 isn't 33.33%.
 - An input that contributes nothing to a frame is never asked for it.
 
-Where the brief is silent, the page decides as follows. Check these against your compositor, since they change what's ordered.
+Where the brief is silent, these rules hold.
 
 - **Every box makes whole frames.** Two retimes in a row aren't merged, so 200% and then 50% can need frames that 100% wouldn't.
-- **A dissolve** over 1036-1048 is all A at 1036, and all B at 1048.
+- **A dissolve's first and last frames each take one clip.** One over 1036-1048 is all A at 1036, and all B at 1048.
 - **A freeze** covers the frames in its range, and doesn't push the later ones back.
 - **A reverse** goes on backward outside its range, so a blend after it gets its handles.
 - **Over** always takes both inputs, since the page can't know what's transparent.
 - **An input with no wire** is reported if a delivered frame needs it. The order then says that it's incomplete.
-- **Each source box is ordered by itself,** even if two have the same name. To use one clip twice, wire one box to both places.
+- **Each source box is ordered by itself,** even if two have the same name. To have one line for a clip that's used twice, wire one box to both places.
+- **Sources may share a name.** For as long as two or more have exactly the same one, the Order list has one warning for that name, whether or not they're short of frames. Other boxes don't count. The verdict, the copied order and the CSV don't mention it.
 - **A picked frame is only supposed to be damaged.** It isn't ordered until it's marked as missing.
 - **An entry that's refused changes nothing,** and a notice says so when its field is left. A paste of file names is refused if a line mentions other frames too, as a list or a second name does. Lines for other files are passed over.
+- **A list of numbers that looks like a slip is refused,** and the reason quotes the place. There are just two such forms:
+  - A comma between a digit and exactly three digits that start with 0, as in `1,001`. So `1,100` is still frames 1 and 100, since it can't be told from a list such as `99,100`.
+  - A digit, one or more spaces, and a dash or an en dash with a digit just after it, as in `1001 -1040`. A tab or a line break isn't a space.
+- **A whole list that the page writes reads back** as the same frames, within the limit on `x` pieces below.
+- **The keyboard doesn't place a box by hand.** Tidy lines them up.
 - **The limits** are 80 boxes, 50,000 needed frames for each, and frame numbers of eight digits. A shot that asks for more gets a reason and no list, and never a partial one. With 80 boxes of 50,000 frames, a change takes a few seconds. A typed list's `x` pieces can't take it past 100,000 separate frames.
 
 ## What's proved
@@ -88,7 +86,6 @@ Pinching and Ctrl with the wheel aren't tested, and nor is how the stand-in pict
 ## Known gaps
 
 - On a touch screen, the tap that ends an entry can miss a button if the entry moves it. A second tap works.
-- The keyboard can't place a box by hand, though Tidy lines them up.
 
 ## The code
 
