@@ -186,3 +186,18 @@ test "the frames on hand can be listed from files, leaving out an empty one" {
   expect tab.is_visible("Those are two sequences, alley.#.exr and roof.#.exr. Give just one.")
   expect tab.value("Frames on hand") == "2007, 2009"
 }
+
+test "a folder of empty files leaves no frames on hand, until one Undo" {
+  tab = open_tab("/")
+  choose(tab, "Alley plate")
+  tab.add_file("alley.2007.exr", "image/x-exr", [])
+  tab.add_file("alley.2008.exr", "image/x-exr", [])
+  tab.add_file("Thumbs.db", "application/octet-stream", "x".bytes)
+  tab.drop_files(css(".files"), ["alley.2007.exr", "alley.2008.exr", "Thumbs.db"])
+  expect order_rows(tab)[1]
+    == "Alley plate | 2007-2019, 2031-2050 | None | 2007-2019, 2031-2050 | 33"
+  expect verdict(tab)[0] == "44 frames to order"
+  expect tab.is_visible("Alley plate has no frames on hand. 2 empty files were left out.")
+  tab.click("Undo")
+  expect tab.value("Frames on hand") == "2009-2060" and verdict(tab)[0] == "13 frames to order"
+}
