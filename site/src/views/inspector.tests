@@ -182,6 +182,11 @@ test "the frames on hand can be listed from files, leaving out an empty one" {
   tab.add_file("alley.2008.exr", "image/x-exr", [])
   tab.drop_files(css(".files"), ["alley.2007.exr", "alley.2008.exr", "alley.2009.exr"])
   expect tab.value("Frames on hand") == "2007, 2009"
+  expect tab.is_visible("Alley plate has 2 frames on hand. 1 empty file was left out.")
+  expect order_rows(tab)[1].ends_with("| 2007, 2009 | 2008, 2010-2019, 2031-2050 | 31")
+  tab.add_file("notes.txt", "text/plain", [])
+  tab.drop_files(css(".files"), ["notes.txt"])
+  expect tab.is_visible("Found no frames. Their files need names such as plate.1001.exr.")
   tab.drop_files(css(".files"), ["alley.2007.exr", "roof.1001.exr"])
   expect tab.is_visible("Those are two sequences, alley.#.exr and roof.#.exr. Give just one.")
   expect tab.value("Frames on hand") == "2007, 2009"
@@ -200,4 +205,41 @@ test "a folder of empty files leaves no frames on hand, until one Undo" {
   expect tab.is_visible("Alley plate has no frames on hand. 2 empty files were left out.")
   tab.click("Undo")
   expect tab.value("Frames on hand") == "2009-2060" and verdict(tab)[0] == "13 frames to order"
+}
+
+type Render = absent | empty | whole
+
+test "whichever files are empty, the others' frames are on hand, and the notice counts both" {
+  set_time_limit(5m)
+  tab = open_tab("/")
+  choose(tab, "Alley plate")
+  tab.add_file("notes.txt", "text/plain", each("", "x").bytes)
+  for row, first in Render.all {
+    for column, second in Render.all {
+      var names: List<Text> = ["notes.txt"], frames = List<Text>()
+      for (frame, render) in [("1", first), ("3", second)] {
+        if render is :absent { continue }
+        name = "take{row}{column}.{frame}.exr"
+        tab.add_file(name, "image/x-exr", if render is :whole { "x" } else { "" })
+        names.push(name)
+        if render is :whole { frames.push(frame) }
+      }
+
+      tab.drop_files(css(".files"), names.map(name => name[..]))
+      if names.size == 1 {
+        expect tab.value("Frames on hand") == "2009-2060" and tab.is_disabled("Undo")
+        expect tab.has_text(css(".toast"), "Their files need names")
+      } else {
+        counted = ["no frames", "1 frame", "2 frames"][frames.size]
+        endings = ["", " 1 empty file was left out.", " 2 empty files were left out."]
+        ending = endings[[first, second].count(render => render is :empty)]
+        expect tab.value("Frames on hand") == frames.join(", ")
+        expect tab.is_visible("Alley plate has {counted} on hand.{ending}")
+        tab.click("Undo")
+        expect tab.value("Frames on hand") == "2009-2060"
+      }
+
+      wait(1m)
+    }
+  }
 }
