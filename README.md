@@ -33,6 +33,7 @@ Where the brief is silent, these rules hold.
 - **Sources may share a name.** For as long as two or more have exactly the same one, the Order list has one warning for that name, whether or not they're short of frames. Other boxes don't count. The verdict, the copied order and the CSV don't mention it.
 - **A picked frame is only supposed to be damaged.** It isn't ordered until it's marked as missing.
 - **An entry that's refused changes nothing,** and a notice says so when its field is left. A paste of file names is refused if a line mentions other frames too, as a list or a second name does. Lines for other files are passed over.
+- **Files that are accepted replace a source's frames** with exactly those of the files that aren't empty. If every file with a frame's name is empty, it has none on hand, and one Undo takes that back. The notice counts the empty ones that have a frame's name. Files are refused if none has a frame's name, or if those that aren't empty are of two sequences.
 - **A list of numbers that looks like a slip is refused,** and the reason quotes the place. There are just two such forms:
   - A comma between a digit and exactly three digits that start with 0, as in `1,001`. So `1,100` is still frames 1 and 100, since it can't be told from a list such as `99,100`.
   - A digit, one or more spaces, and a dash or an en dash with a digit just after it, as in `1001 -1040`. A tab or a line break isn't a space.
@@ -65,6 +66,7 @@ And for any set of frames:
 
 - A written list names exactly its frames, unless it's shortened for a label, and then it ends in "…".
 - A typed list of numbers that's accepted is read as exactly the frames that it names. One with no `x` is refused only for a piece that makes no sense or has more than eight digits. Text with a dot in it is taken for file names, and isn't covered.
+- Files that are accepted give exactly the frames of those that aren't empty. They're refused only if none has a frame's name, or if two that aren't empty are of different sequences. Reading a frame and a sequence from a name is only tested, as is the count of empty files.
 - Joining, subtracting and intersecting sets neither adds nor loses a frame.
 
 The proofs stop at the functions in rules/. None says what a view draws, or what it passes to them. Apart from working out the list, the verdict and the damage, they don't rule out a panic.

@@ -4,11 +4,68 @@ import ./notation
 
 pub type ListingError = no_frames | mixed(one: Text, other: Text) | unclear(line: Text)
 
+pub data ListedFile { name: Text, is_empty: Bool }
+
+// `left_out` counts the empty files that have a frame's name.
+pub data Stock { on_hand: FrameSet, left_out: Int }
+
+// An empty file is left out, since that's what a failed render leaves.
+pub fn stock_in(files: [ListedFile]) -> Stock {
+  claim if succeeds {
+    every frame: Frame {
+      result.on_hand.holds(frame)
+        == any file in files { not file.is_empty and frame_of(file.name) == frame }
+    }
+  }
+
+  // The names are blamed only if none is a frame's, and empty files never cause a refusal.
+  claim (fails ListingError.no_frames) == every file in files { frame_of(file.name) is none }
+  claim succeeds or fails ListingError.no_frames or any one in files {
+    any other in files {
+      not one.is_empty and not other.is_empty and are_mixed(one.name, other.name)
+    }
+  }
+
+  named = files.filter(file => frame_of(file.name) is not none)
+  kept = named.filter(file => not file.is_empty).map(file => file.name)
+  if named.is_empty() { fail ListingError.no_frames }
+  on_hand = if kept.is_empty() { FrameSet.empty() } else { frames_in(kept) }
+  Stock { on_hand, left_out: named.size - kept.size }
+}
+
+fn frame_of(name: Str) -> Frame? { (try split_name(name.trim())).1 }
+
+spec fn are_mixed(one: Str, other: Str) -> Bool {
+  split_name(one.trim()) is some((first, _))
+    and split_name(other.trim()) is some((second, _))
+    and first != second
+}
+
 // Other files are passed over. Two sequences are refused, since one's frames would hide the other's
 // gaps.
-pub fn frames_in(names: [Text]) -> FrameSet {
+fn frames_in(names: [Text]) -> FrameSet {
+  claim if succeeds {
+    every frame: Frame {
+      result.holds(frame) == any name in names { frame_of(name) == frame }
+    }
+  }
+
+  claim (fails ListingError.no_frames) == every name in names { frame_of(name) is none }
+  claim succeeds or fails ListingError.no_frames or any one in names {
+    any other in names { are_mixed(one, other) }
+  }
+
   var sequence: Text? = none, frames = List<Frame>()
-  for name in names {
+  for at, name in names {
+    invariant every frame: Frame {
+      frames.has(frame) == any done in names[..at] { frame_of(done) == frame }
+    }
+
+    invariant frames.is_empty() == every done in names[..at] { frame_of(done) is none }
+    invariant sequence is none or any done in names[..at] {
+      split_name(done.trim()) is some((seen, _)) and sequence == seen
+    }
+
     (pattern, frame) = split_name(name.trim()) else continue
     if sequence is some(first) and first != pattern { fail ListingError.mixed(first, pattern) }
     sequence = pattern
@@ -83,3 +140,13 @@ expect frames_in(["a_v1.1.exr", "a_v2.2.exr"]) fails ListingError.mixed("a_v1.#.
 
 expect frames_in_text("a.1.exr\nref_1920x1080.mov").frames() == [1]
 expect frames_in_text("a.1.exr\na.3-9x2#.exr") fails ListingError.unclear("a.3-9x2#.exr")
+
+test "empty files don't make a second sequence" {
+  is_empty = each(true, false)
+  stock = stock_in([
+    ListedFile { name: "a.1.exr", is_empty },
+    ListedFile { name: "b.2.exr", is_empty: true },
+  ])
+  expect (notation.write(stock.on_hand), stock.left_out)
+    == if is_empty { ("", 2) } else { ("1", 1) }
+}

@@ -4,7 +4,7 @@ import unicode
 import ./effects { Effect, Fade, Neighbors, Speed, Term, most_neighbors }
 import ./frames { Frame, FrameSet, Run }
 import ./kinds { write_speed }
-import ./listing { ListingError }
+import ./listing { ListedFile, ListingError, Stock }
 import ./notation { write_run }
 import ./shot { Name, longest_name }
 
@@ -65,8 +65,8 @@ pub fn read_name(text: Str) -> Name fails Mistake {
   Name.of(unicode.trim(text)) else refuse("Give it a name of 1 to {longest_name} characters.")
 }
 
-pub fn read_listing(names: [Text]) -> FrameSet fails Mistake {
-  listing.frames_in(names) catch problem { refuse(reason_for(problem)) }
+pub fn read_listing(files: [ListedFile]) -> Stock fails Mistake {
+  listing.stock_in(files) catch problem { refuse(reason_for(problem)) }
 }
 
 fn reason_for(problem: ListingError) -> Text {

@@ -3,6 +3,7 @@ import widgets/toasts
 import ../rules/adding
 import ../rules/kinds { Kind }
 import ../rules/layout
+import ../rules/listing { ListedFile }
 import ../rules/settings
 import ../rules/shot { Box, BoxId, Socket }
 import ../rules/wiring { Refusal }
@@ -46,19 +47,22 @@ pub fn wire(feeder: BoxId?, socket: Socket) {
   session.change_to(unwired)
 }
 
-// Only the names are read. An empty file is left out, since that's what a failed render leaves.
+// Only the files' names and sizes are read.
 pub fn take_stock(id: BoxId, files: [File]) {
   box = find(id) else return
-  names = files.filter(file => Files.size(file) > 0).map(file => Files.name(file))
-  on_hand = settings.read_listing(names) catch mistake {
+  listed = files.map(file => ListedFile { name: Files.name(file), is_empty: Files.size(file) == 0 })
+  stock = settings.read_listing(listed) catch mistake {
     return toasts.show(mistake.message, kind: :error)
   }
 
-  update(Box { ..box, effect: :source(on_hand) })
-  toasts.show(
-    "{box.name} has {on_hand.count().with_noun("frame", "frames")} on hand.",
-    kind: :success,
-  )
+  update(Box { ..box, effect: :source(stock.on_hand) })
+  count = stock.on_hand.count()
+  frames = if count == 0 { "no frames" } else { count.with_noun("frame", "frames") }
+  notice = "{box.name} has {frames} on hand."
+  if stock.left_out == 0 { return toasts.show(notice, kind: :success) }
+
+  left_out = stock.left_out.with_noun("empty file was", "empty files were")
+  toasts.show("{notice} {left_out} left out.", kind: :warning, duration: 10s)
 }
 
 pub fn add(kind: Kind) {
