@@ -1,6 +1,6 @@
 import csv
-import test_tabs { css, open_blank_tab, open_tab, role, wait }
-import ./helpers { choose, enter, order_rows, verdict }
+import test_tabs { css, open_tab, role, wait }
+import ./helpers { choose, enter, open_touch_tab, order_rows, verdict }
 
 with test_tabs
 
@@ -162,11 +162,16 @@ test "no entry, accepted or refused, makes the next click miss" {
   expect order_rows(tab)[1] == "Alley plate | None | 2012-2060 | None | 0"
 }
 
+test "a damaged range that's just been typed is marked as missing at the first tap" {
+  tab = open_touch_tab(1280, 800)
+  tab.type("Damaged", "2007-2011")
+  tab.tap("Mark as missing")
+  expect order_rows(tab)[1].ends_with("| 2012-2060 | 2007-2011 | 5")
+  expect verdict(tab)[0] == "16 frames to order"
+}
+
 test "a toast that appears under a finger doesn't take its tap" {
-  tab = open_blank_tab()
-  tab.add_touch_screen()
-  tab.resize(390, 720)
-  tab.visit("/")
+  tab = open_touch_tab(390, 720)
   tab.type("Delivered frame", "0.5")
   tab.tap("Download CSV")
   expect tab.downloads().size == 1 and tab.count(css(".toast")) == 1

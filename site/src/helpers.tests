@@ -1,5 +1,13 @@
 // Ways to read the page, which its tests share.
-import test_tabs { BrowserTab, css }
+import test_tabs { BrowserTab, css, open_blank_tab }
+
+pub fn open_touch_tab(width: Int, height: Int, browser: Str = "tab") -> BrowserTab {
+  tab = open_blank_tab(browser: browser)
+  tab.add_touch_screen()
+  tab.resize(width, height)
+  tab.visit("/")
+  tab
+}
 
 pub fn verdict(tab: BrowserTab) -> List<Text> { tab.texts(css(".verdict > *")) }
 
