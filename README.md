@@ -32,6 +32,7 @@ Where the brief is silent, these rules hold.
 - **Each source box is ordered by itself,** even if two have the same name. To have one line for a clip that's used twice, wire one box to both places.
 - **Sources may share a name.** For as long as two or more have exactly the same one, the Order list has one warning for that name, whether or not they're short of frames. Other boxes don't count. The verdict, the copied order and the CSV don't mention it.
 - **A picked frame is only supposed to be damaged.** It isn't ordered until it's marked as missing.
+- **The click or tap that ends an entry also works its button,** even if the entry moves it. The entry comes first, so a button that it removes or disables does nothing.
 - **An entry that's refused changes nothing,** and a notice says so when its field is left. A paste of file names is refused if a line mentions other frames too, as a list or a second name does. Lines for other files are passed over.
 - **Files that are accepted replace a source's frames** with exactly those of the files that aren't empty. If every file with a frame's name is empty, it has none on hand, and one Undo takes that back. The notice counts the empty ones that have a frame's name. Files are refused if none has a frame's name, or if those that aren't empty are of two sequences.
 - **A list of numbers that looks like a slip is refused,** and the reason quotes the place. There are just two such forms:
@@ -81,13 +82,9 @@ That a shot has one delivery, at most 80 boxes, and no loop or stray wire is che
 - That a click or a key picks the right frames, that each panel shows the right answer in the right words, and that the buttons send the order for the latest edit. Page tests read back the lists, strips, wires, ribbons, clipboard and download.
 - The rest of the order's heading and warnings, which frames a shortened list shows, and that evenly spaced frames are written with an `x`.
 - Reading speeds, single ranges and file names, and when a typed list with an `x` is too long.
-- Editing, Undo and saving, and that what's typed in a field reaches the shot.
+- Editing, Undo and saving, that what's typed in a field reaches the shot, and that a button takes the click or tap that ends an entry. The taps are Chromium's simulated ones.
 
-Pinching and Ctrl with the wheel aren't tested, and nor is how the stand-in picture looks.
-
-## Known gaps
-
-- On a touch screen, the tap that ends an entry can miss a button if the entry moves it. A second tap works.
+A pen, pinching and Ctrl with the wheel aren't tested, and nor is how the stand-in picture looks.
 
 ## The code
 

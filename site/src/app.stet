@@ -23,7 +23,13 @@ claim before Clipboard.write(text) {
 }
 
 view Page() {
-  <div class="app dark" on.keydown={commands.press(event)} on.pointerdown={entry.keep_press(event)}>
+  <div
+    class="app dark"
+    on.keydown={commands.press(event)}
+    on.pointerdown={entry.keep_press(event)}
+    on.mousedown={entry.begin_tap(event)}
+    on.mouseup={entry.end_tap(event)}
+  >
     <Toolbar/>
     <main>
       <StorageProblem/>
