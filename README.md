@@ -66,7 +66,7 @@ The proofs take three definitions in site/src/rules as given:
 And for any set of frames:
 
 - A written list names exactly its frames, unless it's shortened for a label, and then it ends in "…".
-- A typed list of numbers that's accepted is read as exactly the frames that it names. One with no `x` is refused only for a piece that makes no sense or has more than eight digits. Text with a dot in it is taken for file names, and isn't covered.
+- A typed list of numbers that's accepted is read as exactly the frames that it names. It's refused as a slip just when it has one of the two forms above. Otherwise, one with no `x` is refused only for a piece that makes no sense or has more than eight digits. Text with a dot in it is taken for file names, and isn't covered.
 - Files that are accepted give exactly the frames of those that aren't empty. They're refused only if none has a frame's name, or if two that aren't empty are of different sequences. Reading a frame and a sequence from a name is only tested, as is the count of empty files.
 - Joining, subtracting and intersecting sets neither adds nor loses a frame.
 
@@ -81,7 +81,7 @@ That a shot has one delivery, at most 80 boxes, and no loop or stray wire is che
 - That the boxes mean the right thing. Needs and damage are compared with a separate forward renderer on random graphs, and with answers worked out by hand.
 - That a click or a key picks the right frames, that each panel shows the right answer in the right words, and that the buttons send the order for the latest edit. Page tests read back the lists, strips, wires, ribbons, clipboard and download.
 - The rest of the order's heading and warnings, which frames a shortened list shows, and that evenly spaced frames are written with an `x`.
-- Reading speeds, single ranges and file names, and when a typed list with an `x` is too long.
+- Reading speeds, single ranges and file names, the place that's quoted for a slip, and when a typed list with an `x` is too long.
 - Editing, Undo and saving, that what's typed in a field reaches the shot, and that a button takes the click or tap that ends an entry. The taps are Chromium's simulated ones.
 
 A pen, pinching and Ctrl with the wheel aren't tested, and nor is how the stand-in picture looks.

@@ -1,7 +1,9 @@
 // Frame lists as render farms write them, such as "1001-1040, 1043, 1050-1060x2".
 import ./frames { Frame, FrameSet, Run, covers }
+import ./slips { Slip }
 import ./spelling {
-  Series, ends_in, is_readable, typed_pieces_in, names, pieces_in, series_in, spells, unspaced,
+  Series, ends_in, has_slip, is_readable, typed_pieces_in, names, pieces_in, series_in, spells,
+  unspaced,
 }
 
 part notation_lemmas
@@ -12,7 +14,7 @@ const shortest_series = 4
 // Each frame of a series such as "1-99x2" takes its own run, so a typo could fill the memory.
 const most_runs = 100_000
 
-pub type ListError = unreadable(piece: Text) | too_long
+pub type ListError = unreadable(piece: Text) | too_long | slip(Slip)
 
 pub fn write_run(run: Run) -> Text {
   claim ends_in(result) == some((Int(run.first), Int(run.last)))
@@ -151,6 +153,10 @@ pub fn read(text: Str) -> FrameSet {
   claim if fails ListError.too_long {
     any piece in typed { series_in(piece) is some(series) and series.step > 1 }
   }
+
+  claim (fails ListError.slip(_)) == has_slip(text)
+
+  if slips.first_in(text) is some(slip) { fail ListError.slip(slip) }
 
   spaced = with_plain_dashes(text).replace(",", " ")
   var runs = List<Run>()

@@ -32,3 +32,45 @@ test "any text is read or refused" (text: Text) {
   set = read(text) catch _ { return }
   expect read(write(set)) == set
 }
+
+test "a comma that may part thousands is refused, and its place is quoted" {
+  (list, place) = each(
+    ("1,001-1,040", "1,001"),
+    ("2009-2060, 2,070", "2,070"),
+    ("2,009-2,060", "2,009"),
+    ("990-1,040x2", "990-1,040"),
+    ("é1,000,000", "1,000"),
+  )
+  expect read(list) fails ListError.slip(:comma(quoted)) and quoted == place
+}
+
+test "a dash that may end a range is refused, and its place is quoted" {
+  (list, place) = each(
+    ("1001 -1040", "1001 -1040"),
+    ("2009 –2060", "2009 –2060"),
+    ("-8 -2", "-8 -2"),
+    ("1,5\n7{" ".repeat(50)}-9, 12", "7 -9"),
+  )
+  expect read(list) fails ListError.slip(:dash(quoted)) and quoted == place
+}
+
+test "a list that only comes near to a slip is accepted" {
+  (list, written) = each(
+    ("2009,2010,2012", "2009-2010, 2012"),
+    ("101,102,103", "101-103"),
+    ("0998,0999", "998-999"),
+    ("1, 001", "1"),
+    ("1 ,001", "1"),
+    ("1,03", "1, 3"),
+    ("1,100", "1, 100"),
+    ("2009 - 2050", "2009-2050"),
+    ("2009 – 2050", "2009-2050"),
+    ("-8, -2", "-8, -2"),
+    ("-8--2", "-8--2"),
+    ("-8 - -2", "-8--2"),
+    ("-3\n-2", "-3--2"),
+    ("-3 \n -2", "-3--2"),
+    ("-3\t-2", "-3--2"),
+  )
+  expect write(read(list)) == written
+}

@@ -89,6 +89,12 @@ fn read_list(text: Str) -> FrameSet fails Mistake {
       :unreadable(piece) =>
         refuse("“{piece.first_bytes(40)}” isn't a frame, or a range that runs from low to high.")
       :too_long => refuse("That list has too many separate frames.")
+      :slip(:comma(place)) => refuse(
+        "“{place.first_bytes(40)}” looks like a slip. Write frame numbers without commas, or put a space after the comma."
+      )
+      :slip(:dash(place)) => refuse(
+        "“{place.first_bytes(40)}” looks like a slip. Close up the range, or put a comma before a negative frame."
+      )
     }
   }
 }

@@ -102,3 +102,7 @@ test "a folder's listing is accepted, whatever else is in the folder" (frames: L
   names = (frames + [1, 2]).map(frame => "{prefix}{frame}.exr")
   expect read_list("{others.join("\n")}\n{names.join("\n")}") == FrameSet.of_frames(frames + [1, 2])
 }
+
+// Only a list of numbers can have a slip.
+expect read_list("a1,001b2 -2c.7.exr").frames() == [7]
+expect read_range("1001 -1040") == Run { first: 1001, last: 1040 }

@@ -56,6 +56,31 @@ pub spec fn is_readable(piece: [u8]) -> Bool {
     and series.step <= 99_999_999
 }
 
+spec fn is_digit_at(list: [u8], at: Int) -> Bool { 0 <= at < list.size and list[at] is '0'..='9' }
+
+// A comma with a digit just before it, and then exactly three digits, of which the first is 0.
+pub spec fn is_comma_slip(list: [u8], at: Int) -> Bool {
+  is_digit_at(list, at - 1)
+    and is_digit_at(list, at + 2)
+    and is_digit_at(list, at + 3)
+    and not is_digit_at(list, at + 4)
+    and list[at] == ','
+    and list[at + 1] == '0'
+}
+
+// A digit, then spaces from `at`, then a dash or an en dash with a digit just after it.
+pub spec fn is_dash_slip(list: [u8], at: Int) -> Bool {
+  is_digit_at(list, at - 1) and any dash in at + 1..list.size {
+    (every space in at..dash { list[space] == ' ' })
+      and ((list[dash] == '-' and is_digit_at(list, dash + 1))
+        or (list[dash..].starts_with("–") and is_digit_at(list, dash + "–".size)))
+  }
+}
+
+pub spec fn has_slip(list: [u8]) -> Bool {
+  any at in 0..list.size { is_comma_slip(list, at) or is_dash_slip(list, at) }
+}
+
 // These were worked out by hand, so that the meaning above isn't taken on trust.
 pub proof fn pieces_mean_what_they_should(frame: Int) {
   claim names("7", frame) == (frame == 7)

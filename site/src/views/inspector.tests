@@ -38,6 +38,24 @@ test "an entry that's refused changes nothing, and stays until Escape" {
   expect tab.count(role(:alert)) == 0 and tab.value("Speed") == "150%"
 }
 
+test "a list that looks like a slip is refused, with the place and what to do" {
+  tab = open_tab("/")
+  choose(tab, "Alley plate")
+  comma = "Write frame numbers without commas, or put a space after the comma."
+  dash = "Close up the range, or put a comma before a negative frame."
+  for (list, place, advice) in [
+    ("1,001-1,040", "1,001", comma),
+    ("2009-2060, 2,070", "2,070", comma),
+    ("1001 -1040", "1001 -1040", dash),
+    ("2009 –2060", "2009 –2060", dash),
+    ("-8 -2", "-8 -2", dash),
+  ] {
+    enter(tab, "Frames on hand", list)
+    expect tab.texts(css(".inspector .danger")) == ["“{place}” looks like a slip. {advice}"]
+    expect order_rows(tab)[1].ends_with("| 2009-2060 | 2007-2008 | 2") and tab.is_disabled("Undo")
+  }
+}
+
 test "an entry that's left without Enter goes to its own box, and not to the next one chosen" {
   tab = open_tab("/")
   choose(tab, "Rooftop plate")
