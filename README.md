@@ -65,7 +65,7 @@ The proofs take three definitions in site/src/rules as given:
 
 And for any set of frames:
 
-- A written list names exactly its frames, unless it's shortened for a label, and then it ends in "…".
+- A written list names exactly its frames, unless it's shortened for a label, and then it ends in "…". The list that's shown in Frames on hand never has the form of a slip. That it reads back is only tested.
 - A typed list of numbers that's accepted is read as exactly the frames that it names. It's refused as a slip just when it has one of the two forms above. Otherwise, one with no `x` is refused only for a piece that makes no sense or has more than eight digits. Text with a dot in it is taken for file names, and isn't covered.
 - Files that are accepted give exactly the frames of those that aren't empty. They're refused only if none has a frame's name, or if two that aren't empty are of different sequences. Reading a frame and a sequence from a name is only tested, as is the count of empty files.
 - Joining, subtracting and intersecting sets neither adds nor loses a frame.

@@ -28,6 +28,9 @@ pub fn write(set: FrameSet) -> Text {
   claim spells(result, set)
   claim not result.has('\n')
 
+  // The page never takes one of its own lists for a slip.
+  claim not has_slip(result)
+
   joined(pieces(set, set.runs.size))
 }
 
@@ -66,10 +69,11 @@ fn joined(pieces: [Piece]) -> Text {
       == any piece in pieces { piece.holds(frame) }
   }
 
-  claim not result.has('\n')
+  claim not result.has('\n') and not has_slip(result)
 
   texts = pieces.map(piece => piece.text())
   proof joined_pieces_read_back(texts)
+  proof commas_and_spaces_come_in_pairs(texts)
   texts.join(", ")
 }
 

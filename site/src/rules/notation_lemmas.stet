@@ -31,6 +31,19 @@ proof fn joined_pieces_read_back(texts: [[u8]]) {
   parts_join(earlier.join(", "), ',', " " + last)
 }
 
+proof fn commas_and_spaces_come_in_pairs(texts: [[u8]]) {
+  require every text in texts { is_piece_text(text) }
+  decreases texts.size
+
+  spec list = texts.join(", ")
+  claim every at in 0..list.size {
+    (if list[at] == ',' { at + 1 < list.size and list[at + 1] == ' ' })
+      and (if list[at] == ' ' { at > 0 and list[at - 1] == ',' })
+  }
+
+  if texts.size > 1 { commas_and_spaces_come_in_pairs(texts[..texts.size - 1]) }
+}
+
 proof fn evenly_spaced_frames_are_a_series(runs: [Run], step: Int) {
   require runs.size > 0 and step >= 1 and are_evenly_spaced(runs, step)
   decreases runs.size
