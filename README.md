@@ -60,6 +60,7 @@ The proofs take three definitions in site/src/rules as given:
 - **The verdict** is "Every needed frame is on hand" if, and only if, every delivered frame can be made. Otherwise it's the first missing wire, or else the number to order and the held-up frames.
 - **Counts.** A set's count is the number of frames in it, and the total to order is the sum of the sources' counts.
 - **Tracing.** The source frames listed for one delivered frame are exactly those that show in it.
+- **Shared names.** Each name that two or more sources have is found once, with how many have it, and no other name is.
 - **The copied order** has a heading, a line for each source that's short, a line starting "Incomplete" for each missing wire, and no other line. A source's line has its name, names exactly its frames to order, and counts them. The page's code copies nothing but such an order, which rests on Stet's experimental model of pages. That it's the latest one is only tested.
 - **The CSV** reads back as the headings, a row for each source, and an "Incomplete" row for each missing wire. A source's row has its name, names exactly its needed frames, those on hand and those to order, and counts the last. No cell can run as a formula. This rests on the claims of Stet's csv library.
 

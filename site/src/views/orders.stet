@@ -8,6 +8,7 @@ import ../rules/frames { FrameSet }
 import ../rules/notation
 import ../rules/order
 import ../rules/report { Report, Source }
+import ../rules/shared_names { shared_names_in }
 import ../rules/sheet
 import ./marks { FrameList }
 
@@ -72,6 +73,11 @@ pub view Orders(report: Report) {
         <Icon name={icons.copy_icon}/>"Copy the order"
       </button>
     </header>
+    for shared in shared_names_in(report.shot) {
+      <p class="shared-name alert warning" role="alert">
+        "{shared.count} sources are named “{shared.name}”."
+      </p>
+    }
     <data_table.Table
       table={@table}
       class="sources"

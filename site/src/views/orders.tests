@@ -1,0 +1,63 @@
+import test_tabs { BrowserTab, css, open_tab }
+import ../helpers { choose, enter, verdict }
+
+with test_tabs
+
+fn warnings(tab: BrowserTab) -> List<Text> { tab.texts(css(".orders [role=alert]")) }
+
+fn rename(tab: BrowserTab, box: Str, name: Str) {
+  choose(tab, box)
+  enter(tab, "Name", name)
+}
+
+fn add_source(tab: BrowserTab, name: Str) {
+  tab.click("Add Source")
+  enter(tab, "Name", name)
+}
+
+test "a name that sources share gets a warning, which lasts, and isn't sent out" {
+  tab = open_tab("/")
+  rename(tab, "Alley plate", "Rooftop plate")
+  expect warnings(tab) == ["2 sources are named “Rooftop plate”."]
+  tab.reload()
+  expect warnings(tab) == ["2 sources are named “Rooftop plate”."]
+  expect verdict(tab)[0] == "13 frames to order"
+  tab.click("Copy the order")
+  expect (tab.copied() else "").lines()[1..] == [
+    "Rooftop plate: 1000, 1031-1033, 1065-1071 (11 frames)",
+    "Rooftop plate: 2007-2008 (2 frames)",
+  ]
+
+  tab.click("Download CSV")
+  expect tab.downloads()[0].text().lines().size == 3
+
+  tab.click("Save")
+  file = tab.downloads()[1]
+  other = open_tab("/", browser: "other")
+  other.add_file(file.name, "application/json", file.body)
+  other.type("Open", file.name)
+  expect warnings(other) == ["2 sources are named “Rooftop plate”."]
+}
+
+test "each shared name has one warning, which counts sources that lack nothing" {
+  tab = open_tab("/")
+  rename(tab, "Alley plate", "Rooftop plate")
+  add_source(tab, "Rooftop plate")
+  expect warnings(tab) == ["3 sources are named “Rooftop plate”."]
+  add_source(tab, "Smoke")
+  add_source(tab, "Smoke")
+  expect warnings(tab) == ["2 sources are named “Smoke”.", "3 sources are named “Rooftop plate”."]
+  tab.click("Remove")
+  expect warnings(tab) == ["3 sources are named “Rooftop plate”."]
+}
+
+test "only sources with exactly the same name are warned of, until Undo" {
+  tab = open_tab("/")
+  rename(tab, "Motion blur", "Rooftop plate")
+  rename(tab, "Alley plate", "rooftop plate")
+  expect warnings(tab) == []
+  enter(tab, "Name", "Rooftop plate")
+  expect warnings(tab) == ["2 sources are named “Rooftop plate”."]
+  tab.click("Undo")
+  expect warnings(tab) == []
+}
