@@ -261,3 +261,13 @@ test "whichever files are empty, the others' frames are on hand, and the notice 
     }
   }
 }
+
+test "a list that was typed for a new source doesn't outlast its empty files" {
+  tab = open_tab("/")
+  tab.click("Add Source")
+  tab.type("Frames on hand", "1-5")
+  tab.add_file("smoke.1.exr", "image/x-exr", [])
+  tab.drop_files(css(".files"), ["smoke.1.exr"])
+  tab.click(css("h1"))
+  expect order_rows(tab)[2] == "Source | None | None | None | 0"
+}
