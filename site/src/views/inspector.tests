@@ -271,3 +271,23 @@ test "a list that was typed for a new source doesn't outlast its empty files" {
   tab.click(css("h1"))
   expect order_rows(tab)[2] == "Source | None | None | None | 0"
 }
+
+test "files that are accepted replace whatever was typed, whether or not the list changes" {
+  set_time_limit(5m)
+  tab = open_tab("/")
+  choose(tab, "Alley plate")
+  for frame in ["7", "9"] {
+    tab.add_file("alley.{frame}.exr", "image/x-exr", "x".bytes)
+    for typed in ["1-5", "?"] {
+      for key in ["end", "enter"] {
+        enter(tab, "Frames on hand", "7")
+        tab.type("Frames on hand", typed)
+        tab.press(key)
+        tab.drop_files(css(".files"), ["alley.{frame}.exr"])
+        tab.click(css("h1"))
+        expect tab.value("Frames on hand") == frame and tab.texts(css(".orders .cell"))[7] == frame
+        expect tab.count(css(".inspector .danger")) == 0
+      }
+    }
+  }
+}
