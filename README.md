@@ -34,7 +34,7 @@ Where the brief is silent, these rules hold.
 - **A picked frame is only supposed to be damaged.** It isn't ordered until it's marked as missing.
 - **The click or tap that ends an entry also works its button,** even if the entry moves it. The entry comes first, so a button that it removes or disables does nothing.
 - **An entry that's refused changes nothing,** and a notice says so when its field is left. A paste of file names is refused if a line mentions other frames too, as a list or a second name does. Lines for other files are passed over.
-- **Files that are accepted replace a source's frames** with exactly those of the files that aren't empty. If every file with a frame's name is empty, it has none on hand, and one Undo takes that back. The notice counts the empty ones that have a frame's name. Files are refused if none has a frame's name, or if those that aren't empty are of two sequences.
+- **Files that are accepted replace a source's frames** with exactly those of the files that aren't empty, and anything still typed in Frames on hand is dropped. If every file with a frame's name is empty, it has none on hand, and one Undo takes that back. The notice counts the empty ones that have a frame's name. Files are refused if none has a frame's name, or if those that aren't empty are of two sequences.
 - **A list of numbers that looks like a slip is refused,** and the reason quotes the place. There are just two such forms:
   - A comma between a digit and exactly three digits that start with 0, as in `1,001`. So `1,100` is still frames 1 and 100, since it can't be told from a list such as `99,100`.
   - A digit, one or more spaces, and a dash or an en dash with a digit just after it, as in `1001 -1040`. A tab or a line break isn't a space.

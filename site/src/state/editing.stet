@@ -12,6 +12,9 @@ import ./session
 
 var chosen_id: BoxId? = none
 
+// How many times files have been accepted for a source.
+pub var stock_takes = 0
+
 // The delivery stands in for a box that has gone, as after Undo.
 pub live chosen: Box = find(@chosen_id) else session.shot.delivery()
 
@@ -56,6 +59,8 @@ pub fn take_stock(id: BoxId, files: [File]) {
   }
 
   update(Box { ..box, effect: :source(stock.on_hand) })
+  @stock_takes += 1
+
   count = stock.on_hand.count()
   frames = if count == 0 { "no frames" } else { count.with_noun("frame", "frames") }
   notice = "{box.name} has {frames} on hand."

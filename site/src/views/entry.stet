@@ -11,13 +11,14 @@ pub view Entry<T: Copy + Equal + Owned>(
   on.enter: T,
   hint: Str = "",
   is_long: Bool = false,
+  revision: Int = 0,  // A new one drops what's typed, even if `text` is the same.
 ) {
   var typed: Text = text
   var problem: Text? = none
   var is_pending = false  // Whether there's typing that has been neither entered nor refused.
 
   task follow {
-    restart on text
+    restart on text, revision
     reset()
   }
 

@@ -48,6 +48,7 @@ pub view Inspector(box: Box) {
           text={text}
           hint={setting.hint}
           is_long={setting is :on_hand}
+          revision={if setting is :on_hand { editing.stock_takes } else { 0 }}
           parse={with_setting(copy box.effect, setting, _)}
           on.enter={editing.update(Box { ..box, effect: value })}
         />
