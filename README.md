@@ -1,6 +1,6 @@
 # Which Frames Are Needed
 
-A web page for visual effects coordinators. Wire up a shot's retimes, holds and dissolves, and it works backward from the delivery to exactly the source frames that must be ordered or rendered. It has no server, and keeps the shot in the browser.
+A web page for visual effects coordinators. Wire up a shot's retimes, ramps, holds and dissolves, and it works backward from the delivery to exactly the source frames that must be ordered or rendered. It has no server, and keeps the shot in the browser.
 
     stet run --watch    # serves it at http://127.0.0.1:8080
     stet test           # needs Node 22.15 or later, and Chromium
@@ -10,7 +10,7 @@ It's written in Stet, whose pages are experimental. It has been tried only in Ch
 
 ## Using it
 
-1. **Wire the shot.** Add boxes that shift, reverse, retime, freeze, blend, dissolve, cut or layer, and drag between their dots. New has three examples and a blank shot. Save and Open use a file.
+1. **Wire the shot.** Add boxes that shift, reverse, retime, ramp, freeze, blend, dissolve, cut or layer, and drag between their dots. New has four examples and a blank shot. Save and Open use a file.
 2. **Give the Delivery its range, and each source its frames on hand.** Type a list such as `1001-1040, 1050-1060x2`, paste file names, one on each line, or choose the files themselves. Each of these replaces the list. Only the files' names and sizes are read, and an empty one doesn't count.
 3. **Read the order,** and copy it or download it as CSV. The page also says which delivered frames are held up.
 4. **Select a source frame** to see every delivered frame that it would spoil. Select a delivered frame to see what it's made from, or press Play. The picture is a stand-in, and not your footage.
@@ -20,6 +20,16 @@ It's written in Stet, whose pages are experimental. It has been tried only in Ch
 - Needed frames are exact sets of whole numbers, and a gap is never filled in. Only a drawing may hide one, if it's too narrow to see.
 - A time between two frames takes both, and a time on a frame takes only that one. Speeds are exact fractions, so 1/3 isn't 33.33%.
 - An input that contributes nothing to a frame is never asked for it.
+- A Ramp's frame takes just the input frames that are less than one frame from its exact time, however long the ramp runs.
+
+A Ramp has keys, such as `1001: 100%, 1024: 400%`, or two columns from a spreadsheet. They're parted by commas or line breaks, and blank ones are passed over. A key is a whole frame number, then a colon or spaces or a tab, then a value. The values are all speeds or all times.
+
+- **A speed** is a percentage with two decimals at most, from -10000% to 10000%. It changes in a straight line from key to key, and outside the keys it's that of the nearest one. The first key's frame stays where it is. From any frame to the next, the input's time moves by the average of their speeds.
+- **A time** says where the input is, with at most eight digits before the point and six after. It runs in a straight line from key to key, and outside the keys it carries on along the line through the nearest two.
+- **Keys are refused** if there are none, if there's a lone time, or if speeds are mixed with times. So is a key that can't be read, is past those limits, isn't later than the one before, is more than 50,000 frames after the first, or comes after 2,000 others. The reason quotes the first such key.
+- **A value is never rounded.** Its digits are counted as they're typed, so `100.000%` is refused, and so is a spreadsheet's `1.23E+07`.
+- **The box** says how many keys it has, and of which sort. The field shows them in a form that reads back the same. A new Ramp goes from 100% to 200% over the frames that are needed from it.
+- **A chosen Ramp's curve** is drawn over its keys and its needed frames, or just its keys if the shot has no list. Its time axis ends at the lowest and highest input frames that the curve takes.
 
 Where the brief is silent, these rules hold.
 
@@ -39,6 +49,7 @@ Where the brief is silent, these rules hold.
   - A comma between a digit and exactly three digits that start with 0, as in `1,001`. So `1,100` is still frames 1 and 100, since it can't be told from a list such as `99,100`.
   - A digit, one or more spaces, and a dash or an en dash with a digit just after it, as in `1001 -1040`. A tab or a line break isn't a space.
 - **A whole list that the page writes reads back** as the same frames, within the limit on `x` pieces below.
+- **On a phone, the graph starts large enough to read,** even if only part of it is then in view. It does after Tidy too, and a box that's added is in view. Show all fits the whole of it.
 - **The keyboard doesn't place a box by hand.** Tidy lines them up.
 - **The limits** are 80 boxes, 50,000 needed frames for each, and frame numbers of eight digits. A shot that asks for more gets a reason and no list, and never a partial one. With 80 boxes of 50,000 frames, a change takes a few seconds. A typed list's `x` pieces can't take it past 100,000 separate frames.
 
