@@ -1,5 +1,5 @@
 // Ways to read the page, which its tests share.
-import test_tabs { BrowserTab, css, open_blank_tab }
+import test_tabs { BrowserTab, css, open_blank_tab, open_tab }
 
 pub fn open_touch_tab(width: Int, height: Int, browser: Str = "tab") -> BrowserTab {
   tab = open_blank_tab(browser: browser)
@@ -21,6 +21,23 @@ pub fn choose(tab: BrowserTab, name: Str) { tab.click(css(`.box[aria-label="` + 
 pub fn enter(tab: BrowserTab, field: Str, text: Str) {
   tab.type(field, text)
   tab.press_in(field, "enter")
+}
+
+pub fn paste(tab: BrowserTab, field: Str, text: Str) {
+  tab.type(field, "")
+  tab.paste(field, text)
+  tab.press_in(field, "enter")
+}
+
+// The blank shot, with a Ramp before its delivery, which is left chosen.
+pub fn open_ramp(range: Str, keys: Str) -> BrowserTab {
+  tab = open_tab("/")
+  tab.click("New")
+  tab.click("Blank shot")
+  enter(tab, "Range to deliver", range)
+  tab.click("Add Ramp")
+  enter(tab, "Keys", keys)
+  tab
 }
 
 fn number(text: Str?) -> Int { (text else "").to_int() else panic("that isn't a number") }

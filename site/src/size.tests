@@ -1,7 +1,7 @@
 // The page at its limits.
 import json
 import test_tabs { css, open_blank_tab, open_tab }
-import ./helpers { verdict }
+import ./helpers { open_ramp, paste, verdict }
 import ./rules/effects { Speed }
 import ./rules/examples
 import ./rules/frames { Run }
@@ -37,6 +37,22 @@ test "the most boxes, each with the most frames, still give an exact order" {
   expect tab.texts(css(".orders .short"))[0] == "2-1000x2, 1050-100000x2"
   tab.press_in("Frames of Plate", "right")
   expect tab.texts(css(".damage-note p")) == ["Plate 2 would spoil 1 delivered frame: 1"]
+}
+
+fn most_keys(value_at: fn(Int) -> Text) -> Text {
+  List.filled_by(2000, at => "{1 + 25 * at}\t{value_at(25 * at)}").join("\n")
+}
+
+test "the most keys, with the most frames, still give an exact order" {
+  set_time_limit(2m)
+  tab = open_ramp("1-50000", "1: 100%")
+  paste(
+    tab,
+    "Keys",
+    if each(true, false) { most_keys(_ => "300%") } else { most_keys(gone => "{1 + 3 * gone}") },
+  )
+  expect verdict(tab)[0] == "49,984 frames to order"
+  expect tab.texts(css(".orders .short"))[0] == "1-1000x3, 1051-149998x3"
 }
 
 // Each added source has the longest list that can be typed, which takes 3.7 MB of the file.

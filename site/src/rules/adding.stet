@@ -3,6 +3,7 @@ import ./effects { Effect, Fade, Speed }
 import ./frames { Frame, FrameSet, Run }
 import ./kinds { Kind }
 import ./layout { column_pitch, moved_to, overlap, row_pitch, tidy }
+import ./ramp { Key, Keys, Ramp, longest_ramp }
 import ./shot { Box, BoxId, Shot }
 import ./wiring { Refusal }
 
@@ -34,6 +35,7 @@ fn first_effect(kind: Kind, range: Run) -> Effect? {
     :shift => :shift(8)
     :reverse => :reverse(range)
     :retime => :retime(Speed { frames_in: 2, frames_out: 1 }, range.first)
+    :ramp => :ramp(Ramp.of(up_to_double_speed(range)))
     :freeze => :freeze(Run { first: middle, last: min(middle + 11, range.last) }, middle)
     :blend => :blend(1, 1)
     :dissolve => :dissolve(Fade {
@@ -44,6 +46,12 @@ fn first_effect(kind: Kind, range: Run) -> Effect? {
     :over => :over
     :delivery => none
   }
+}
+
+fn up_to_double_speed(range: Run) -> Keys {
+  start = Key { frame: range.first, value: 10_000 }
+  end = Key { frame: min(range.last, range.first + longest_ramp), value: 20_000 }
+  Keys { measure: :speed, list: if start.frame < end.frame { [start, end] } else { [end] } }
 }
 
 fn with_free_column(shot: Shot, x: Int) -> Shot {

@@ -2,16 +2,22 @@
 // pictures change when one source frame does. The renderer shares no code with the rules.
 import ./effects { Effect, Fade, Speed }
 import ./frames { Run }
+import ./ramp { Key, Keys, Measure, Ramp }
 
 type Near = Int where -6 <= it <= 6
 type Small = Int where 0 <= it <= 2
 type Rate = Int where 1 <= it <= 5
+
+// A ramp's values are in quarters, and its keys are 1, 2 or 4 frames apart, so floats hold its
+// times exactly.
+type LaterKeys = List<(Small, Near)> where 1 <= it.size <= 3
 
 type Step =
   | source
   | shift(Near)
   | reverse(Near, Near)
   | retime(Rate, Rate, Near)
+  | ramp(Measure, Near, Near, LaterKeys)
   | freeze(Near, Near, Near)
   | blend(Small, Small)
   | dissolve(Near, Rate)
@@ -27,12 +33,23 @@ fn effect_of(step: Step) -> Effect {
     :shift(delay) => :shift(delay)
     :reverse(one, other) => :reverse(Run.between(one, other))
     :retime(frames_in, frames_out, pivot) => :retime(Speed { frames_in, frames_out }, pivot)
+    :ramp(measure, start, first, later) => :ramp(ramp_of(measure, start, first, later))
     :freeze(one, other, held) => :freeze(Run.between(one, other), held)
     :blend(before, after) => :blend(before, after)
     :dissolve(start, length) => :dissolve(Fade { start, end: Int(start) + length })
     :cut(at) => :cut(at)
     :over => :over
   }
+}
+
+fn ramp_of(measure: Measure, start: Near, first: Near, later: LaterKeys) -> Ramp {
+  quarter = if measure is :speed { 2500 } else { 250_000 }
+  var list: List<Key> = [Key { frame: start, value: first * quarter }]
+  for (gap, value) in later {
+    list.push(Key { frame: list[list.size - 1].frame + [1, 2, 4][gap], value: value * quarter })
+  }
+
+  Ramp.of(Keys { measure, list })
 }
 
 fn graph_of(steps: Steps) -> Graph {
@@ -64,15 +81,38 @@ fn brightness(graph: Graph, at: Size, frame: Int, white: (Size, Int)) -> F64 {
     }
     :retime(speed, pivot) => {
       time = F64(pivot) + F64((frame - pivot) * speed.frames_in) / F64(speed.frames_out)
-      whole = time.floor().to_int() else panic("the time is small")
-      (here, next) = (brightness(graph, a, whole, white), brightness(graph, a, whole + 1, white))
-      mix(here, next, time - time.floor())
+      brightness_between(graph, a, time, white)
     }
+    :ramp(ramp) => brightness_between(graph, a, ramped(ramp.keys, frame), white)
     :dissolve(fade) => {
       progress = (F64(frame - fade.start) / F64(fade.end - fade.start)).clamp(0.0, 1.0)
       mix(brightness(graph, a, frame, white), brightness(graph, b, frame, white), progress)
     }
   }
+}
+
+fn brightness_between(graph: Graph, at: Size, time: F64, white: (Size, Int)) -> F64 {
+  whole = time.floor().to_int() else panic("the time is small")
+  (here, next) = (brightness(graph, at, whole, white), brightness(graph, at, whole + 1, white))
+  mix(here, next, time - time.floor())
+}
+
+fn ramped(keys: Keys, frame: Int) -> F64 {
+  if keys.measure is :time { return value_at(keys.list, frame) / 1_000_000.0 }
+
+  (first, last) = (keys.list[0].frame, keys.list[keys.list.size - 1].frame)
+  var moved = 0.0
+  for step in min(first, frame)..max(first, frame) {
+    for end in [step, step + 1] { moved += value_at(keys.list, end.clamp(first, last)) / 2.0 }
+  }
+
+  F64(first) + (if frame < first { -moved } else { moved }) / 10_000.0
+}
+
+fn value_at(keys: [Key], frame: Int) -> F64 {
+  if keys.size > 2 and frame > keys[1].frame { return value_at(keys[1..], frame) }
+  progress = F64(frame - keys[0].frame) / F64(keys[1].frame - keys[0].frame)
+  mix(F64(keys[0].value), F64(keys[1].value), progress)
 }
 
 fn mix(one: F64, other: F64, part: F64) -> F64 { one * (1.0 - part) + other * part }

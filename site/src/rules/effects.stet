@@ -1,5 +1,6 @@
 // What each kind of box does to time, and so which frames it asks of its inputs.
 import ./frames { Frame, FrameSet, Run }
+import ./ramp { Ramp }
 
 pub const most_neighbors = 50
 
@@ -17,6 +18,7 @@ pub type Effect =
   | shift(delay: Frame)
   | reverse(range: Run)
   | retime(speed: Speed, pivot: Frame)
+  | ramp(ramp: Ramp)
   | freeze(range: Run, held: Frame)
   | blend(before: Neighbors, after: Neighbors)
   | dissolve(fade: Fade)
@@ -58,6 +60,12 @@ pub spec fn Effect.weight(self, input: Input, frame: Int, taken: Int) -> Int {
       max(0, speed.frames_out - max(distance, -distance))
     }
 
+    :ramp(ramp) => {
+      time = ramp.keys.exact_time(frame)
+      distance = taken * time.bottom - time.top
+      max(0, time.bottom - max(distance, -distance))
+    }
+
     :dissolve(fade) => {
       progress = min(max(frame - fade.start, 0), fade.end - fade.start)
       share = if input is :b { progress } else { fade.end - fade.start - progress }
@@ -90,6 +98,10 @@ pub fn Effect.asks(self, input: Input, frame: Frame) -> Span? {
     :shift(delay) => only(Int(frame) - delay)
     :reverse(range) => only(Int(range.first) + range.last - frame)
     :retime(speed, pivot) => frames_around(speed, pivot, frame)
+    :ramp(ramp) => {
+      time = ramp.time_at(frame)
+      Span { first: time.whole, last: time.ceiling() }
+    }
     :freeze(range, held) => only(if range.has(frame) { held } else { frame })
     :blend(before, after) => Span { first: Int(frame) - before, last: Int(frame) + after }
     :dissolve(fade) if input is :a => if frame < fade.end { only(frame) } else { none }

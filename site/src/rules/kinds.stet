@@ -1,12 +1,14 @@
 // How each kind of box is named and described.
 import ./effects { Effect, Speed }
 import ./notation { write_run }
+import ./ramp { Keys }
 
 pub table Kind | label: Str | purpose: Str {
   source       | "Source"   | "A clip or a render, with the frames that are on hand."
   shift        | "Shift"    | "Plays its input earlier or later."
   reverse      | "Reverse"  | "Plays its input backward."
   retime       | "Retime"   | "Changes the speed. A time between two frames takes both."
+  ramp         | "Ramp"     | "Changes the speed as it goes, by keys of speed or of time."
   freeze       | "Freeze"   | "Holds one frame for a while, and skips the frames that it covers."
   blend        | "Blend"    | "Mixes each frame with its neighbors, as motion blur or a denoiser does."
   dissolve     | "Dissolve" | "Fades from A to B. Each is asked for only while it can be seen."
@@ -21,6 +23,7 @@ pub fn kind_of(effect: Effect) -> Kind {
     :shift(_) => :shift
     :reverse(_) => :reverse
     :retime(_, _) => :retime
+    :ramp(_) => :ramp
     :freeze(_, _) => :freeze
     :blend(_, _) => :blend
     :dissolve(_) => :dissolve
@@ -38,6 +41,7 @@ pub fn summary(effect: Effect) -> Text {
     :shift(delay) => "{delay.with_noun("frame", "frames")} later"
     :reverse(range) => "{range.last} down to {range.first}"
     :retime(speed, pivot) => "{write_speed(speed)} from {pivot}"
+    :ramp(ramp) => count_keys(ramp.keys)
     :freeze(range, held) => "{held} for {write_run(range)}"
     :blend(before, after) => "{before} before, {after} after"
     :dissolve(fade) => "A at {fade.start}, B at {fade.end}"
@@ -45,6 +49,11 @@ pub fn summary(effect: Effect) -> Text {
     :over => "B over A"
     :delivery(range) => write_run(range)
   }
+}
+
+fn count_keys(keys: Keys) -> Text {
+  if keys.list.size == 1 { return "1 key, a {keys.measure.name}" }
+  "{keys.list.size.with_commas()} keys, {keys.measure.name}s"
 }
 
 // A speed is never rounded, so it's a fraction unless two decimals give its percentage exactly.

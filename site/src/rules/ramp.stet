@@ -25,6 +25,56 @@ fn are_sound(measure: Measure, keys: [Key]) -> Bool {
 // The frames from the first key to the last.
 pub fn Keys.extent(self) -> Run { Run.between(@list[0].frame, @list[@list.size - 1].frame) }
 
+// A number that's never rounded. The bottom is above zero.
+pub spec data Fraction { top: Int, bottom: Int }
+
+// Where the input is at `frame`. This says what the keys mean, and `Ramp.time_at` is proved against
+// it.
+pub spec fn Keys.exact_time(self, frame: Int) -> Fraction {
+  claim result.bottom > 0
+
+  last = @list.size - 1
+  at = @stretch_of(frame)
+  if @measure is :time {
+    (from, to) = (@list[at], @list[at + 1])
+    return Fraction {
+      top: from.value * (to.frame - frame) + to.value * (frame - from.frame),
+      bottom: 1_000_000 * (to.frame - from.frame),
+    }
+  }
+
+  if frame < @list[0].frame or frame >= @list[last].frame {
+    nearest = if frame < @list[0].frame { 0 } else { last }
+    return Fraction {
+      top: @travel_to(nearest) + 2 * @list[nearest].value * (frame - @list[nearest].frame),
+      bottom: 20_000,
+    }
+  }
+
+  (from, to) = (@list[at], @list[at + 1])
+  (length, gone) = (to.frame - from.frame, frame - from.frame)
+  Fraction {
+    top: (@travel_to(at) + 2 * from.value * gone) * length + (to.value - from.value) * gone * gone,
+    bottom: 20_000 * length,
+  }
+}
+
+// The first of the two keys that `frame` is between, or else of the nearest two.
+spec fn Keys.stretch_of(self, frame: Int) -> Int {
+  next = @list.find_where(key => key.frame > frame) else @list.size
+  max(0, min(next - 1, @list.size - 2))
+}
+
+// The time at a key of speed, in 20,000ths of a frame.
+spec fn Keys.travel_to(self, at: Int) -> Int {
+  require 0 <= at < @list.size
+  decreases at
+
+  if at == 0 { return 20_000 * @list[0].frame }
+  (from, to) = (@list[at - 1], @list[at])
+  @travel_to(at - 1) + (from.value + to.value) * (to.frame - from.frame)
+}
+
 // Every key's time is a whole number of millionths of a frame.
 const million = 1_000_000
 

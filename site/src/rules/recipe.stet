@@ -65,12 +65,13 @@ fn parts_by_node(traced: Needs, delivered: Frame) -> List<Map<Frame, F64>> {
   parts
 }
 
-fn share(effect: Effect, input: Input, frame: Int, taken: Int, span: Span) -> F64 {
+fn share(effect: Effect, input: Input, frame: Frame, taken: Int, span: Span) -> F64 {
   match effect {
     :retime(speed, pivot) => {
       time = F64(pivot) + F64((frame - pivot) * speed.frames_in) / F64(speed.frames_out)
       1.0 - (time - F64(taken)).abs()
     }
+    :ramp(ramp) => 1.0 - ramp.time_at(frame).past(taken).abs()
     :dissolve(fade) => {
       progress = (F64(frame - fade.start) / F64(fade.end - fade.start)).clamp(0.0, 1.0)
       if input is :b { progress } else { 1.0 - progress }

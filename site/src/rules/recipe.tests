@@ -1,5 +1,8 @@
 import ./examples { Example }
+import ./key_notation
+import ./ramp { Ramp }
 import ./report { assess }
+import ./wiring
 
 fn report_of(example: Example) -> Report {
   :listed(report) = assess(example.shot()) else panic("every example is listed")
@@ -16,6 +19,15 @@ test "a third of the way between two frames, the nearer one has twice the part" 
   ingredients = recipe_for(report_of(:rewind), 1002).ingredients
   expect ingredients.map(it => "{it.frame}: {it.part.to_fixed(2)}")
     == ["1002: 0.50", "1001: 0.33", "1002: 0.17"]
+}
+
+test "a ramp's frame is mixed by how near its time is to each of two frames" {
+  ramp = Ramp.of(key_notation.read("1001: 1001, 1005: 1006"))
+  blank = examples.blank()
+  shot = wiring.splice(blank, wiring.new_box(blank, "Ramp", :ramp(ramp)), 0)
+  :listed(report) = assess(shot) else panic("the shot is small")
+  expect recipe_for(report, 1002).ingredients.map(it => "{it.frame}: {it.part.to_fixed(2)}")
+    == ["1002: 0.75", "1003: 0.25"]
 }
 
 test "the parts of every example's frames add up, and are of just the traced frames" (

@@ -3,9 +3,11 @@
 import unicode
 import ./effects { Effect, Fade, Neighbors, Speed, Term, most_neighbors }
 import ./frames { Frame, FrameSet, Run }
+import ./key_notation { Fault }
 import ./kinds { write_speed }
 import ./listing { ListedFile, ListingError, Stock }
 import ./notation { write_run }
+import ./ramp { Ramp, longest_ramp, most_keys }
 import ./shot { Name, longest_name }
 
 pub table Setting | label: Str         | hint: Str {
@@ -14,6 +16,7 @@ pub table Setting | label: Str         | hint: Str {
   reversed        | "Range to reverse" | "Its first and last frames swap places."
   speed           | "Speed"            | "Such as 150% or 1/3"
   pivot           | "Pivot frame"      | "The one frame that stays where it is."
+  keys            | "Keys"             | "Speeds such as 1001: 100%, 1024: 400%, or times such as 1001: 1, 1024: 40.5"
   frozen          | "Freeze during"    | ""
   held            | "Frame to hold"    | ""
   before          | "Frames before"    | ""
@@ -31,6 +34,7 @@ pub fn settings_of(effect: Effect) -> List<(Setting, Text)> {
     :shift(delay) => [(:delay, "{delay}")]
     :reverse(range) => [(:reversed, write_run(range))]
     :retime(speed, pivot) => [(:speed, write_speed(speed)), (:pivot, "{pivot}")]
+    :ramp(ramp) => [(:keys, key_notation.write(ramp.keys))]
     :freeze(range, held) => [(:frozen, write_run(range)), (:held, "{held}")]
     :blend(before, after) => [(:before, "{before}"), (:after, "{after}")]
     :dissolve(fade) => [(:fade, "{fade.start}-{fade.end}")]
@@ -48,6 +52,7 @@ pub fn with_setting(effect: Effect, setting: Setting, text: Str) -> Effect fails
     :reverse(_) => :reverse(read_range(text))
     :retime(_, pivot) if setting is :speed => :retime(read_speed(text), pivot)
     :retime(speed, _) => :retime(speed, read_frame(text))
+    :ramp(_) => :ramp(read_ramp(text))
     :freeze(_, held) if setting is :frozen => :freeze(read_range(text), held)
     :freeze(range, _) => :freeze(range, read_frame(text))
     :blend(_, after) if setting is :before => :blend(read_neighbors(text), after)
@@ -119,6 +124,30 @@ fn read_fade(text: Str) -> Fade fails Mistake {
 fn read_neighbors(text: Str) -> Neighbors fails Mistake {
   Neighbors.of(text.trim().to_int() else -1)
     else refuse("Type a whole number from 0 to {most_neighbors}.")
+}
+
+fn read_ramp(text: Str) -> Ramp fails Mistake {
+  keys = key_notation.read(text) catch problem {
+    :bad_key(typed, fault) =
+      problem else refuse("Give it some keys, such as 1001: 100%, 1024: 400%.")
+    refuse("“{typed.first_bytes(40)}” {complaint_of(fault)}")
+  }
+
+  Ramp.of(keys)
+}
+
+fn complaint_of(fault: Fault) -> Text {
+  match fault {
+    :unreadable => "isn't a key. Give a frame and then a value, such as 1001: 100% or 1001: 1010.5."
+    :bad_frame => "doesn't start with a whole frame number, of eight digits at most."
+    :past_limits(:speed) => "needs a speed from -10000% to 10000%, with two decimals at most."
+    :past_limits(:time) => "needs a time with at most eight digits before the point, and six after."
+    :mixed => "mixes speeds with times. Give every value a %, or none."
+    :not_later => "isn't later than the key before it."
+    :too_far => "is more than {longest_ramp.with_commas()} frames after the first key."
+    :too_many => "is past the {most_keys.with_commas()} keys that a Ramp can have."
+    :lone_time => "is a lone time. Give a second one, or else a speed such as 100%."
+  }
 }
 
 type Percent = Decimal(2)

@@ -9,6 +9,7 @@ pub view KindIcon(kind: Kind, ...svg) {
     :shift => icons.move_horizontal
     :reverse => icons.rewind
     :retime => icons.gauge
+    :ramp => icons.spline
     :freeze => icons.snowflake
     :blend => icons.waves
     :dissolve => icons.blend
