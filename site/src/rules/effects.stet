@@ -139,6 +139,22 @@ pub proof fn a_time_between_frames_takes_both(speed: Speed, pivot: Frame, frame:
   }
 }
 
+// A ramp takes just the frames that are less than one frame from its exact time.
+pub proof fn a_ramp_takes_the_frames_near_its_time(ramp: Ramp, frame: Frame, taken: Int) {
+  spec time = ramp.keys.exact_time(frame)
+  claim Effect.ramp(ramp).asks(:a, frame) is some(span)
+    and (span.first <= taken <= span.last)
+      == ((taken - 1) * time.bottom < time.top < (taken + 1) * time.bottom)
+}
+
+// Nobody gets another order by putting a ramp of one speed in place of a retime.
+pub proof fn a_steady_ramp_is_a_retime(ramp: Ramp, speed: Speed, frame: Frame) {
+  require ramp.keys.measure is :speed and ramp.keys.list.size == 1
+  require speed.frames_in == ramp.keys.list[0].value and speed.frames_out == 10_000
+  claim Effect.ramp(ramp).asks(:a, frame)
+    == Effect.retime(speed, ramp.keys.list[0].frame).asks(:a, frame)
+}
+
 // Nobody is sent after the first clip of a dissolve that's over, or the second of one that's to
 // come.
 pub proof fn an_unseen_clip_is_not_asked_for(fade: Fade, frame: Frame) {
