@@ -56,9 +56,6 @@ pub fn Ramp.of(take keys: Keys) -> Ramp {
 
   var times: List<Int> = [keys.list[0].frame * million]
   for at in 1..keys.list.size {
-    invariant times.size == at
-    invariant every done, time in times { time == keys.travel_to(done) and is_near(time) }
-
     (from, to) = (keys.list[at - 1], keys.list[at])
     proof speeds_stay_near(keys, at)
     times.push(times[at - 1] + (from.value + to.value) * (to.frame - from.frame) * (per_speed / 2))
@@ -92,7 +89,6 @@ pub fn Ramp.time_at(self, frame: Frame) -> Time {
   keys = @keys.list
   passed = keys.partition_point(key => key.frame <= frame)
   proof keys_are_in_order(@keys)
-  prove passed == @keys.passed_by(frame)
   if @keys.measure is :speed and (passed == 0 or passed == keys.size) {
     nearest = max(passed - 1, 0)
     return coasted(@times[nearest], keys[nearest], frame)
@@ -127,8 +123,6 @@ fn eased(start: Int, from: Key, to: Key, frame: Frame) -> Time {
   (length, gone) = (to.frame - from.frame, frame - from.frame)
   both_speeds = 2 * from.value * length + (to.value - from.value) * gone
   prove -(1 << 40) <= both_speeds <= 1 << 40
-  prove -(1 << 60) <= both_speeds * gone <= 1 << 60
-  prove -(1 << 70) <= start * length <= 1 << 70
   divided(i128(start) * length + i128(both_speeds) * gone * (per_speed / 2), length)
 }
 

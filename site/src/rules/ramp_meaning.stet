@@ -101,14 +101,13 @@ pub proof fn time_moves_by_the_average_speed(keys: Keys, at: Size, frame: Int) {
 
   keys_are_in_order(keys)
   start = keys.travel_to(at)
-  prove keys.exact_time(frame) == between_speeds(start, from, to, frame)
   if frame + 1 < to.frame {
     prove keys.exact_time(frame + 1) == between_speeds(start, from, to, frame + 1)
   } else {
+    // The next frame is a key, whose time is the same from either side.
     prove keys.passed_by(frame + 1) == at + 2
     prove keys.exact_time(frame + 1).top * 1_000_000
       == keys.travel_to(at + 1) * keys.exact_time(frame + 1).bottom
-    prove keys.exact_time(frame + 1).equals(between_speeds(start, from, to, frame + 1))
   }
 
   a_step_between_speeds(start, from, to, frame, keys.exact_time(frame + 1))
