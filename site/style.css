@@ -25,7 +25,7 @@ main {
   padding: 0.75rem 1rem 2rem;
 }
 
-.storage-problem, .verdict, .orders { grid-column: 1 / -1 }
+.storage-problem, .verdict, .curve, .orders { grid-column: 1 / -1 }
 
 .panel {
   display: flex;

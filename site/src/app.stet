@@ -7,6 +7,7 @@ import ./state/commands
 import ./state/editing
 import ./state/playhead
 import ./state/session
+import ./views/curve_panel { CurvePanel }
 import ./views/entry
 import ./views/graph_panel { GraphPanel }
 import ./views/help { Help }
@@ -36,6 +37,7 @@ view Page() {
       <Verdict/>
       <GraphPanel/>
       <Inspector key={editing.chosen.id} box={editing.chosen}/>
+      if editing.chosen.effect is :ramp(ramp) { <CurvePanel box={editing.chosen} ramp={ramp}/> }
       if session.report is some(report) {
         <Timeline report={report}/>
         if playhead.recipe is some(recipe) { <Viewer report={report} recipe={recipe}/> }
