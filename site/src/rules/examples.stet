@@ -1,8 +1,10 @@
 // Shots to start from. Each opens with a frame picked as damaged, to show what that does.
 import ./effects { Fade, Speed }
 import ./frames { Frame, Run }
+import ./key_notation
 import ./layout
 import ./notation
+import ./ramp { Ramp }
 import ./report { Damage }
 import ./shot { Box, BoxId, Name, Shot }
 
@@ -10,6 +12,7 @@ pub table Example | title: Str         | summary: Str {
   chase           | "Rooftop chase"    | "A fast plate dissolves into a frozen, reversed one"
   timelapse       | "Harbor timelapse" | "A high speed leaves gaps that needn't be rendered"
   rewind          | "Vase rewind"      | "One plate is used twice, under a slowed dust element"
+  jump | "Skate jump" | "A ramp slows down for the jump, and then races away"
 }
 
 pub fn Example.shot(self) -> Shot {
@@ -17,6 +20,7 @@ pub fn Example.shot(self) -> Shot {
     :chase => chase()
     :timelapse => timelapse()
     :rewind => rewind()
+    :jump => jump()
   }
 
   layout.tidy(Shot { name: @title, boxes })
@@ -27,6 +31,7 @@ pub fn Example.damage(self) -> Damage {
     :chase => Damage { source: 2, frames: Run.single(2031) }
     :timelapse => Damage { source: 1, frames: Run.single(61) }
     :rewind => Damage { source: 1, frames: Run.single(1024) }
+    :jump => Damage { source: 1, frames: Run.single(1033) }
   }
 }
 
@@ -90,6 +95,18 @@ fn rewind() -> List<Box> {
     },
     Box { id: 6, name: "Add the dust", effect: :over, a: 4, b: 5 },
     delivery(1001, 1072, from: 6),
+  ]
+}
+
+fn jump() -> List<Box> {
+  keys = key_notation.read("1001: 200%, 1011: 200%, 1017: 50%, 1037: 50%, 1044: 400%") catch _ {
+    panic("an example's keys are misspelled")
+  }
+
+  [
+    source(1, "Skate plate", "1001-1096"),
+    Box { id: 2, name: "Ramp the jump", effect: :ramp(Ramp.of(keys)), a: 1 },
+    delivery(1001, 1056, from: 2),
   ]
 }
 

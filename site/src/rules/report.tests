@@ -40,6 +40,13 @@ test "a frame of the rewound vase is seen twice" {
   expect spoiled(:rewind) == "1024, 1049"
 }
 
+test "the jump needs every frame while it's slow, and half of them once it's fast" {
+  report = report_of(Example.jump.shot())
+  fast = List.filled_by(14, at => "{1050 + 4 * at}-{1051 + 4 * at}").join(", ")
+  expect lines(report) == ["1001-1019x2, 1021-1045, 1047-1048, {fast} lacks 1098-1099, 1102-1103"]
+  expect write(report.blocked()) == "1055-1056" and spoiled(:jump) == "1025-1027"
+}
+
 test "an input with no wire blocks just the frames that it would be seen in" {
   report = report_of(wiring.disconnect(Example.rewind.shot(), Socket { box: 4, input: :b }))
   expect report.loose_ends.map(end => "{end.name} {write(end.frames)}") == ["Turn around 1037-1072"]

@@ -20,6 +20,12 @@ test "an example opens with its own damaged frame" {
     == ["Vase plate 1024 would spoil 2 delivered frames: 1024, 1049"]
 }
 
+test "New has an example with a ramp" {
+  tab = open_tab("/")
+  start(tab, "Skate jump")
+  expect verdict(tab)[0] == "4 frames to order" and tab.is_visible("5 keys, speeds")
+}
+
 test "work that isn't in a file is replaced only after asking, and Undo brings it back" {
   tab = open_tab("/")
   enter(tab, "Shot name", "ABC_010")
