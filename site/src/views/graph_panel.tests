@@ -22,3 +22,9 @@ test "a new cut lacks a wire until a source is added to it" {
   expect order_rows(tab)[2] == "Source | 1071-1080 | None | 1071-1080 | 10"
   expect order_rows(tab)[1].starts_with("Alley plate | 2017-2019, 2031-2050 |")
 }
+
+test "the buttons that add boxes stay in one row on a laptop" {
+  tab = open_tab("/")
+  tab.resize(each(1100, 1260, 1280), 800)
+  expect tab.bounding_box("Add Over").y == tab.bounding_box("Add Source").y
+}
