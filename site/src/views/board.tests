@@ -1,5 +1,5 @@
 import test_tabs { BrowserTab, css, open_tab }
-import ../helpers { is_within, order_rows, verdict }
+import ../helpers { enter, is_within, order_rows, verdict }
 
 with test_tabs
 
@@ -141,4 +141,14 @@ test "each box that Tab comes to is in view, however far the board is zoomed in"
     tab.press("tab")
     expect is_within(tab, css(".box:focus"), css(".board"))
   }
+}
+
+test "a long count of frames stays inside its box" {
+  tab = open_tab("/")
+  (range, count) = each(("1001-3400", "2,353"), ("1001-41000", "39,953"))
+  enter(tab, "Range to deliver", range)
+  caption = css(`[data-box="5"] .demand`)
+  expect tab.texts(caption) == ["{count} frames, with gaps"]
+  (words, body) = (tab.bounding_box(caption), tab.bounding_box(css(`[data-box="5"] .body`)))
+  expect words.x + words.width < body.x + body.width - 4.0
 }

@@ -12,6 +12,7 @@ import ./marks { KindIcon, bars }
 
 const margin = 11
 const strip_steps = 600
+const caption_room = 20  // In characters.
 
 pub view BoxCard(box: Box, ...g) {
   live needed = session.report?.needed_from(box.id)
@@ -68,7 +69,16 @@ view Demand(box: Box, needed: FrameSet) {
       />
       <path class="spoiled" d={bars(picks.spoiled_at(box.id), extent, strip_steps)}/>
     </svg>
-    <text class="demand" x={margin} y="77">{caption(needed)}</text>
+    words = caption(needed)
+    <text
+      class="demand"
+      x={margin}
+      y="77"
+      textLength={if words.size > caption_room { box_width - 2 * margin } else { none }}
+      lengthAdjust="spacingAndGlyphs"
+    >
+      {words}
+    </text>
   } else {
     <text class="demand" x={margin} y="77">"Not needed"</text>
   }
@@ -77,7 +87,7 @@ view Demand(box: Box, needed: FrameSet) {
 // The frames themselves if they fit, and otherwise how many there are.
 fn caption(needed: FrameSet) -> Text {
   listed = notation.write_briefly(needed, 4)
-  if listed.size <= 20 and not listed.ends_with("…") { return listed }
+  if listed.size <= caption_room and not listed.ends_with("…") { return listed }
   "{needed.count().with_commas()} frames, with gaps"
 }
 

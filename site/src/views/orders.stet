@@ -87,7 +87,11 @@ pub view Orders(report: Report) {
       view cell(row, field) {
         text = @table.cell_text(row, field)
         <div class="cell" class.short={row.count > 0 and field is "missing" | "count"}>
-          if field is "source" | "count" { {text} } else { <FrameList text={text}/> }
+          match field {
+            "source" => "{text}"
+            "count" => "{row.count.with_commas()}"
+            else => <FrameList text={text}/>
+          }
         </div>
       }
     </data_table.Table>

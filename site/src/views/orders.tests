@@ -1,5 +1,5 @@
 import test_tabs { BrowserTab, css, open_tab }
-import ../helpers { choose, enter, verdict }
+import ../helpers { choose, enter, order_rows, verdict }
 
 with test_tabs
 
@@ -60,4 +60,13 @@ test "only sources with exactly the same name are warned of, until Undo" {
   expect warnings(tab) == ["2 sources are named “Rooftop plate”."]
   tab.click("Undo")
   expect warnings(tab) == []
+}
+
+test "a count has its comma, and still sorts as a number" {
+  tab = open_tab("/")
+  enter(tab, "Range to deliver", "1001-3400")
+  expect order_rows(tab)[1].ends_with("| -313-2008 | 2,322")
+  enter(tab, "Range to deliver", "1001-2100")
+  tab.click("Frames to order")
+  expect tab.texts(css(".orders .cell")).chunks(5).map(cells => cells[4]) == ["11", "1,022"]
 }
