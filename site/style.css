@@ -76,6 +76,11 @@ main {
 .viewer label small.danger { top: calc(100% + 0.25rem) }
 .damage-note label small.danger { bottom: calc(100% + 0.25rem) }
 
+/* The order's buttons are at the bottom right. */
+@media (min-width: 601px) {
+  .toasts { --toasts-inset: auto auto 1rem 1rem }
+}
+
 /* A toast can appear over a button in the middle of a tap. */
 .toast, :has(> .toast) { pointer-events: none }
 .toast button { pointer-events: auto }

@@ -1,4 +1,4 @@
-import test_tabs { BrowserTab, css, open_tab }
+import test_tabs { BrowserTab, css, open_tab, wait }
 import ../helpers { choose, enter, order_rows, verdict }
 
 with test_tabs
@@ -69,4 +69,13 @@ test "a count has its comma, and still sorts as a number" {
   enter(tab, "Range to deliver", "1001-2100")
   tab.click("Frames to order")
   expect tab.texts(css(".orders .cell")).chunks(5).map(cells => cells[4]) == ["11", "1,022"]
+}
+
+test "the notice that the order is copied is clear of the order's buttons, however far it's scrolled" {
+  tab = open_tab("/")
+  tab.resize(each(901, 1280), 800)
+  tab.click("Copy the order")
+  wait(1s)
+  notice = tab.bounding_box(css(".toast"))
+  expect notice.x >= 0.0 and notice.x + notice.width < tab.bounding_box("Download CSV").x
 }
