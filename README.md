@@ -49,7 +49,7 @@ Where the brief is silent, these rules hold.
   - A comma between a digit and exactly three digits that start with 0, as in `1,001`. So `1,100` is still frames 1 and 100, since it can't be told from a list such as `99,100`.
   - A digit, one or more spaces, and a dash or an en dash with a digit just after it, as in `1001 -1040`. A tab or a line break isn't a space.
 - **A whole list that the page writes reads back** as the same frames, within the limit on `x` pieces below.
-- **On a phone, the graph starts large enough to read,** even if only part of it is then in view. It does after Tidy too, and a box that's added is in view. Show all fits the whole of it.
+- **On a phone, the graph starts large enough to read,** even if only part of it is then in view. It starts at the first box, and moves to a box that's added. Show all and Tidy fit the whole of it.
 - **The keyboard doesn't place a box by hand.** Tidy lines them up.
 - **The limits** are 80 boxes, 50,000 needed frames for each, and frame numbers of eight digits. A shot that asks for more gets a reason and no list, and never a partial one. With 80 boxes of 50,000 frames, a change takes a few seconds. A typed list's `x` pieces can't take it past 100,000 separate frames.
 

@@ -62,7 +62,7 @@ fn replace_with(opened: Shot, damage: Damage?) {
   editing.choose(opened.delivery().id)
   picks.set_damage(damage)
   playhead.rewind()
-  camera.show_all()
+  camera.reset(none)
 }
 
 fn has_unfiled_work() -> Bool {

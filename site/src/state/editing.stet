@@ -78,7 +78,7 @@ pub fn add(kind: Kind) {
 
   session.change_to(added)
   choose(id)
-  camera.show_all()
+  camera.reset(id)
 }
 
 pub fn tidy() {

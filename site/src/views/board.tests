@@ -1,5 +1,5 @@
 import test_tabs { BrowserTab, css, open_tab }
-import ../helpers { enter, is_within, order_rows, verdict }
+import ../helpers { enter, is_within, open_touch_tab, order_rows, verdict }
 
 with test_tabs
 
@@ -151,4 +151,28 @@ test "a long count of frames stays inside its box" {
   expect tab.texts(caption) == ["{count} frames, with gaps"]
   (words, body) = (tab.bounding_box(caption), tab.bounding_box(css(`[data-box="5"] .body`)))
   expect words.x + words.width < body.x + body.width - 4.0
+}
+
+// A box is 160 wide at its full size, when its smallest words are 11 pixels high.
+fn is_readable(tab: BrowserTab, id: Int) -> Bool {
+  tab.bounding_box(box(id)).width >= 140.0 and is_within(tab, box(id), css(".board"))
+}
+
+test "on a phone the graph starts large enough to read, and Show all still shows all of it" {
+  set_time_limit(120s)
+  (width, height) = each((360, 740), (667, 375))
+  tab = open_touch_tab(width, height)
+  expect [1, 2, 3, 5].all(id => is_readable(tab, id))
+  tab.tap("Show all")
+  for id in 0..=8 { expect is_within(tab, box(id), css(".board")) }
+
+  tab.tap("Add Ramp")
+  expect is_readable(tab, 9)
+  tab.tap("Tidy")
+  for id in 0..=9 { expect is_within(tab, box(id), css(".board")) }
+
+  tab.tap("New")
+  tab.tap("Vase rewind")
+  tab.tap("Replace")
+  expect is_readable(tab, 1)
 }
