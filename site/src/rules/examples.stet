@@ -12,7 +12,7 @@ pub table Example | title: Str         | summary: Str {
   chase           | "Rooftop chase"    | "A fast plate dissolves into a frozen, reversed one"
   timelapse       | "Harbor timelapse" | "A high speed leaves gaps that needn't be rendered"
   rewind          | "Vase rewind"      | "One plate is used twice, under a slowed dust element"
-  jump | "Skate jump" | "A ramp slows down for the jump, and then races away"
+  jump            | "Skate jump"       | "A ramp slows down for the jump, and then races away"
 }
 
 pub fn Example.shot(self) -> Shot {
