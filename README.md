@@ -11,7 +11,7 @@ It's written in Stet, whose pages are experimental. It has been tried only in Ch
 ## Using it
 
 1. **Wire the shot.** Add boxes that shift, reverse, retime, ramp, freeze, blend, dissolve, cut or layer, and drag between their dots. New has four examples and a blank shot. Save and Open use a file.
-2. **Give the Delivery its range, and each source its frames on hand.** Type a list such as `1001-1040, 1050-1060x2`, paste file names, one on each line, or choose the files themselves. Each of these replaces the list. Only the files' names and sizes are read, and an empty one doesn't count.
+2. **Give the Delivery its range, and each source its frames on hand.** Type a list such as `1001-1040, 1050-1060x2`, paste file names, one on each line, or choose the files themselves. Each of these replaces the list. Only the files' names and sizes are read, and an empty one doesn't count. If you know where a clip starts and ends, give it a Clip range too.
 3. **Read the order,** and copy it or download it as CSV. The page also says which delivered frames are held up.
 4. **Select a source frame** to see every delivered frame that it would spoil. Select a delivered frame to see what it's made from, or press Play. The picture is a stand-in, and not your footage.
 
@@ -21,6 +21,15 @@ It's written in Stet, whose pages are experimental. It has been tried only in Ch
 - A time between two frames takes both, and a time on a frame takes only that one. Speeds are exact fractions, so 1/3 isn't 33.33%.
 - An input that contributes nothing to a frame is never asked for it.
 - A Ramp's frame takes just the input frames that are less than one frame from its exact time, however long the ramp runs.
+- A frame outside a source's Clip range is never needed or ordered.
+- A Clip range that takes in every frame that's asked for changes no answer.
+
+A source's Clip range is the first and last frames that exist, such as `1001-1064`. It's typed and refused as Range to deliver is, except that it may be blank. It starts blank, which means that the clip has no ends.
+
+- **Past its ends a clip repeats its end frame.** A source's needed frames and its order go by the frames that are used. So do held-up frames, damage, and what a delivered frame is made from.
+- **The Order list has one warning** for each source that's asked for frames outside its Clip range. It names the source and those frames, and shortens a long list. The verdict, the copied order and the CSV don't mention it.
+- **Clip range and Frames on hand never change each other.** Frames on hand that are outside the range stay in their list, and just aren't needed.
+- **The limits go by the frames that a source is asked for,** so a Clip range doesn't bring a shot within them. A box that's added after a source also starts from those frames.
 
 A Ramp has keys, such as `1001: 100%, 1024: 400%`, or two columns from a spreadsheet. They're parted by commas or line breaks, and blank ones are passed over. A key is a whole frame number, then a colon or spaces or a tab, then a value. The values are all speeds or all times.
 
