@@ -3,6 +3,9 @@
 import ./effects { Effect, Fade, Speed }
 import ./frames { Run }
 import ./ramp { Key, Keys, Measure, Ramp }
+import ./recipe
+import ./report { Damage, Report, assess }
+import ./shot { Box, BoxId, Shot }
 
 type Near = Int where -6 <= it <= 6
 type Small = Int where 0 <= it <= 2
@@ -66,6 +69,8 @@ fn brightness(graph: Graph, at: Size, frame: Int, white: (Size, Int)) -> F64 {
   node = graph.nodes[at]
   (a, b) = (node.a else 0, node.b else 0)
   match node.effect {
+    :source(_) if node.clip_range is some(ends) and not ends.has(frame) =>
+      brightness(graph, at, if frame < ends.first { ends.first } else { ends.last }, white)
     :source(_) => if (at, frame) == white { 1.0 } else { 0.0 }
     :delivery(_) => brightness(graph, a, frame, white)
     :shift(delay) => brightness(graph, a, frame - delay, white)
@@ -131,5 +136,83 @@ test "needs and damage agree with rendering the shot" (steps: Steps, wanted: Lis
       bad[at] = FrameSet.of_frames([taken])
       expect spoiled_by(needs, bad)[graph.output()].frames() == lit
     }
+  }
+}
+
+// Each source has every even frame nearby on hand. The sources take the Clip ranges in turn.
+fn shot_of(steps: Steps, delivered: Run, ranges: [Run?]) -> Shot {
+  on_hand = FrameSet.of_frames(List.filled_by(13, at => Frame(2 * at - 12)))
+  var boxes = List<Box>()
+  for id, node in graph_of(steps).nodes {
+    boxes.push(
+      if node.effect is :source(_) {
+        clip_range = ranges[boxes.count(box => box.effect is :source(_)) % ranges.size]
+        Box { id, name: "Plate", effect: :source(on_hand), clip_range }
+      } else {
+        b: Int? = if node.effect.takes(:b) { node.b } else { none }
+        Box { id, name: "Box", effect: node.effect, a: node.a.map(BoxId), b: b.map(BoxId) }
+      }
+    )
+  }
+
+  boxes.push(Box { id: 80, name: "Delivery", effect: :delivery(delivered), a: boxes.size - 1 })
+  Shot { name: "Test", boxes }
+}
+
+fn report_of(shot: Shot) -> Report {
+  :listed(report) = assess(shot) else panic("the shot is small")
+  report
+}
+
+test "with Clip ranges, the order, damage and tracing agree with rendering the shot" (
+  steps: Steps,
+  delivered: (Near, Near),
+  one: (Near, Near),
+  other: (Near, Near),
+) {
+  ranges: List<Run?> = [Run.between(one.0, one.1), Run.between(other.0, other.1)]
+  report = report_of(shot_of(steps, Run.between(delivered.0, delivered.1), ranges))
+  (graph, frames) = (report.needs.graph, report.needs.wanted.frames())
+  recipes = frames.map(frame => recipe.recipe_for(report, frame))
+  var blocked = List<Frame>()
+  for source in report.sources {
+    expect source.needed.frames().all(frame => -6 <= frame <= 6)
+    expect report.needed_from(source.id) == source.needed
+    expect report.held_up_at(source.id) == source.missing
+    for taken in -8..=8 {
+      lit = frames.filter(
+        frame => brightness(graph, graph.output(), frame, (source.id, taken)) > 0.0
+      )
+      expect source.needed.has(taken) == not lit.is_empty()
+      expect source.missing.has(taken) == (not lit.is_empty() and taken % 2 != 0)
+      if taken % 2 != 0 { blocked.extend(lit) }
+
+      spoiled = report.spoiled_by(Damage { source: source.id, frames: Run.single(taken) })
+      expect spoiled.get(80) == FrameSet.of_frames(lit)
+      expect spoiled.get(source.id) == source.needed.shared_with(FrameSet.of_frames([taken]))
+      for at, frame in frames {
+        expect recipes[at].taken_from(source.id).has(taken) == lit.has(frame)
+        expect recipes[at].ingredients.count(it => (it.source, it.frame) == (source.id, taken))
+          == if lit.has(frame) { 1 } else { 0 }
+      }
+    }
+  }
+
+  expect report.blocked() == FrameSet.of_frames(blocked)
+}
+
+test "a Clip range that only just takes in what's asked for changes no answer" (
+  steps: Steps,
+  delivered: (Near, Near),
+  damaged: (Near, Near),
+) {
+  range = Run.between(delivered.0, delivered.1)
+  before = report_of(shot_of(steps, range, [none]))
+  after = report_of(shot_of(steps, range, before.sources.map(source => source.needed.extent())))
+  expect after.sources == before.sources and after.held_up == before.held_up
+  expect recipe.recipe_for(after, range.first) == recipe.recipe_for(before, range.first)
+  for source in before.sources {
+    harm = Damage { source: source.id, frames: Run.between(damaged.0, damaged.1) }
+    expect after.spoiled_by(harm) == before.spoiled_by(harm)
   }
 }

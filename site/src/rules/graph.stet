@@ -1,8 +1,11 @@
 // A graph of effects, and what it means for one frame to be in the picture of another.
+import ./clip { clip_frame }
 import ./effects { Effect, Input }
+import ./frames { Run }
 
 // `a` and `b` are the positions of the nodes that are wired to its inputs.
-pub data Node { effect: Effect, a: Size? = none, b: Size? = none }
+pub data Node { effect: Effect, a: Size? = none, b: Size? = none, clip_range: Run? = none }
+  where clip_range is none or effect is :source(_)
 
 pub fn Node.feeder(self, input: Input) -> Size? {
   if input is :a { @a } else { @b }
@@ -41,13 +44,24 @@ pub spec fn Graph.reaches(self, from: Int, taken: Int, to: Int, frame: Int) -> B
   }
 }
 
-// Whether a node could render `frame` today. A source has to have it on hand, and any other node
-// has to be wired to a node that can render each frame with some weight in it.
+// Whether a frame of a node's own is in that picture. A clip's end frame is also in it wherever a
+// frame past that end is asked for.
+pub spec fn Graph.shows(self, from: Int, used: Int, to: Int, frame: Int) -> Bool {
+  0 <= from < @nodes.size and any taken: Int {
+    clip_frame(@nodes[from].clip_range, taken) == used and @reaches(from, taken, to, frame)
+  }
+}
+
+// Whether a node could render `frame` today. A source has to have the frame that it uses on hand,
+// and any other node has to be wired to a node that can render each frame with some weight in it.
 pub spec fn Graph.can_make(self, node: Int, frame: Int) -> Bool {
   require 0 <= node < @nodes.size
   decreases node
 
-  if @nodes[node].effect is :source(on_hand) { return on_hand.holds(frame) }
+  if @nodes[node].effect is :source(on_hand) {
+    return on_hand.holds(clip_frame(@nodes[node].clip_range, frame))
+  }
+
   every input: Input {
     every taken: Int {
       if @nodes[node].effect.weight(input, frame, taken) > 0 {

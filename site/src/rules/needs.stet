@@ -1,4 +1,5 @@
 // Works backward from the frames to deliver, to those that are needed from each node.
+import ./clip
 import ./effects { Effect, Input }
 import ./frames { Frame, FrameSet, Run, covers }
 import ./graph { Graph }
@@ -15,7 +16,7 @@ pub type Overreach = too_many(node: Size) | off_the_timeline(node: Size)
 pub type Needs {
   pub readonly graph: Graph,
   pub readonly wanted: FrameSet,
-  pub readonly by_node: List<FrameSet>,
+  pub readonly by_node: List<FrameSet>,  // What each is asked for, even past the ends of a clip.
 }
   claim @by_node.size == @graph.nodes.size
   claim every node in 0..@by_node.size { is_settled(@graph, @wanted, @by_node, node) }
@@ -114,6 +115,22 @@ pub proof fn needs_are_exact(needs: Needs) {
   } by {
     settled_needs_are_exact(needs.graph, needs.wanted, needs.by_node, node, frame)
   }
+}
+
+// Whether a frame of a node's own shows in any wanted frame.
+pub spec fn is_used(graph: Graph, wanted: FrameSet, node: Int, used: Int) -> Bool {
+  any frame: Int {
+    wanted.holds(frame) and graph.shows(node, used, graph.output(), frame)
+  }
+}
+
+// These are the frames that the node is asked for, unless some are past the ends of its clip.
+pub fn Needs.used_from(self, node: Size) -> FrameSet {
+  require node < @by_node.size
+  claim every frame: Int { result.holds(frame) == is_used(@graph, @wanted, node, frame) }
+
+  proof needs_are_exact(self)
+  clip.frames_used(@graph.nodes[node].clip_range, @by_node[node])
 }
 
 fn requests_to(graph: Graph, wanted: FrameSet, by_node: [FrameSet], node: Size) -> FrameSet

@@ -1,7 +1,8 @@
 // What one delivered frame is made from.
+import ./clip
 import ./effects { Effect, Input, Span }
 import ./frames { Frame, FrameSet }
-import ./needs { Needs, needs_are_exact }
+import ./needs { Needs }
 import ./report { Report }
 import ./shot { BoxId }
 
@@ -18,7 +19,7 @@ pub fn recipe_for(report: Report, frame: Frame) -> Recipe {
   claim every node, box in report.shot.boxes {
     if box.effect is :source(_) {
       every taken: Int {
-        result.taken_from(box.id).holds(taken) == graph.reaches(node, taken, graph.output(), frame)
+        result.taken_from(box.id).holds(taken) == graph.shows(node, taken, graph.output(), frame)
       }
     }
   }
@@ -27,16 +28,15 @@ pub fn recipe_for(report: Report, frame: Frame) -> Recipe {
     panic("one delivered frame needs no more than all of them")
   }
 
-  proof needs_are_exact(traced)
   parts = parts_by_node(traced, frame)
   var recipe = Recipe { taken: Map(), ingredients: [] }
   for node, box in report.shot.boxes {
     invariant every done, earlier in report.shot.boxes[..node] {
-      if earlier.effect is :source(_) { recipe.taken.get(earlier.id) == traced.by_node[done] }
+      if earlier.effect is :source(_) { recipe.taken.get(earlier.id) == traced.used_from(done) }
     }
 
     if box.effect is not :source(_) { continue }
-    recipe.taken[box.id] = traced.by_node[node]
+    recipe.taken[box.id] = traced.used_from(node)
     for taken, part in parts[node] {
       recipe.ingredients.push(Ingredient { source: box.id, frame: taken, part })
     }
@@ -55,7 +55,8 @@ fn parts_by_node(traced: Needs, delivered: Frame) -> List<Map<Frame, F64>> {
       for frame, part in copy parts[at] {
         span = node.effect.asks(input, frame) else continue
         for taken in span.first..=span.last {
-          parts[feeder].get_or_insert(taken, 0.0) += part
+          used = clip.frame_used(traced.graph.nodes[feeder].clip_range, taken)
+          parts[feeder].get_or_insert(used, 0.0) += part
             * share(node.effect, input, frame, taken, span)
         }
       }

@@ -1,9 +1,11 @@
 // All that the page says about a shot, under the names of its boxes.
+import ./clip
 import ./damage
 import ./frames { FrameSet, Run }
 import ./loose_ends { LooseEnd, are_all_reported, loose_ends_in }
 import ./needs {
-  Needs, Overreach, is_seen, is_within_limits, most_frames, needs_are_exact, node_is_within_limits,
+  Needs, Overreach, is_seen, is_used, is_within_limits, most_frames, needs_are_exact,
+  node_is_within_limits,
 }
 import ./shortfall
 import ./shot { Box, BoxId, Shot }
@@ -83,7 +85,7 @@ spec fn is_line_for(source: Source, box: Box, needs: Needs, node: Int) -> Bool {
     and source.name == box.name
     and box.effect == :source(source.on_hand)
     and every frame: Int {
-      source.needed.holds(frame) == is_seen(needs.graph, needs.wanted, node, frame)
+      source.needed.holds(frame) == is_used(needs.graph, needs.wanted, node, frame)
         and source.missing.holds(frame)
           == (source.needed.holds(frame) and not source.on_hand.holds(frame))
     }
@@ -123,12 +125,11 @@ fn line_for(box: Box, needs: Needs, node: Size) -> Source? {
   claim (result is none) == (box.effect is not :source(_))
   claim if result is some(source) { is_line_for(source, box, needs, node) }
 
-  proof needs_are_exact(needs)
   :source(on_hand) = box.effect else return none
   Source {
     id: box.id,
     name: box.name,
-    needed: needs.by_node[node],
+    needed: needs.used_from(node),
     on_hand,
     missing: shortfall.to_order(needs, node),
   }
@@ -145,7 +146,7 @@ fn unlisted(shot: Shot, overreach: Overreach) -> Outcome {
 
 // Whether a box's frame shows in any delivered frame.
 pub spec fn Report.sees(self, node: Int, frame: Int) -> Bool {
-  is_seen(@needs.graph, @needs.wanted, node, frame)
+  is_used(@needs.graph, @needs.wanted, node, frame)
 }
 
 pub fn Report.missing_count(self) -> Int {
@@ -159,6 +160,19 @@ pub fn Report.needed_from(self, id: BoxId) -> FrameSet {
   claim every node, box in @shot.boxes {
     if box.id == id {
       every frame: Int { result.holds(frame) == @sees(node, frame) }
+    }
+  }
+
+  @needs.used_from(@shot.position_of(id) else return FrameSet.empty())
+}
+
+// Unlike its needed frames, these may be past the ends of a source's clip.
+pub fn Report.asked_of(self, id: BoxId) -> FrameSet {
+  claim every node, box in @shot.boxes {
+    if box.id == id {
+      every frame: Int {
+        result.holds(frame) == is_seen(@needs.graph, @needs.wanted, node, frame)
+      }
     }
   }
 
@@ -176,7 +190,8 @@ pub fn Report.held_up_at(self, id: BoxId) -> FrameSet {
   }
 
   proof needs_are_exact(@needs)
-  @held_up[@shot.position_of(id) else return FrameSet.empty()]
+  node = @shot.position_of(id) else return FrameSet.empty()
+  clip.frames_used(@needs.graph.nodes[node].clip_range, @held_up[node])
 }
 
 // The delivered frames that can't be made yet.
@@ -198,7 +213,7 @@ pub spec fn Report.shows(self, harm: Damage, node: Int, frame: Int) -> Bool {
   any from, box in @shot.boxes {
     box.id == harm.source and any taken: Int {
       harm.frames.first <= taken <= harm.frames.last
-        and @needs.graph.reaches(from, taken, node, frame)
+        and @needs.graph.shows(from, taken, node, frame)
     }
   }
 }
@@ -218,8 +233,11 @@ pub fn Report.spoiled_by(self, harm: Damage) -> Map<BoxId, FrameSet> {
   }
 
   proof needs_are_exact(@needs)
+  ranges = @needs.graph.nodes.map(node => node.clip_range)
   var bad = List.filled(@shot.boxes.size, FrameSet.empty())
-  if @shot.position_of(harm.source) is some(node) { bad[node] = FrameSet.of([harm.frames]) }
+  if @shot.position_of(harm.source) is some(node) {
+    bad[node] = clip.frames_using(ranges[node], @needs.by_node[node], FrameSet.of([harm.frames]))
+  }
 
   prove every node in 0..bad.size {
     every frame: Int {
@@ -227,5 +245,6 @@ pub fn Report.spoiled_by(self, harm: Damage) -> Map<BoxId, FrameSet> {
     }
   }
 
-  @shot.by_id(damage.spoiled_by(@needs, bad))
+  spoiled = damage.spoiled_by(@needs, bad)
+  @shot.by_id(List.filled_by(spoiled.size, node => clip.frames_used(ranges[node], spoiled[node])))
 }

@@ -66,3 +66,20 @@ test "a shot that asks for too much says which box is asked" {
   expect assess(wiring.update(shot, long))
     == :unlisted("Motion blur is asked for more than 50,000 frames, so no frames can be listed.")
 }
+
+fn with_clip_range(shot: Shot, first: Int, last: Int) -> Shot {
+  wiring.update(shot, Box { ..shot.boxes[0], clip_range: Run { first, last } })
+}
+
+test "a clip that's asked only for frames past its end needs just its last frame" {
+  report = report_of(with_clip_range(examples.blank(), 1, 900))
+  expect lines(report) == ["900 lacks 900"] and write(report.blocked()) == "1001-1048"
+}
+
+test "a Clip range doesn't bring a shot within the limits" {
+  shot = with_clip_range(Example.jump.shot(), 1001, 1096)
+  far = Box { ..shot.delivery(), effect: :delivery(Run.single(99_999_999)) }
+  expect assess(wiring.update(shot, far)) == :unlisted(
+    "Skate plate is asked for a frame number of more than eight digits, so no frames can be listed."
+  )
+}

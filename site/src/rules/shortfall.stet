@@ -1,9 +1,10 @@
 // Compares the frames that are needed with those on hand.
+import ./clip { clip_frame }
 import ./damage { is_tainted }
 import ./effects { Input }
 import ./frames { FrameSet }
 import ./graph { Graph }
-import ./needs { Needs, is_seen, needs_are_exact }
+import ./needs { Needs, is_used, needs_are_exact }
 
 part shortfall_lemmas
 
@@ -19,18 +20,17 @@ pub fn to_order(needs: Needs, node: Size) -> FrameSet {
   require node < needs.by_node.size
   claim every frame: Int {
     result.holds(frame)
-      == (is_absent(needs.graph, node, frame) and is_seen(needs.graph, needs.wanted, node, frame))
+      == (is_absent(needs.graph, node, frame) and is_used(needs.graph, needs.wanted, node, frame))
   }
 
-  proof needs_are_exact(needs)
   :source(on_hand) = needs.graph.nodes[node].effect else return FrameSet.empty()
-  needs.by_node[node].minus(on_hand)
+  needs.used_from(node).minus(on_hand)
 }
 
 // Once the order has come, no delivered frame turns out to need one that nobody rendered.
 pub proof fn the_order_is_enough(needs: Needs, node: Size, taken: Int, delivered: Int) {
   require node < needs.by_node.size and needs.wanted.holds(delivered)
-  require needs.graph.reaches(node, taken, needs.graph.output(), delivered)
+  require needs.graph.shows(node, taken, needs.graph.output(), delivered)
   claim if needs.graph.nodes[node].effect is :source(on_hand)
       and to_order(needs, node) returns order {
     on_hand.holds(taken) or order.holds(taken)
@@ -91,7 +91,7 @@ pub spec fn is_lacking(needs: Needs, node: Int, frame: Int) -> Bool {
   require 0 <= node < needs.by_node.size
 
   needs.by_node[node].holds(frame)
-    and (is_absent(needs.graph, node, frame)
+    and (is_absent(needs.graph, node, clip_frame(needs.graph.nodes[node].clip_range, frame))
       or is_stranded(needs, node, :a, frame)
       or is_stranded(needs, node, :b, frame))
 }
@@ -102,7 +102,9 @@ fn lacking(needs: Needs, node: Size) -> FrameSet {
   claim every frame: Int { result.holds(frame) == is_lacking(needs, node, frame) }
 
   proof needs_are_exact(needs)
-  to_order(needs, node).plus(stranded(needs, node, :a)).plus(stranded(needs, node, :b))
+  range = needs.graph.nodes[node].clip_range
+  absent = clip.frames_using(range, needs.by_node[node], to_order(needs, node))
+  absent.plus(stranded(needs, node, :a)).plus(stranded(needs, node, :b))
 }
 
 pub spec fn lacks_nothing(needs: Needs) -> Bool {

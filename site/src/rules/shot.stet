@@ -21,6 +21,7 @@ pub data Box {
   b: BoxId? = none,
   x: Coordinate = 0,
   y: Coordinate = 0,
+  clip_range: Run? = none,  // The first and last frames that exist. Only a source's counts.
 }
 
 pub fn Box.feeder(self, input: Input) -> BoxId? {
@@ -98,13 +99,20 @@ pub fn Shot.delivered(self) -> FrameSet {
 pub fn Shot.graph(self) -> Graph {
   claim result.nodes.size == @boxes.size
   claim every at, box in @boxes {
-    result.nodes[at].effect == box.effect and every input: Input {
-      result.nodes[at].feeder(input).map(from => @boxes[from].id) == box.feeder(input)
-    }
+    result.nodes[at].effect == box.effect
+      and (box.effect is not :source(_) or result.nodes[at].clip_range == box.clip_range)
+      and every input: Input {
+        result.nodes[at].feeder(input).map(from => @boxes[from].id) == box.feeder(input)
+      }
   }
 
   Graph {
-    nodes: @boxes.map(box => Node { effect: box.effect, a: @locate(box.a), b: @locate(box.b) }),
+    nodes: @boxes.map(box => Node {
+      effect: box.effect,
+      a: @locate(box.a),
+      b: @locate(box.b),
+      clip_range: if box.effect is :source(_) { box.clip_range } else { none },
+    }),
   }
 }
 

@@ -71,7 +71,7 @@ pub fn take_stock(id: BoxId, files: [File]) {
 }
 
 pub fn add(kind: Kind) {
-  range = session.report?.needed_from(@chosen.id).extent() else session.shot.range()
+  range = session.report?.asked_of(@chosen.id).extent() else session.shot.range()
   (added, id) = adding.add(session.shot, kind, @chosen.id, range) catch refusal {
     return explain(refusal)
   }
