@@ -29,11 +29,17 @@ pub fn paste(tab: BrowserTab, field: Str, text: Str) {
   tab.press_in(field, "enter")
 }
 
-// The blank shot, with a Ramp before its delivery, which is left chosen.
-pub fn open_ramp(range: Str, keys: Str) -> BrowserTab {
+// `choice` is one of those that New offers.
+pub fn open_new(choice: Str) -> BrowserTab {
   tab = open_tab("/")
   tab.click("New")
-  tab.click("Blank shot")
+  tab.click(choice)
+  tab
+}
+
+// The blank shot, with a Ramp before its delivery, which is left chosen.
+pub fn open_ramp(range: Str, keys: Str) -> BrowserTab {
+  tab = open_new("Blank shot")
   enter(tab, "Range to deliver", range)
   tab.click("Add Ramp")
   enter(tab, "Keys", keys)

@@ -112,6 +112,10 @@ pub fn read_range(text: Str) -> Run fails Mistake {
   notation.read_run(text) else refuse("Type a range from low to high, such as 1001-1040.")
 }
 
+pub fn read_clip_range(text: Str) -> Run? fails Mistake {
+  if text.is_blank() { none } else { read_range(text) }
+}
+
 fn read_fade(text: Str) -> Fade fails Mistake {
   range = read_range(text)
   if range.count() < 2 {

@@ -106,3 +106,17 @@ test "a folder's listing is accepted, whatever else is in the folder" (frames: L
 // Only a list of numbers can have a slip.
 expect read_list("a1,001b2 -2c.7.exr").frames() == [7]
 expect read_range("1001 -1040") == Run { first: 1001, last: 1040 }
+
+expect read_clip_range(each("", " \t")) is none
+
+test "a Clip range that isn't blank is read or refused as a range to deliver is" (text: Text) {
+  for typed in [text[..], "1024", " -8 – -2 ", "1001 -1040", "1001-", "1-100000000"] {
+    if typed.is_blank() { continue }
+    range = read_range(typed) catch mistake {
+      expect read_clip_range(typed) fails Mistake { message: mistake.message }
+      continue
+    }
+
+    expect read_clip_range(typed) == range
+  }
+}

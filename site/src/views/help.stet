@@ -28,6 +28,7 @@ pub view Help(on.close) {
       <li>"Needed frames are exact. A gap is never filled in, and no handles are added."</li>
       <li>"Each box makes whole frames, so a time between two frames takes both."</li>
       <li>"An input that can't be seen in a frame is never asked for it."</li>
+      <li>"Past the ends of its Clip range, a source repeats its first or last frame."</li>
     </ul>
     <p class="muted">
       "The picture is a stand-in, mixed as your graph would mix it. No footage is read, and nothing leaves this browser."

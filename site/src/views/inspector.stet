@@ -4,7 +4,7 @@ import uploads
 import ../rules/effects { Input }
 import ../rules/kinds { kind_of }
 import ../rules/notation
-import ../rules/settings { read_name, settings_of, with_setting }
+import ../rules/settings { read_clip_range, read_name, settings_of, with_setting }
 import ../rules/shot { Box, BoxId, Shot, Socket }
 import ../rules/wiring
 import ../state/editing
@@ -40,6 +40,15 @@ pub view Inspector(box: Box) {
           text={box.name}
           parse={read_name}
           on.enter={editing.update(Box { ..box, name: value })}
+        />
+      }
+      if kind is :source {
+        <Entry
+          label="Clip range"
+          text={box.clip_range.map(range => notation.write_run(range)) else ""}
+          hint="Its first and last frames, or blank if it has no ends"
+          parse={read_clip_range}
+          on.enter={editing.update(Box { ..box, clip_range: value })}
         />
       }
       for (setting, text) in settings_of(box.effect) key setting {

@@ -1,0 +1,172 @@
+// Clip ranges on the page. The answers here were worked out by hand.
+import test_tabs { BrowserTab, css, open_blank_tab, open_tab }
+import ./helpers { choose, enter, open_new, order_rows, painted, verdict }
+
+with test_tabs
+
+fn set_clip_range(tab: BrowserTab, source: Str, range: Str) {
+  choose(tab, source)
+  enter(tab, "Clip range", range)
+}
+
+fn needed(tab: BrowserTab) -> Text { tab.texts(css(".orders .cell"))[1] }
+
+fn expect_the_clipped_chase(tab: BrowserTab) {
+  expect order_rows(tab) == [
+    "Rooftop plate | 1001-1064 | 1001-1030, 1034-1064 | 1031-1033 | 3",
+    "Alley plate | 2007-2019, 2031-2050 | 2009-2060 | 2007-2008 | 2",
+  ]
+  expect verdict(tab)
+    == ["5 frames to order", "That holds up 6 of 80 delivered frames: 1020-1023, 1079-1080"]
+  tab.click("Copy the order")
+  expect tab.copied() == """
+    Frames to order for Rooftop chase (1001-1080)
+    Rooftop plate: 1031-1033 (3 frames)
+    Alley plate: 2007-2008 (2 frames)
+    """
+
+  tab.click("Download CSV")
+  expect tab.downloads().last()?.text().lines()[1..].list() == [
+    `Rooftop plate,frames 1001-1064,"frames 1001-1030, 1034-1064",frames 1031-1033,3`,
+    `Alley plate,"frames 2007-2019, 2031-2050",frames 2009-2060,frames 2007-2008,2`,
+  ]
+
+  choose(tab, "Rooftop plate")
+  expect tab.value("Clip range") == "1001-1064"
+  expect tab.texts(css(".inspector .needed")) == ["64 frames needed: 1001-1064"]
+  expect tab.texts(css(`[data-box="1"] .demand`)) == ["1001-1064"]
+  expect painted(tab, "Frames of Rooftop plate", "missing") == "1031-1033"
+}
+
+test "frames that were never shot aren't ordered, after a reload and from a file too" {
+  set_time_limit(2m)
+  tab = open_tab("/")
+  set_clip_range(tab, "Rooftop plate", "1001-1064")
+  expect_the_clipped_chase(tab)
+  tab.reload()
+  expect_the_clipped_chase(tab)
+
+  tab.click("Save")
+  file = tab.downloads().last() else panic("it was just saved")
+  other = open_tab("/", browser: "other")
+  other.add_file(file.name, "application/json", file.body)
+  other.type("Open", file.name)
+  expect_the_clipped_chase(other)
+}
+
+test "a wide Clip range changes nothing, and one that's cleared comes back at one Undo" {
+  tab = open_tab("/")
+  before = order_rows(tab)
+  set_clip_range(tab, "Rooftop plate", "900-1200")
+  expect order_rows(tab) == before and verdict(tab)[0] == "13 frames to order"
+  enter(tab, "Clip range", "1001-1064")
+  enter(tab, "Clip range", "")
+  expect order_rows(tab) == before and verdict(tab)[0] == "13 frames to order"
+  tab.click("Undo")
+  expect tab.value("Clip range") == "1001-1064" and verdict(tab)[0] == "5 frames to order"
+}
+
+test "a ramp that races past the end of its clip has all that it needs" {
+  tab = open_new("Skate jump")
+  expect verdict(tab)[0] == "4 frames to order"
+  set_clip_range(tab, "Skate plate", "1001-1096")
+  expect verdict(tab)[0] == "Every needed frame is on hand"
+  expect needed(tab).ends_with(", 1090-1091, 1094-1096")
+}
+
+test "an end frame that a retime would skip is needed only once the retime passes it" {
+  tab = open_new("Blank shot")
+  set_clip_range(tab, "Plate", "1001-1010")
+  choose(tab, "Delivery")
+  tab.click("Add Retime")
+  expect tab.value("Speed") == "200%" and tab.value("Pivot frame") == "1001"
+  choose(tab, "Delivery")
+  enter(tab, "Range to deliver", "1001-1005")
+  expect needed(tab) == "1001-1009x2"
+  enter(tab, "Range to deliver", "1001-1008")
+  expect needed(tab) == "1001-1007x2, 1009-1010"
+}
+
+test "Clip range and Frames on hand leave each other alone" {
+  tab = open_new("Blank shot")
+  set_clip_range(tab, "Plate", "1011-1020")
+  expect order_rows(tab) == ["Plate | 1011-1020 | 1001-1048 | None | 0"]
+  expect tab.value("Frames on hand") == "1001-1048"
+  enter(tab, "Frames on hand", "1001-1014, 1017-1048")
+  expect tab.value("Clip range") == "1011-1020"
+  expect order_rows(tab) == ["Plate | 1011-1020 | 1001-1014, 1017-1048 | 1015-1016 | 2"]
+  enter(tab, "Clip range", "1024")
+  expect order_rows(tab) == ["Plate | 1024 | 1001-1014, 1017-1048 | None | 0"]
+}
+
+test "a Clip range outlasts files, pasted names and marked frames" {
+  tab = open_tab("/")
+  set_clip_range(tab, "Alley plate", "2031-2032")
+  tab.add_file("alley.2031.exr", "image/x-exr", "x".bytes)
+  tab.drop_files(css(".files"), ["alley.2031.exr"])
+  expect order_rows(tab)[1] == "Alley plate | 2031-2032 | 2031 | 2032 | 1"
+  tab.click("Mark as missing")
+  expect order_rows(tab)[1] == "Alley plate | 2031-2032 | None | 2031-2032 | 2"
+  enter(tab, "Frames on hand", "alley.7.exr")
+  tab.click("Mark as on hand")
+  expect order_rows(tab)[1] == "Alley plate | 2031-2032 | 7, 2031 | 2032 | 1"
+  expect tab.value("Clip range") == "2031-2032"
+}
+
+test "a Clip range that's refused leaves nothing to undo, and the widest changes no answer" {
+  tab = open_new("Blank shot")
+  tab.reload()
+  for range in ["1048-1001", "1001-1010, 1020-1030", "1001-1048x2", "1-100000000"] {
+    set_clip_range(tab, "Plate", range)
+    expect tab.texts(css(".inspector .danger"))
+      == ["Type a range from low to high, such as 1001-1040."]
+    expect needed(tab) == "1001-1048" and tab.is_disabled("Undo")
+  }
+
+  enter(tab, "Clip range", "1-99999999")
+  expect tab.is_enabled("Undo") and order_rows(tab) == ["Plate | 1001-1048 | 1001-1048 | None | 0"]
+}
+
+test "an end frame spoils, makes and holds up every delivered frame that repeats it" {
+  tab = open_tab("/")
+  set_clip_range(tab, "Alley plate", "2011-2040")
+
+  // From 1068 on, delivered frame n asks for 3087 - n.
+  enter(tab, "Damaged", "2011")
+  expect painted(tab, "Delivered frames", "spoiled") == "1076-1080"
+  enter(tab, "Delivered frame", "1080")
+  expect tab.texts(css(".viewer li")) == ["Alley plate 2011"]
+  expect painted(tab, "Frames of Alley plate", "traced") == "2011"
+  expect tab.count(css(".viewer .slate")) == 0 and tab.count(css(".viewer .glitch")) == 1
+  tab.click("Mark as missing")
+  expect verdict(tab)[1].ends_with(": 1001, 1020-1023, 1043-1047, 1076-1080")
+  expect tab.texts(css(".viewer li")) == ["Alley plate 2011 lacks 2011"]
+
+  enter(tab, "Damaged", "2007-2010")
+  expect tab.texts(css(".damage-note p"))
+    == ["Alley plate 2007-2010 would spoil no delivered frames."]
+}
+
+test "a box that's added after a clip starts from the frames that will be asked of it" {
+  tab = open_new("Blank shot")
+  set_clip_range(tab, "Plate", "1011-1020")
+  tab.click("Add Ramp")
+  expect tab.value("Keys") == "1001: 100%, 1048: 200%"
+}
+
+// As the page saved it before there were Clip ranges.
+const old_shot = `{"name":"Old","boxes":[{"id":1,"name":"Plate","effect":{"source":[{"first":1,"last":5}]},"x":0,"y":0},{"id":0,"name":"Delivery","effect":{"delivery":{"first":0,"last":6}},"a":1,"x":196,"y":0}]}`
+
+test "an old shot's sources and a new one have no ends, and are saved as they were" {
+  tab = open_blank_tab()
+  tab.store(:local, "shot", old_shot)
+  tab.visit("/")
+  expect order_rows(tab) == ["Plate | 0-6 | 1-5 | 0, 6 | 2"]
+  tab.click("Save")
+  expect tab.downloads()[0].text() == old_shot
+  choose(tab, "Plate")
+  expect tab.value("Clip range") == ""
+  enter(tab, "Clip range", "1-5")
+  tab.click("Add Source")
+  expect tab.value("Name") == "Source" and tab.value("Clip range") == ""
+}
