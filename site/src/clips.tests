@@ -1,6 +1,6 @@
 // Clip ranges on the page. The answers here were worked out by hand.
 import test_tabs { BrowserTab, css, open_blank_tab, open_tab }
-import ./helpers { choose, enter, open_new, order_rows, painted, verdict }
+import ./helpers { choose, enter, open_new, order_rows, painted, verdict, warnings }
 
 with test_tabs
 
@@ -11,7 +11,12 @@ fn set_clip_range(tab: BrowserTab, source: Str, range: Str) {
 
 fn needed(tab: BrowserTab) -> Text { tab.texts(css(".orders .cell"))[1] }
 
+fn warning(source: Str, frames: Str) -> Text {
+  "“{source}” repeats an end frame where it's asked for frames outside its Clip range: {frames}"
+}
+
 fn expect_the_clipped_chase(tab: BrowserTab) {
+  expect warnings(tab) == [warning("Rooftop plate", "1000, 1065-1071")]
   expect order_rows(tab) == [
     "Rooftop plate | 1001-1064 | 1001-1030, 1034-1064 | 1031-1033 | 3",
     "Alley plate | 2007-2019, 2031-2050 | 2009-2060 | 2007-2008 | 2",
@@ -59,9 +64,11 @@ test "a wide Clip range changes nothing, and one that's cleared comes back at on
   before = order_rows(tab)
   set_clip_range(tab, "Rooftop plate", "900-1200")
   expect order_rows(tab) == before and verdict(tab)[0] == "13 frames to order"
+  expect warnings(tab) == []
   enter(tab, "Clip range", "1001-1064")
   enter(tab, "Clip range", "")
   expect order_rows(tab) == before and verdict(tab)[0] == "13 frames to order"
+  expect warnings(tab) == []
   tab.click("Undo")
   expect tab.value("Clip range") == "1001-1064" and verdict(tab)[0] == "5 frames to order"
 }
@@ -72,6 +79,7 @@ test "a ramp that races past the end of its clip has all that it needs" {
   set_clip_range(tab, "Skate plate", "1001-1096")
   expect verdict(tab)[0] == "Every needed frame is on hand"
   expect needed(tab).ends_with(", 1090-1091, 1094-1096")
+  expect warnings(tab) == [warning("Skate plate", "1098-1099, 1102-1103")]
 }
 
 test "an end frame that a retime would skip is needed only once the retime passes it" {
@@ -82,9 +90,10 @@ test "an end frame that a retime would skip is needed only once the retime passe
   expect tab.value("Speed") == "200%" and tab.value("Pivot frame") == "1001"
   choose(tab, "Delivery")
   enter(tab, "Range to deliver", "1001-1005")
-  expect needed(tab) == "1001-1009x2"
+  expect needed(tab) == "1001-1009x2" and warnings(tab) == []
   enter(tab, "Range to deliver", "1001-1008")
   expect needed(tab) == "1001-1007x2, 1009-1010"
+  expect warnings(tab) == [warning("Plate", "1011, 1013, 1015")]
 }
 
 test "Clip range and Frames on hand leave each other alone" {
@@ -92,6 +101,7 @@ test "Clip range and Frames on hand leave each other alone" {
   set_clip_range(tab, "Plate", "1011-1020")
   expect order_rows(tab) == ["Plate | 1011-1020 | 1001-1048 | None | 0"]
   expect tab.value("Frames on hand") == "1001-1048"
+  expect warnings(tab) == [warning("Plate", "1001-1010, 1021-1048")]
   enter(tab, "Frames on hand", "1001-1014, 1017-1048")
   expect tab.value("Clip range") == "1011-1020"
   expect order_rows(tab) == ["Plate | 1011-1020 | 1001-1014, 1017-1048 | 1015-1016 | 2"]
@@ -125,6 +135,7 @@ test "a Clip range that's refused leaves nothing to undo, and the widest changes
 
   enter(tab, "Clip range", "1-99999999")
   expect tab.is_enabled("Undo") and order_rows(tab) == ["Plate | 1001-1048 | 1001-1048 | None | 0"]
+  expect warnings(tab) == []
 }
 
 test "an end frame spoils, makes and holds up every delivered frame that repeats it" {
@@ -152,6 +163,31 @@ test "a box that's added after a clip starts from the frames that will be asked 
   set_clip_range(tab, "Plate", "1011-1020")
   tab.click("Add Ramp")
   expect tab.value("Keys") == "1001: 100%, 1048: 200%"
+}
+
+test "each source has its own warning, even if they share a name, and only while it's asked" {
+  tab = open_tab("/")
+  set_clip_range(tab, "Rooftop plate", "1000-1070")
+  set_clip_range(tab, "Alley plate", "2009-2060")
+  enter(tab, "Name", "Rooftop plate")
+  expect warnings(tab) == [
+    "2 sources are named “Rooftop plate”.",
+    warning("Rooftop plate", "1071"),
+    warning("Rooftop plate", "2007-2008"),
+  ]
+
+  choose(tab, "Delivery")
+  enter(tab, "Range to deliver", "1001-1030")
+  expect warnings(tab) == ["2 sources are named “Rooftop plate”."]
+}
+
+test "a long warning is shortened, and fits a phone" {
+  tab = open_new("Harbor timelapse")
+  set_clip_range(tab, "Harbor render", "1-96")
+  expect warnings(tab)
+    == [warning("Harbor render", "97-98, 101-102, 105-106, 109-110, 113-114, 117-118, …")]
+  tab.resize(360, 740)
+  expect not tab.overflows_horizontally(css(".orders [role=alert]"))
 }
 
 // As the page saved it before there were Clip ranges.

@@ -16,6 +16,8 @@ pub fn order_rows(tab: BrowserTab) -> List<Text> {
   tab.texts(css(".orders .cell")).chunks(5).map(cells => cells.join(" | "))
 }
 
+pub fn warnings(tab: BrowserTab) -> List<Text> { tab.texts(css(".orders [role=alert]")) }
+
 pub fn choose(tab: BrowserTab, name: Str) { tab.click(css(`.box[aria-label="` + name + `"]`)) }
 
 pub fn enter(tab: BrowserTab, field: Str, text: Str) {

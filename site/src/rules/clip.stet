@@ -35,3 +35,12 @@ pub fn frames_using(range: Run?, asked: FrameSet, used: FrameSet) -> FrameSet {
   if range is none { return asked.shared_with(used) }
   FrameSet.of_frames(asked.frames().filter(frame => used.has(frame_used(range, frame))))
 }
+
+// Those of the frames that are asked for which the clip doesn't have.
+pub fn frames_past_ends(range: Run?, asked: FrameSet) -> FrameSet {
+  claim every frame: Int {
+    result.holds(frame) == (asked.holds(frame) and range is some(ends) and not ends.has(frame))
+  }
+
+  asked.minus(FrameSet.of([range else return FrameSet.empty()]))
+}

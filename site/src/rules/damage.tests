@@ -174,8 +174,12 @@ test "with Clip ranges, the order, damage and tracing agree with rendering the s
   report = report_of(shot_of(steps, Run.between(delivered.0, delivered.1), ranges))
   (graph, frames) = (report.needs.graph, report.needs.wanted.frames())
   recipes = frames.map(frame => recipe.recipe_for(report, frame))
+  endless = report_of(shot_of(steps, report.shot.range(), [none]))
   var blocked = List<Frame>()
-  for source in report.sources {
+  for turn, source in report.sources {
+    ends = ranges[turn % 2] else panic("each has a range")
+    expect source.past_ends.frames()
+      == endless.needed_from(source.id).frames().filter(frame => not ends.has(frame))
     expect source.needed.frames().all(frame => -6 <= frame <= 6)
     expect report.needed_from(source.id) == source.needed
     expect report.held_up_at(source.id) == source.missing

@@ -16,6 +16,7 @@ pub data Source {
   needed: FrameSet,
   on_hand: FrameSet,
   missing: FrameSet,
+  past_ends: FrameSet,  // The frames outside its Clip range that it's asked for.
 }
 
 // Only this file can make a Report, so whichever one the page shows is true of its shot.
@@ -88,6 +89,10 @@ spec fn is_line_for(source: Source, box: Box, needs: Needs, node: Int) -> Bool {
       source.needed.holds(frame) == is_used(needs.graph, needs.wanted, node, frame)
         and source.missing.holds(frame)
           == (source.needed.holds(frame) and not source.on_hand.holds(frame))
+        and source.past_ends.holds(frame)
+          == (is_seen(needs.graph, needs.wanted, node, frame)
+            and box.clip_range is some(ends)
+            and not ends.has(frame))
     }
 }
 
@@ -125,6 +130,7 @@ fn line_for(box: Box, needs: Needs, node: Size) -> Source? {
   claim (result is none) == (box.effect is not :source(_))
   claim if result is some(source) { is_line_for(source, box, needs, node) }
 
+  proof needs_are_exact(needs)
   :source(on_hand) = box.effect else return none
   Source {
     id: box.id,
@@ -132,6 +138,7 @@ fn line_for(box: Box, needs: Needs, node: Size) -> Source? {
     needed: needs.used_from(node),
     on_hand,
     missing: shortfall.to_order(needs, node),
+    past_ends: clip.frames_past_ends(box.clip_range, needs.by_node[node]),
   }
 }
 

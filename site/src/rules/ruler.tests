@@ -1,3 +1,4 @@
+import ./frames { FrameSet }
 import ./notation
 
 fn window_of(needed: Str, on_hand: Str) -> Text? {
@@ -8,6 +9,7 @@ fn window_of(needed: Str, on_hand: Str) -> Text? {
     needed: wanted,
     on_hand: held,
     missing: wanted.minus(held),
+    past_ends: FrameSet.empty(),
   }
 
   notation.write_run(try window_for(source))

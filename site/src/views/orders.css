@@ -2,4 +2,4 @@
 .sources :global(:is(th, td)) { background: none; white-space: normal }
 .cell { margin-block: 0.4rem }
 .short { color: var(--missing); font-weight: 600 }
-.shared-name { margin: 0.6rem 0.9rem 0; overflow-wrap: anywhere }
+.alert { display: block; margin: 0.6rem 0.9rem 0; overflow-wrap: anywhere }

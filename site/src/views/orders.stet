@@ -74,8 +74,13 @@ pub view Orders(report: Report) {
       </button>
     </header>
     for shared in shared_names_in(report.shot) {
-      <p class="shared-name alert warning" role="alert">
-        "{shared.count} sources are named “{shared.name}”."
+      <p class="alert warning" role="alert">"{shared.count} sources are named “{shared.name}”."</p>
+    }
+    for source in report.sources {
+      if source.past_ends.is_empty() { continue }
+      <p class="alert warning" role="alert">
+        "“{source.name}” repeats an end frame where it's asked for frames outside its Clip range: "
+        <FrameList text={notation.write_briefly(source.past_ends, 6)}/>
       </p>
     }
     <data_table.Table

@@ -1,9 +1,7 @@
 import test_tabs { BrowserTab, css, open_tab, wait }
-import ../helpers { choose, enter, order_rows, verdict }
+import ../helpers { choose, enter, order_rows, verdict, warnings }
 
 with test_tabs
-
-fn warnings(tab: BrowserTab) -> List<Text> { tab.texts(css(".orders [role=alert]")) }
 
 fn rename(tab: BrowserTab, box: Str, name: Str) {
   choose(tab, box)
