@@ -52,7 +52,7 @@ main {
 
 /* The board keeps its size, whichever box is chosen. */
 @media (min-width: 901px) {
-  .graph, .inspector { height: 23.5rem }
+  .graph, .inspector { height: 26rem }
 }
 
 /* A reason appears as its field is left. If it took up room, it would move what's being clicked. */

@@ -206,3 +206,11 @@ test "an old shot's sources and a new one have no ends, and are saved as they we
   tab.click("Add Source")
   expect tab.value("Name") == "Source" and tab.value("Clip range") == ""
 }
+
+test "on a laptop, a source's settings and its needed frames fit without scrolling" {
+  tab = open_new("Skate jump")
+  tab.resize(1280, 800)
+  set_clip_range(tab, "Skate plate", "1001-1096")
+  (last, panel) = (tab.bounding_box(css(".inspector .needed")), tab.bounding_box(css(".inspector")))
+  expect last.y + last.height < panel.y + panel.height
+}

@@ -4,7 +4,7 @@ import ./notation { write_run }
 import ./ramp { Keys }
 
 pub table Kind | label: Str | purpose: Str {
-  source       | "Source"   | "A clip or a render, with the frames that are on hand."
+  source       | "Source"   | "A clip or a render, and its frames on hand."
   shift        | "Shift"    | "Plays its input earlier or later."
   reverse      | "Reverse"  | "Plays its input backward."
   retime       | "Retime"   | "Changes the speed. A time between two frames takes both."
