@@ -1,7 +1,7 @@
 // The page at its limits.
 import json
 import test_tabs { css, open_blank_tab, open_tab }
-import ./helpers { open_ramp, paste, verdict }
+import ./helpers { open_ramp, paste, verdict, warnings }
 import ./rules/effects { Speed }
 import ./rules/examples
 import ./rules/frames { Run }
@@ -37,6 +37,44 @@ test "the most boxes, each with the most frames, still give an exact order" {
   expect tab.texts(css(".orders .short"))[0] == "2-1000x2, 1050-100000x2"
   tab.press_in("Frames of Plate", "right")
   expect tab.texts(css(".damage-note p")) == ["Plate 2 would spoil 1 delivered frame: 1"]
+}
+
+// Each of 39 sources is asked for 50,000 frames, of which no two are neighbors.
+fn most_clips(clip_range: Run?) -> Shot {
+  var boxes: List<Box> = [Box { ..examples.blank().boxes[0], clip_range }]
+  for id in 2..=76 by 2 {
+    boxes.push(Box { ..boxes[0], id, name: "Plate {id}" })
+    boxes.push(Box { id: id + 1, name: "Over", effect: :over, a: id - 1, b: id })
+  }
+
+  boxes.push(Box { id: 78, name: "Shift", effect: :shift(0), a: 77 })
+  boxes.push(Box {
+    id: 79,
+    name: "Retime",
+    effect: :retime(Speed { frames_in: 2, frames_out: 1 }, 0),
+    a: 78,
+  })
+
+  boxes.push(Box {
+    id: 0,
+    name: "Delivery",
+    effect: :delivery(Run { first: 1, last: 50_000 }),
+    a: 79,
+  })
+
+  layout.tidy(Shot { name: "Clips", boxes })
+}
+
+test "many clips with ends, each asked for the most frames, still give an exact order" {
+  set_time_limit(5m)
+  tab = open_blank_tab()
+  tab.store(:local, "shot", json.encode(most_clips(Run { first: 11, last: 99_990 })))
+  tab.visit("/")
+
+  // Each needs 11 and 12-99990x2, which is 49,991 frames, and has 24 of them.
+  expect verdict(tab)[0] == "{(39 * 49_967).with_commas()} frames to order"
+  expect warnings(tab).size == 39
+  expect warnings(tab).all(text => text.ends_with(": 2-10x2, 99992-100000x2"))
 }
 
 fn most_keys(value_at: fn(Int) -> Text) -> Text {
