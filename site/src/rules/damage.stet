@@ -1,8 +1,9 @@
 // Works forward from bad frames, to the needed frames that they would spoil.
+import ./clip { clip_frame }
 import ./effects { Input }
-import ./frames { Frame, FrameSet }
+import ./frames { Frame, FrameSet, Run }
 import ./graph { Graph, Node }
-import ./needs { Needs }
+import ./needs { Needs, is_used, used_frames_are_exact }
 
 part damage_lemmas
 
@@ -53,6 +54,43 @@ pub fn spoiled_by(needs: Needs, bad: [FrameSet]) -> List<FrameSet> {
   }
 
   spoiled
+}
+
+// Whether any of the `damaged` frames of node `from` is in the picture for a node's frame.
+pub spec fn shows_any(graph: Graph, from: Int, damaged: Run, node: Int, frame: Int) -> Bool {
+  any used: Int {
+    damaged.first <= used <= damaged.last and graph.shows(from, used, node, frame)
+  }
+}
+
+// As `spoiled_by`, but for frames that a clip has, and not those that it's asked for.
+pub fn spoiled_by_clip(needs: Needs, from: Size, damaged: Run) -> List<FrameSet> {
+  require from < needs.by_node.size
+  claim result.size == needs.by_node.size and every node, spoiled in result {
+    every frame: Int {
+      spoiled.holds(frame)
+        == (is_used(needs.graph, needs.wanted, node, frame)
+          and shows_any(needs.graph, from, damaged, node, frame))
+    }
+  }
+
+  nodes = needs.graph.nodes
+  var bad = List.filled(nodes.size, FrameSet.empty())
+  bad[from] = clip.frames_using(nodes[from].clip_range, needs.by_node[from], FrameSet.of([damaged]))
+  asked = spoiled_by(needs, bad)
+  prove every node in 0..nodes.size {
+    every frame: Int {
+      (any one: Int {
+        asked[node].holds(one) and clip_frame(nodes[node].clip_range, one) == frame
+      })
+        == (is_used(needs.graph, needs.wanted, node, frame)
+          and shows_any(needs.graph, from, damaged, node, frame))
+    }
+  } by {
+    spoils_the_frames_used(needs, from, damaged, bad, asked, node, frame)
+  }
+
+  List.filled_by(nodes.size, node => clip.frames_used(nodes[node].clip_range, asked[node]))
 }
 
 pub spec fn are_exact(needs: Needs, bad: [FrameSet], spoiled: [FrameSet]) -> Bool {

@@ -96,3 +96,100 @@ proof fn spoils_through_needs(needs: Needs, bad: [FrameSet], earlier: [FrameSet]
 
   taint_is_own_or_fed(needs.graph, bad, earlier.size, frame)
 }
+
+proof fn what_reaches_a_need_is_needed(needs: Needs, from: Size, taken: Int, to: Size, frame: Int) {
+  require to < needs.by_node.size and needs.by_node[to].holds(frame)
+  decreases max(to - from, 0)
+  claim if needs.graph.reaches(from, taken, to, frame) {
+    from <= to and needs.by_node[from].holds(taken)
+  }
+
+  prove every next in from + 1..to + 1 {
+    every made: Int {
+      if needs.graph.reaches(next, made, to, frame) { needs.by_node[next].holds(made) }
+    }
+  } by {
+    what_reaches_a_need_is_needed(needs, next, made, to, frame)
+  }
+}
+
+// Only a source has a Clip range, and nothing is wired into one.
+proof fn an_end_frame_shows_what_those_past_it_do(
+  graph: Graph,
+  from: Size,
+  damaged: Run,
+  node: Size,
+  frame: Int,
+) {
+  require node < graph.nodes.size
+  claim shows_any(graph, from, damaged, node, frame)
+    == shows_any(graph, from, damaged, node, clip_frame(graph.nodes[node].clip_range, frame))
+
+  if from < node and graph.nodes[node].clip_range is not none {
+    prove every taken: Int {
+      every made: Int { not graph.reaches(from, taken, node, made) }
+    } by {
+      a_chain_has_a_last_wire(graph, from, taken, node, made)
+    }
+  }
+}
+
+proof fn spoils_the_frames_used(
+  needs: Needs,
+  from: Size,
+  damaged: Run,
+  bad: [FrameSet],
+  asked: [FrameSet],
+  node: Size,
+  frame: Int,
+) {
+  spec graph = needs.graph
+
+  require from < bad.size and node < bad.size and bad.size == asked.size == needs.by_node.size
+  require are_exact(needs, bad, asked)
+  require every at in 0..bad.size {
+    every taken: Int {
+      bad[at].holds(taken)
+        == (at == from
+          and needs.by_node[from].holds(taken)
+          and damaged.first <= clip_frame(graph.nodes[from].clip_range, taken) <= damaged.last)
+    }
+  }
+
+  claim (any one: Int {
+    asked[node].holds(one) and clip_frame(graph.nodes[node].clip_range, one) == frame
+  }) == (is_used(graph, needs.wanted, node, frame) and shows_any(graph, from, damaged, node, frame))
+
+  prove every one: Int {
+    every taken: Int {
+      if needs.by_node[node].holds(one) and graph.reaches(from, taken, node, one) {
+        needs.by_node[from].holds(taken)
+      }
+    }
+  } by {
+    what_reaches_a_need_is_needed(needs, from, taken, node, one)
+  }
+
+  prove every one: Int {
+    every taken: Int {
+      if bad[from].holds(taken) and graph.reaches(from, taken, node, one) {
+        graph.shows(from, clip_frame(graph.nodes[from].clip_range, taken), node, one)
+          and shows_any(graph, from, damaged, node, one)
+      }
+    }
+  }
+
+  prove every one: Int {
+    asked[node].holds(one)
+      == (needs.by_node[node].holds(one) and shows_any(graph, from, damaged, node, one))
+  }
+
+  prove every one: Int {
+    shows_any(graph, from, damaged, node, one)
+      == shows_any(graph, from, damaged, node, clip_frame(graph.nodes[node].clip_range, one))
+  } by {
+    an_end_frame_shows_what_those_past_it_do(graph, from, damaged, node, one)
+  }
+
+  used_frames_are_exact(needs, node)
+}

@@ -124,12 +124,24 @@ pub spec fn is_used(graph: Graph, wanted: FrameSet, node: Int, used: Int) -> Boo
   }
 }
 
+pub proof fn used_frames_are_exact(needs: Needs, node: Size) {
+  require node < needs.by_node.size
+  claim every used: Int {
+    is_used(needs.graph, needs.wanted, node, used) == any asked: Int {
+      needs.by_node[node].holds(asked)
+        and clip.clip_frame(needs.graph.nodes[node].clip_range, asked) == used
+    }
+  }
+
+  needs_are_exact(needs)
+}
+
 // These are the frames that the node is asked for, unless some are past the ends of its clip.
 pub fn Needs.used_from(self, node: Size) -> FrameSet {
   require node < @by_node.size
   claim every frame: Int { result.holds(frame) == is_used(@graph, @wanted, node, frame) }
 
-  proof needs_are_exact(self)
+  proof used_frames_are_exact(self, node)
   clip.frames_used(@graph.nodes[node].clip_range, @by_node[node])
 }
 

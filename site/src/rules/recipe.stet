@@ -32,7 +32,11 @@ pub fn recipe_for(report: Report, frame: Frame) -> Recipe {
   var recipe = Recipe { taken: Map(), ingredients: [] }
   for node, box in report.shot.boxes {
     invariant every done, earlier in report.shot.boxes[..node] {
-      if earlier.effect is :source(_) { recipe.taken.get(earlier.id) == traced.used_from(done) }
+      if earlier.effect is :source(_) {
+        recipe.taken.get(earlier.id) is some(used) and every taken: Int {
+          used.holds(taken) == graph.shows(done, taken, graph.output(), frame)
+        }
+      }
     }
 
     if box.effect is not :source(_) { continue }

@@ -196,9 +196,8 @@ pub fn Report.held_up_at(self, id: BoxId) -> FrameSet {
     }
   }
 
-  proof needs_are_exact(@needs)
   node = @shot.position_of(id) else return FrameSet.empty()
-  clip.frames_used(@needs.graph.nodes[node].clip_range, @held_up[node])
+  shortfall.held_up_of_own(@needs, @held_up, node)
 }
 
 // The delivered frames that can't be made yet.
@@ -239,19 +238,7 @@ pub fn Report.spoiled_by(self, harm: Damage) -> Map<BoxId, FrameSet> {
     spoiled.holds(frame) == (@shot.range().has(frame) and @shows(harm, @shot.boxes.size - 1, frame))
   }
 
-  proof needs_are_exact(@needs)
-  ranges = @needs.graph.nodes.map(node => node.clip_range)
-  var bad = List.filled(@shot.boxes.size, FrameSet.empty())
-  if @shot.position_of(harm.source) is some(node) {
-    bad[node] = clip.frames_using(ranges[node], @needs.by_node[node], FrameSet.of([harm.frames]))
-  }
-
-  prove every node in 0..bad.size {
-    every frame: Int {
-      damage.is_tainted(@needs.graph, bad, node, frame) == @shows(harm, node, frame)
-    }
-  }
-
-  spoiled = damage.spoiled_by(@needs, bad)
-  @shot.by_id(List.filled_by(spoiled.size, node => clip.frames_used(ranges[node], spoiled[node])))
+  from = @shot.position_of(harm.source)
+    else return @shot.by_id(List.filled(@shot.boxes.size, FrameSet.empty()))
+  @shot.by_id(damage.spoiled_by_clip(@needs, from, harm.frames))
 }

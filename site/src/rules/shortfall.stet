@@ -4,7 +4,7 @@ import ./damage { is_tainted }
 import ./effects { Input }
 import ./frames { FrameSet }
 import ./graph { Graph }
-import ./needs { Needs, is_used, needs_are_exact }
+import ./needs { Needs, is_used, needs_are_exact, used_frames_are_exact }
 
 part shortfall_lemmas
 
@@ -76,6 +76,19 @@ pub fn held_up(needs: Needs) -> List<FrameSet> {
   }
 
   damage.spoiled_by(needs, lacks)
+}
+
+// A clip's end frame is held up in place of those past it.
+pub fn held_up_of_own(needs: Needs, sets: [FrameSet], node: Size) -> FrameSet {
+  require node < sets.size
+  proved require are_held_up(sets, needs)
+  claim every frame: Int {
+    result.holds(frame)
+      == (is_used(needs.graph, needs.wanted, node, frame) and not needs.graph.can_make(node, frame))
+  }
+
+  proof used_frames_are_exact(needs, node)
+  clip.frames_used(needs.graph.nodes[node].clip_range, sets[node])
 }
 
 pub spec fn are_held_up(sets: [FrameSet], needs: Needs) -> Bool {
