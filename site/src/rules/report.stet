@@ -2,6 +2,7 @@
 import ./clip
 import ./damage
 import ./frames { FrameSet, Run }
+import ./graph { Graph }
 import ./loose_ends { LooseEnd, are_all_reported, loose_ends_in }
 import ./needs {
   Needs, Overreach, is_seen, is_used, is_within_limits, most_frames, needs_are_exact,
@@ -9,6 +10,8 @@ import ./needs {
 }
 import ./shortfall
 import ./shot { Box, BoxId, Shot }
+
+part report_lemmas
 
 pub data Source {
   key id: BoxId,
