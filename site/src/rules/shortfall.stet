@@ -114,7 +114,6 @@ fn lacking(needs: Needs, node: Size) -> FrameSet {
   require node < needs.by_node.size
   claim every frame: Int { result.holds(frame) == is_lacking(needs, node, frame) }
 
-  proof needs_are_exact(needs)
   range = needs.graph.nodes[node].clip_range
   absent = clip.frames_using(range, needs.by_node[node], to_order(needs, node))
   absent.plus(stranded(needs, node, :a)).plus(stranded(needs, node, :b))
