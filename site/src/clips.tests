@@ -123,6 +123,16 @@ test "a Clip range outlasts files, pasted names and marked frames" {
   expect tab.value("Clip range") == "2031-2032"
 }
 
+test "a Clip range that's still being typed outlasts files, and is in the order that's copied" {
+  tab = open_tab("/")
+  choose(tab, "Alley plate")
+  tab.type("Clip range", "2031-2032")
+  tab.add_file("alley.2031.exr", "image/x-exr", "x".bytes)
+  tab.drop_files(css(".files"), ["alley.2031.exr"])
+  tab.click("Copy the order")
+  expect (tab.copied() else "").lines()[2] == "Alley plate: 2032 (1 frame)"
+}
+
 test "a Clip range that's refused leaves nothing to undo, and the widest changes no answer" {
   tab = open_new("Blank shot")
   tab.reload()
