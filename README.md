@@ -60,14 +60,15 @@ Where the brief is silent, these rules hold.
 - **A whole list that the page writes reads back** as the same frames, within the limit on `x` pieces below.
 - **On a phone, the graph starts large enough to read,** even if only part of it is then in view. It starts at the first box, and moves to a box that's added. Show all and Tidy fit the whole of it.
 - **The keyboard doesn't place a box by hand.** Tidy lines them up.
-- **The limits** are 80 boxes, 50,000 needed frames for each, and frame numbers of eight digits. A shot that asks for more gets a reason and no list, and never a partial one. With 80 boxes of 50,000 frames, even if they're Ramps of 2,000 keys, a change takes a few seconds. A typed list's `x` pieces can't take it past 100,000 separate frames.
+- **The limits** are 80 boxes, 50,000 frames asked of each, and frame numbers of eight digits. A shot that asks for more gets a reason and no list, and never a partial one. With 80 boxes of 50,000 frames, even if they're Ramps of 2,000 keys, a change takes a few seconds. A typed list's `x` pieces can't take it past 100,000 separate frames.
 
 ## What's proved
 
-The proofs take three definitions in site/src/rules as given:
+The proofs take four definitions in site/src/rules as given:
 
-- `Effect.weight` says how much of each input frame is in a box's picture. For a Ramp, it goes by the exact time below. A source frame *shows* in a delivered frame if a chain of nonzero weights joins them.
-- `Graph.can_make` says that a frame *can be made* if a source has it on hand, or if each frame with some weight in it is wired in and can be made.
+- `Effect.weight` says how much of each input frame is in a box's picture. For a Ramp, it goes by the exact time below.
+- `clip_frame` says which frame a clip uses for one that it's asked for. A source frame *shows* in a delivered frame if a chain of nonzero weights joins that to a frame for which it's used.
+- `Graph.can_make` says that a frame *can be made* if a source has the frame that it uses on hand, or if each frame with some weight in it is wired in and can be made.
 - spelling.stet says which frames a list such as `1-9, 20-30x2` *names*.
 
 **Every shot within the limits gets a list,** and working it out always ends, without a panic. A shot is refused just when some box would be asked for more than 50,000 frames, or for a frame number of more than eight digits. The reason names such a box. For a shot with a list:
@@ -75,6 +76,7 @@ The proofs take three definitions in site/src/rules as given:
 - **Needs.** Each box asks for just the frames that have some weight. A retime between two frames asks for both. Over, and a dissolve that's under way, ask for both clips. A dissolve asks nothing of a clip that has gone or hasn't come.
 - **Ramps.** A Ramp's frame asks for just the input frames that are less than one frame from its exact time, for any keys within the limits and at any frame. That time keeps each rule above for speeds and for times: the pivot, the average of two speeds, the straight lines, and how they carry on outside the keys. A Ramp with one speed above zero asks for what a Retime does. Everything else in this list covers shots with Ramps too. Reading the keys from text is only tested.
 - **What to order.** Every source is listed once. Its needed frames are exactly those that show in the delivered range, and its frames to order are exactly the needed ones that aren't on hand. So once the order has come, no source frame that shows is absent.
+- **Clip ranges.** No frame outside a source's Clip range is needed or ordered. The frames for its warning are exactly those that it's asked for outside the range. Adding a range that takes in all that's asked for leaves the same frames needed from each box, the same delivered frames held up, and each of them made from the same frames. That it leaves the shot with a list is only tested. Everything else in this list covers clips with ends too.
 - **Damage.** Given a source and a range of damaged frames, `Report.spoiled_by` finds every delivered frame in which one of them shows, and no other. It does the same for each box's needed frames.
 - **Held-up frames** are exactly the needed ones that can't be made, at the delivery and at each box.
 - **Missing wires.** An input with no wire is reported just when a needed frame gives it some weight, along with exactly those frames.
@@ -104,6 +106,7 @@ That a shot has one delivery, at most 80 boxes, and no loop or stray wire is che
 - That the boxes mean the right thing. Needs and damage are compared with a separate forward renderer on random graphs, and with answers worked out by hand.
 - That a click or a key picks the right frames, that each panel shows the right answer in the right words, and that the buttons send the order for the latest edit. Page tests read back the lists, strips, wires, ribbons, clipboard and download.
 - The rest of the order's heading and warnings, which frames a shortened list shows, and that evenly spaced frames are written with an `x`.
+- Reading a Clip range, that it and Frames on hand leave each other alone, and that old shots open without one.
 - Reading speeds, single ranges and file names, the place that's quoted for a slip, and when a typed list with an `x` is too long.
 - Reading a Ramp's keys, which one a refusal quotes, and that the field reads back the same. The curve's line and its time axis.
 - Editing, Undo and saving, that what's typed in a field reaches the shot, and that a button takes the click or tap that ends an entry. The taps are Chromium's simulated ones.
@@ -112,7 +115,7 @@ A pen, pinching and Ctrl with the wheel aren't tested, and nor is how the stand-
 
 ## The code
 
-In site/src, rules/ has plain functions and their claims, state/ has the page's vars, and views/ draws them. Start at rules/effects.stet, and go on to graph.stet, needs.stet, damage.stet and report.stet. A Ramp's time is in ramp.stet, and what its keys mean is in ramp_meaning.stet. What's sent out is in order.stet and sheet.stet. Files named *_lemmas.stet hold only proofs.
+In site/src, rules/ has plain functions and their claims, state/ has the page's vars, and views/ draws them. Start at rules/effects.stet, and go on to graph.stet, needs.stet, damage.stet and report.stet. A Ramp's time is in ramp.stet, and what its keys mean is in ramp_meaning.stet. A clip's ends are in clip.stet. What's sent out is in order.stet and sheet.stet. Files named *_lemmas.stet hold only proofs.
 
 The page uses Stet's look, data_table, undo, gestures, zoomable's buttons, uploads, icons, dialog, menus, toasts, tooltips and shortcuts. It leaves these:
 

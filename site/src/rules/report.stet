@@ -28,7 +28,7 @@ pub type Report {
   pub readonly needs: Needs,
   pub readonly sources: List<Source>,
   pub readonly loose_ends: List<LooseEnd>,
-  pub readonly held_up: List<FrameSet>,  // For each box, the needed frames that can't be made yet.
+  pub readonly held_up: List<FrameSet>,  // What each box is asked for, and can't make yet.
 }
   // It's about this shot's graph, and about the whole of its delivered range.
   claim @needs.graph == @shot.graph()
