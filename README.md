@@ -64,38 +64,42 @@ Where the brief is silent, these rules hold.
 
 ## What's proved
 
-The proofs take four definitions in site/src/rules as given:
+The proofs cover the functions in site/src/rules, which work out the answers. They don't say that what you type reaches those functions, or that the page draws their answers rightly. That's only tested.
 
-- `Effect.weight` says how much of each input frame is in a box's picture. For a Ramp, it goes by the exact time below.
-- `clip_frame` says which frame a clip uses for one that it's asked for. A source frame *shows* in a delivered frame if a chain of nonzero weights joins that to a frame for which it's used.
-- `Graph.can_make` says that a frame *can be made* if a source has the frame that it uses on hand, or if each frame with some weight in it is wired in and can be made.
-- spelling.stet says which frames a list such as `1-9, 20-30x2` *names*.
+They take four definitions as given:
 
-**Every shot within the limits gets a list,** and working it out always ends, without a panic. A shot is refused just when some box would be asked for more than 50,000 frames, or for a frame number of more than eight digits. The reason names such a box. For a shot with a list:
+- **Weight** is how much of an input frame is in a box's picture (`Effect.weight`). For a Ramp, it goes by the exact time.
+- A source frame **shows** in a delivered frame if it has some weight at each box on a path between them. A clip's end frame stands in for those past it (`clip_frame`).
+- A source's frame **can be made** if the frame that it uses is on hand. Another box's can if each frame with some weight in it is wired in and can be made (`Graph.can_make`).
+- A list such as `1-9, 20-30x2` **names** the frames that spelling.stet says it does.
+
+**Every shot within the limits gets a list.** A shot is refused just when some box would be asked for more than 50,000 frames, or for a frame number of more than eight digits. The reason names such a box. Working out the list always ends, though how soon isn't proved. The list, the verdict and the damage are worked out without a panic, and that isn't proved of the rest of the page.
+
+For any shot with a list, including one with Ramps or Clip ranges:
 
 - **Needs.** Each box asks for just the frames that have some weight. A retime between two frames asks for both. Over, and a dissolve that's under way, ask for both clips. A dissolve asks nothing of a clip that has gone or hasn't come.
-- **Ramps.** A Ramp's frame asks for just the input frames that are less than one frame from its exact time, for any keys within the limits and at any frame. That time keeps each rule above for speeds and for times: the pivot, the average of two speeds, the straight lines, and how they carry on outside the keys. A Ramp with one speed above zero asks for what a Retime does. Everything else in this list covers shots with Ramps too. Reading the keys from text is only tested.
+- **Ramps.** A Ramp's frame asks for just the input frames that are less than one frame from its exact time. That time follows the rules above for speeds and for times, both between the keys and outside them. A Ramp with one speed above zero asks for what a Retime does.
 - **What to order.** Every source is listed once. Its needed frames are exactly those that show in the delivered range, and its frames to order are exactly the needed ones that aren't on hand. So once the order has come, no source frame that shows is absent.
-- **Clip ranges.** No frame outside a source's Clip range is needed or ordered. The frames for its warning are exactly those that it's asked for outside the range. Adding a range that takes in all that's asked for leaves the same frames needed from each box, the same delivered frames held up, and each of them made from the same frames. That it leaves the shot with a list is only tested. Everything else in this list covers clips with ends too.
-- **Damage.** Given a source and a range of damaged frames, `Report.spoiled_by` finds every delivered frame in which one of them shows, and no other. It does the same for each box's needed frames.
+- **Clip ranges.** No frame outside a source's Clip range is needed or ordered. The frames for its warning are exactly those that it's asked for outside the range. Adding a range that takes in all that's asked for doesn't change which frames are needed or held up, or what each is made from. That the shot then still has a list is only tested.
+- **Damage.** For a range of damaged frames in one source, the spoiled frames are exactly the delivered ones in which one of them shows. The same goes for each box's needed frames.
 - **Held-up frames** are exactly the needed ones that can't be made, at the delivery and at each box.
-- **Missing wires.** An input with no wire is reported just when a needed frame gives it some weight, along with exactly those frames.
-- **The verdict** is "Every needed frame is on hand" if, and only if, every delivered frame can be made. Otherwise it's the first missing wire, or else the number to order and the held-up frames.
-- **Counts.** A set's count is the number of frames in it, and the total to order is the sum of the sources' counts.
-- **Tracing.** The source frames listed for one delivered frame are exactly those that show in it.
+- **Missing wires.** An input with no wire is found just when a needed frame gives it some weight, along with exactly those frames. That its warning names the right box, input and frames is only tested.
+- **The verdict** is "Every needed frame is on hand" if, and only if, every delivered frame can be made. Otherwise it gives the first missing wire, or else the number to order and the held-up frames.
+- **Counts.** Each count of a set of frames is exact, and the total to order is the sum of the sources' counts.
+- **Made from.** The source frames that are found for one delivered frame are exactly those that show in it.
 - **Shared names.** Each name that two or more sources have is found once, with how many have it, and no other name is.
 - **The copied order** has a heading, a line for each source that's short, a line starting "Incomplete" for each missing wire, and no other line. A source's line has its name, names exactly its frames to order, and counts them. The page's code copies nothing but such an order, which rests on Stet's experimental model of pages. That it's the latest one is only tested.
-- **The CSV** reads back as the headings, a row for each source, and an "Incomplete" row for each missing wire. A source's row has its name, names exactly its needed frames, those on hand and those to order, and counts the last. No cell can run as a formula. This rests on the claims of Stet's csv library.
+- **The CSV** has the headings, a row for each source, and an "Incomplete" row for each missing wire. A source's row has its name, names exactly its needed frames, those on hand and those to order, and counts the last. No cell can run as a formula, so a name such as `=A` gets a `'` in front. This rests on the claims of Stet's csv library.
+- **A Ramp's curve** has a frame axis that takes in all of its keys and needed frames.
 
-And for any set of frames:
+The answers above go by the frames on hand as the page has read them, and less is proved about reading and writing lists:
 
-- A written list names exactly its frames, unless it's shortened for a label, and then it ends in "…". The list that's shown in Frames on hand never has the form of a slip. That it reads back is only tested.
-- A typed list of numbers that's accepted is read as exactly the frames that it names. It's refused as a slip just when it has one of the two forms above. Otherwise, one with no `x` is refused only for a piece that makes no sense or has more than eight digits. Text with a dot in it is taken for file names, and isn't covered.
-- Files that are accepted give exactly the frames of those that aren't empty. They're refused only if none has a frame's name, or if two that aren't empty are of different sequences. Reading a frame and a sequence from a name is only tested, as is the count of empty files.
-- A Ramp's curve has all of its keys and the given needed frames within its frame axis.
-- Joining, subtracting and intersecting sets neither adds nor loses a frame.
-
-The proofs stop at the functions in rules/. None says what a view draws, or what it passes to them. Apart from working out the list, the verdict and the damage, they don't rule out a panic.
+- **A typed list of numbers** that's accepted is read as exactly the frames that its pieces name. The proof takes the cutting into pieces as given, and that can go wrong: an indented bullet, as in ` - 1001-1030`, is taken for a minus sign (see REVIEWS.md).
+- **A typed list is refused as a slip** just when it has one of the two forms above. Otherwise, one with no `x` is refused only for a piece that makes no sense or has more than eight digits.
+- **Chosen or dropped files** that are accepted give exactly the frames of those that aren't empty. They're refused only if none has a frame's name, or if two that aren't empty are of different sequences. Which names are a frame's, and of which frame and sequence, is only tested. `ABC_010.mov` passes for frame 10.
+- **Pasted file names** are only tested. That's any text in Frames on hand with a dot in it.
+- **A list that the page writes** names exactly its frames, or else ends in "…". Even the Order list shortens one of more than 200 pieces, but a source's lists in the copied order and the CSV are always whole. The list in Frames on hand is whole too, and never has the form of a slip. That it reads back is only tested.
+- **Joining, subtracting and intersecting** sets of frames neither adds nor loses one.
 
 ## What's checked as it runs
 
@@ -107,7 +111,7 @@ That a shot has one delivery, at most 80 boxes, and no loop or stray wire is che
 - That a click or a key picks the right frames, that each panel shows the right answer in the right words, and that the buttons send the order for the latest edit. Page tests read back the lists, strips, wires, ribbons, clipboard and download.
 - The rest of the order's heading and warnings, which frames a shortened list shows, and that evenly spaced frames are written with an `x`.
 - Reading a Clip range, that it and Frames on hand leave each other alone, and that old shots open without one.
-- Reading speeds, single ranges and file names, the place that's quoted for a slip, and when a typed list with an `x` is too long.
+- Reading speeds, single ranges and file names, the count of empty files, the place that's quoted for a slip, and when a typed list with an `x` is too long.
 - Reading a Ramp's keys, which one a refusal quotes, and that the field reads back the same. The curve's line and its time axis.
 - Editing, Undo and saving, that what's typed in a field reaches the shot, and that a button takes the click or tap that ends an entry. The taps are Chromium's simulated ones.
 
