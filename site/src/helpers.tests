@@ -31,6 +31,25 @@ pub fn paste(tab: BrowserTab, field: Str, text: Str) {
   tab.press_in(field, "enter")
 }
 
+// Types at the cursor, and leaves the rest of the field as it is.
+pub fn type_on(tab: BrowserTab, text: Str) {
+  for char in text.chars {
+    tab.press(match char {
+      ' ' => "space"
+      '\n' => "shift+enter"
+      else => "{char}"
+    })
+  }
+}
+
+// Chromium sends these when the person goes to another tab or window. The field keeps the focus.
+pub fn look_away(tab: BrowserTab, field: Str) {
+  tab.fire_event(field, "change")
+  tab.fire_event(field, "blur")
+  tab.hide()
+  tab.show()
+}
+
 // `choice` is one of those that New offers.
 pub fn open_new(choice: Str) -> BrowserTab {
   tab = open_tab("/")
