@@ -1,6 +1,7 @@
-import test_tabs { BrowserTab, css, wait }
+import test_tabs { BrowserTab, css, open_tab, wait }
 import ../helpers {
-  choose, enter, look_away, open_new, open_ramp, open_touch_tab, order_rows, type_on, verdict,
+  choose, click_frame, enter, look_away, open_new, open_ramp, open_touch_tab, order_rows, type_on,
+  verdict,
 }
 
 with test_tabs
@@ -96,4 +97,75 @@ test "a key that's typed after Enter starts a new line" {
   tab.press("enter")
   tab.press("tab")
   expect tab.value("Keys") == "1001: 1001, 1024: 1040, 1048: 1048"
+}
+
+// The page would write each of these texts in another way, and refuses most of them part way.
+test "any field keeps its text and its cursor, whenever another tab is looked at" {
+  set_time_limit(5m)
+  tab = open_ramp("1001-1048", "1001: 100%")
+  click_frame(tab, "Frames of Plate", 1010)
+  for (box, field, text) in [
+    ("Plate", "Frames on hand", "3, 1 - 2\n"),
+    ("Plate", "Name", "A b "),
+    ("Plate", "Clip range", "1 - 2 "),
+    ("Ramp", "Keys", "1 1,2 3.0"),
+    ("Delivery", "Shot name", " A "),
+    ("Delivery", "Range to deliver", "01 - 9"),
+    ("Delivery", "Delivered frame", "012"),
+    ("Delivery", "Damaged", "07 -8"),
+  ] {
+    choose(tab, box)
+    tab.type(field, "")
+    for end in 1..=text.size {
+      type_on(tab, text[end - 1..end])
+      look_away(tab, field)
+      expect tab.value(field) == text[..end]
+    }
+
+    tab.press("left")
+    look_away(tab, field)
+    type_on(tab, "0")
+    expect tab.value(field) == "{text[..text.size - 1]}0{text[text.size - 1..]}"
+  }
+}
+
+test "a field keeps what was typed, even if the other tab changes the same setting" {
+  (one, other) = (open_plate(), open_tab("/"))
+  typed = each("1001-1030, ", "1001-")
+  one.type("Frames on hand", typed)
+  look_away(one, "Frames on hand")
+  choose(other, "Plate")
+  enter(other, "Frames on hand", "7")
+  expect one.value("Frames on hand") == typed and order_rows(one)[0].contains("| 7 |")
+}
+
+// The ways to end one number of a list, before the next is typed.
+type Parting = comma | new_line | enter | enter_further_back | enter_twice | enter_then_escape
+
+fn part(tab: BrowserTab, parting: Parting) {
+  match parting {
+    :comma => type_on(tab, ",")
+    :new_line => type_on(tab, "\n")
+    :enter => tab.press("enter")
+    :enter_further_back => for key in ["enter", "left", "left", "enter"] { tab.press(key) }
+    :enter_twice => for key in ["enter", "enter"] { tab.press(key) }
+    :enter_then_escape => for key in ["enter", "9", "escape"] { tab.press(key) }
+  }
+}
+
+test "however a list's numbers are parted, it has just those that were typed" {
+  set_time_limit(5m)
+  (box, field, ending) = each(("Plate", "Frames on hand", ""), ("Ramp", "Keys", ": 5%"))
+  tab = open_ramp("1001-1048", "1001: 100%")
+  choose(tab, box)
+  for parting in Parting.all {
+    tab.type(field, "11{ending}")
+    part(tab, parting)
+    type_on(tab, "13{ending}")
+    part(tab, parting)
+    look_away(tab, field)
+    type_on(tab, "17{ending}")
+    tab.press("tab")
+    expect tab.value(field) == "11{ending}, 13{ending}, 17{ending}"
+  }
 }
