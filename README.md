@@ -52,6 +52,8 @@ Where the brief is silent, these rules hold.
 - **Sources may share a name.** For as long as two or more have exactly the same one, the Order list has one warning for that name, whether or not they're short of frames. Other boxes don't count. The verdict, the copied order and the CSV don't mention it.
 - **A picked frame is only supposed to be damaged.** It isn't ordered until it's marked as missing.
 - **The click or tap that ends an entry also works its button,** even if the entry moves it. The entry comes first, so a button that it removes or disables does nothing.
+- **Going to another tab or window leaves a field just as it was typed,** with its cursor. What's in it so far is entered, or refused, but isn't tidied until Enter is pressed or the field is left.
+- **In Frames on hand and Keys, Enter starts a new line** once it has entered the text, so that the next number can't run on from the last. Text that's refused stays as it is, to be mended. The other fields hold one value, and have no lines.
 - **An entry that's refused changes nothing,** and a notice says so when its field is left. A paste of file names is refused if a line mentions other frames too, as a list or a second name does. Lines for other files are passed over.
 - **Files that are accepted replace a source's frames** with exactly those of the files that aren't empty, and anything still typed in Frames on hand is dropped. If every file with a frame's name is empty, it has none on hand, and one Undo takes that back. The notice counts the empty ones that have a frame's name. Files are refused if none has a frame's name, or if those that aren't empty are of two sequences.
 - **A list of numbers that looks like a slip is refused,** and the reason quotes the place. There are just two such forms:
@@ -114,6 +116,7 @@ That a shot has one delivery, at most 80 boxes, and no loop or stray wire is che
 - Reading speeds, single ranges and file names, the count of empty files, the place that's quoted for a slip, and when a typed list with an `x` is too long.
 - Reading a Ramp's keys, which one a refusal quotes, and that the field reads back the same. The curve's line and its time axis.
 - Editing, Undo and saving, that what's typed in a field reaches the shot, and that a button takes the click or tap that ends an entry. The taps are Chromium's simulated ones.
+- That Enter and going to another tab never join two numbers. The tests send a field the events of a switch, and a real one has only been tried by hand.
 
 A pen, pinching and Ctrl with the wheel aren't tested, and nor is how the stand-in picture looks.
 

@@ -62,7 +62,7 @@ test "times can be pasted from a spreadsheet, and give a blend its handles" {
   tab = open_ramp("1001-1010", "1001: 100%")
   expect summary(tab) == ["1 key, a speed"]
   paste(tab, "Keys", "1001\t1010\n1004\t1011\n1008\t1011\n1010\t1020.5\n")
-  expect tab.value("Keys") == "1001: 1010, 1004: 1011, 1008: 1011, 1010: 1020.5"
+  expect tab.value("Keys") == "1001: 1010, 1004: 1011, 1008: 1011, 1010: 1020.5\n"
   expect summary(tab) == ["4 keys, times"]
   expect needed(tab) == "1010-1011, 1015-1016, 1020-1021"
   expect made_from(tab, 1004) == ["Plate 1011"] and made_from(tab, 1009) == ["Plate 1015-1016"]
@@ -149,7 +149,7 @@ test "a hold, a ramp that only goes backward, and 2,000 keys are accepted" {
   tab = open_ramp("1001-1048", "1001: 0%")
   expect needed(tab) == "1001"
   enter(tab, "Keys", "1001 -100%")
-  expect needed(tab) == "954-1001" and tab.value("Keys") == "1001: -100%"
+  expect needed(tab) == "954-1001" and tab.value("Keys") == "1001: -100%\n"
   paste(tab, "Keys", steady_keys(2000))
   expect needed(tab) == "1001-1048" and summary(tab) == ["2,000 keys, speeds"]
 }

@@ -106,8 +106,8 @@ test "any field keeps its text and its cursor, whenever another tab is looked at
   click_frame(tab, "Frames of Plate", 1010)
   for (box, field, text) in [
     ("Plate", "Frames on hand", "3, 1 - 2\n"),
-    ("Plate", "Name", "A b "),
     ("Plate", "Clip range", "1 - 2 "),
+    ("Plate", "Name", "A b "),
     ("Ramp", "Keys", "1 1,2 3.0"),
     ("Delivery", "Shot name", " A "),
     ("Delivery", "Range to deliver", "01 - 9"),
@@ -131,12 +131,14 @@ test "any field keeps its text and its cursor, whenever another tab is looked at
 
 test "a field keeps what was typed, even if the other tab changes the same setting" {
   (one, other) = (open_plate(), open_tab("/"))
-  typed = each("1001-1030, ", "1001-")
+  (typed, after_enter) = each(("1001-1030, ", "1001-1030"), ("1001-", "7"))
   one.type("Frames on hand", typed)
   look_away(one, "Frames on hand")
   choose(other, "Plate")
   enter(other, "Frames on hand", "7")
   expect one.value("Frames on hand") == typed and order_rows(one)[0].contains("| 7 |")
+  one.press("enter")
+  expect order_rows(one)[0].contains("| {after_enter} |")
 }
 
 // The ways to end one number of a list, before the next is typed.
@@ -168,4 +170,12 @@ test "however a list's numbers are parted, it has just those that were typed" {
     tab.press("tab")
     expect tab.value(field) == "11{ending}, 13{ending}, 17{ending}"
   }
+}
+
+test "what's typed is kept, even if the person never comes back from another tab" {
+  tab = open_plate()
+  tab.type("Frames on hand", "1001-1030, ")
+  look_away(tab, "Frames on hand")
+  tab.close()
+  expect verdict(open_tab("/"))[0] == "18 frames to order"
 }
