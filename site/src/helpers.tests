@@ -58,6 +58,14 @@ pub fn open_new(choice: Str) -> BrowserTab {
   tab
 }
 
+// The blank shot, with its source chosen and nothing to undo.
+pub fn open_plate() -> BrowserTab {
+  tab = open_new("Blank shot")
+  tab.reload()
+  choose(tab, "Plate")
+  tab
+}
+
 // The blank shot, with a Ramp before its delivery, which is left chosen.
 pub fn open_ramp(range: Str, keys: Str) -> BrowserTab {
   tab = open_new("Blank shot")

@@ -1,6 +1,6 @@
 import test_tabs { BrowserTab, css, open_tab, wait }
 import ../helpers {
-  choose, click_frame, enter, look_away, open_new, open_ramp, open_touch_tab, order_rows, type_on,
+  choose, click_frame, enter, look_away, open_plate, open_ramp, open_touch_tab, order_rows, type_on,
   verdict,
 }
 
@@ -46,12 +46,6 @@ test "a tap that ends an entry does just what it would do after the entry" {
   }
 
   expect hasty.downloads().size == 2 and hasty.copied() is not none
-}
-
-fn open_plate() -> BrowserTab {
-  tab = open_new("Blank shot")
-  choose(tab, "Plate")
-  tab
 }
 
 fn column(first: Int, last: Int) -> Text {

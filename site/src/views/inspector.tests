@@ -1,5 +1,5 @@
 import test_tabs { BrowserTab, css, open_tab, role, wait }
-import ../helpers { choose, enter, order_rows, verdict }
+import ../helpers { choose, enter, open_plate, order_rows, paste, verdict }
 
 with test_tabs
 
@@ -53,6 +53,32 @@ test "a list that looks like a slip is refused, with the place and what to do" {
     enter(tab, "Frames on hand", list)
     expect tab.texts(css(".inspector .danger")) == ["“{place}” looks like a slip. {advice}"]
     expect order_rows(tab)[1].ends_with("| 2009-2060 | 2007-2008 | 2") and tab.is_disabled("Undo")
+  }
+}
+
+test "a bullet is refused, and isn't taken for a minus sign" {
+  tab = open_plate()
+  for list in [
+    " - 1001-1030\n - 1034-1048",
+    " – 1001-1030\n – 1034-1048",
+    "1001-1030\n - 1034-1048",
+  ] {
+    paste(tab, "Frames on hand", list)
+    expect tab.texts(css(".inspector .danger"))
+      == ["“-” isn't a frame, or a range that runs from low to high."]
+    expect tab.is_disabled("Undo")
+  }
+}
+
+test "a dash with spaces on both sides makes a range, however many there are" {
+  tab = open_plate()
+  for (list, row) in [
+    ("1001  - 1040", "1001-1040 | 1041-1048 | 8"),
+    ("-8 - -2, 5", "-8--2, 5 | 1001-1048 | 48"),
+    ("1001 -  1040", "1001-1040 | 1041-1048 | 8"),
+  ] {
+    enter(tab, "Frames on hand", list)
+    expect order_rows(tab) == ["Plate | 1001-1048 | {row}"]
   }
 }
 
