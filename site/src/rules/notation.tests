@@ -74,3 +74,35 @@ test "a list that only comes near to a slip is accepted" {
   )
   expect write(read(list)) == written
 }
+
+// No dash here has a digit just after it.
+table Token | text: Str {
+  number    | "7"
+  space     | " "
+  dash      | "- "
+  en_dash   | "– "
+  comma     | ","
+  line      | "\n"
+  tab       | "\t"
+}
+
+test "a dash with a space after it never makes a frame negative" {
+  for code in 0..Token.all.size.pow(5) {
+    tokens = List.filled_by(5, at => Token.all[code / Token.all.size.pow(at) % Token.all.size])
+    text = "{tokens.map(token => token.text).join("")}9"
+    if read_run("-9 {text}") is some(run) { expect run.last > 0 }
+    set = read(text) catch _ { continue }
+    expect set.runs[0].first > 0
+  }
+}
+
+type Spaces = Int where 1 <= it <= 4
+
+test "spaces on both sides of a range's dash change nothing" (ranges: List<(Run, Spaces, Spaces)>) {
+  (dash, parting) = (each("-", "–"), each(", ", "\n", " \n "))
+  texts = ranges.map(
+    ((run, before, after)) => "{run.first}{" ".repeat(before)}{dash}{" ".repeat(after)}{run.last}"
+  )
+  expect read(texts.join(parting)) == FrameSet.of(ranges.map(range => range.0))
+  for at, text in texts { expect read_run(text) == ranges[at].0 }
+}

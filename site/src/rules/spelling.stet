@@ -43,9 +43,34 @@ pub spec fn spells(list: [u8], set: FrameSet) -> Bool {
   }
 }
 
-// People also part their pieces with spaces, and paste en dashes, or dashes with spaces round them.
+// People also part their pieces with spaces, and paste en dashes, or ranges with spaces round their
+// dashes. Any other dash with a space after it ends its piece, which then makes no sense.
 pub spec fn typed_pieces_in(list: [u8]) -> [[u8]] {
-  list.replace("–", "-").replace(" - ", "-").replace(",", " ").word_list()
+  plain = list.replace("–", "-")
+  without_padding(plain, plain.size).replace(",", " ").word_list()
+}
+
+// The list as far as `end`, without the spaces round the dashes of its ranges.
+pub spec fn without_padding(list: [u8], end: Int) -> [u8] {
+  range_list(0, end).filter(at => not is_padding(list, at)).map(at => list[at])
+}
+
+pub spec fn is_padding(list: [u8], at: Int) -> Bool {
+  list[at] == ' ' and any start in 0..=at {
+    any end in at + 1..list.size { is_spaced_dash(list, start, end) }
+  }
+}
+
+// One number ends at `start`, and another begins at `end`. Between them is just a dash, with one or
+// more spaces on each side.
+pub spec fn is_spaced_dash(list: [u8], start: Int, end: Int) -> Bool {
+  is_digit_at(list, start - 1) and is_number_at(list, end) and any dash in start + 1..end - 1 {
+    list[dash] == '-' and every at in start..end { at == dash or list[at] == ' ' }
+  }
+}
+
+spec fn is_number_at(list: [u8], at: Int) -> Bool {
+  is_digit_at(list, at) or (at >= 0 and is_digit_at(list, at + 1) and list[at] is '-' | '+')
 }
 
 // Whether a piece makes sense, and has no number of more than eight digits.
