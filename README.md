@@ -59,6 +59,7 @@ Where the brief is silent, these rules hold.
 - **A list of numbers that looks like a slip is refused,** and the reason quotes the place. There are just two such forms:
   - A comma between a digit and exactly three digits that start with 0, as in `1,001`. So `1,100` is still frames 1 and 100, since it can't be told from a list such as `99,100`.
   - A digit, one or more spaces, and a dash or an en dash with a digit just after it, as in `1001 -1040`. A tab or a line break isn't a space.
+- **A dash or an en dash with a space after it is never a minus sign.** With spaces on both sides, however many, and between two numbers on one line, it makes a range, as in `1001  - 1040`. Anywhere else in a list of numbers it's refused, as a bullet is. A bullet with no space after it can't be told from a minus sign, so `-1001-1030` is read as frames -1001 to 1030.
 - **A whole list that the page writes reads back** as the same frames, within the limit on `x` pieces below.
 - **On a phone, the graph starts large enough to read,** even if only part of it is then in view. It starts at the first box, and moves to a box that's added. Show all and Tidy fit the whole of it.
 - **The keyboard doesn't place a box by hand.** Tidy lines them up.
@@ -96,7 +97,7 @@ For any shot with a list, including one with Ramps or Clip ranges:
 
 The answers above go by the frames on hand as the page has read them, and less is proved about reading and writing lists:
 
-- **A typed list of numbers** that's accepted is read as exactly the frames that its pieces name. The proof takes the cutting into pieces as given, and that can go wrong: an indented bullet, as in ` - 1001-1030`, is taken for a minus sign (see REVIEWS.md).
+- **A typed list of numbers** that's accepted is read as exactly the frames that its pieces name. It's cut into pieces at commas and white space, except for the spaces on both sides of a dash that's between two numbers on one line. That this never makes a minus sign of a dash with a space after it is only tested.
 - **A typed list is refused as a slip** just when it has one of the two forms above. Otherwise, one with no `x` is refused only for a piece that makes no sense or has more than eight digits.
 - **Chosen or dropped files** that are accepted give exactly the frames of those that aren't empty. They're refused only if none has a frame's name, or if two that aren't empty are of different sequences. Which names are a frame's, and of which frame and sequence, is only tested. `ABC_010.mov` passes for frame 10.
 - **Pasted file names** are only tested. That's any text in Frames on hand with a dot in it.

@@ -1,4 +1,5 @@
 // Frame lists as render farms write them, such as "1001-1040, 1043, 1050-1060x2".
+import ./dashes { with_plain_dashes }
 import ./frames { Frame, FrameSet, Run, covers }
 import ./slips { Slip }
 import ./spelling {
@@ -240,6 +241,3 @@ pub fn read_frame(text: Str) -> Frame? {
 
   Frame.of(try text.trim().to_int())
 }
-
-// A range that's pasted from an email often has an en dash, or spaces round its dash.
-fn with_plain_dashes(text: Str) -> Text { text.replace("–", "-").replace(" - ", "-") }
