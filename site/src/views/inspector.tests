@@ -82,6 +82,34 @@ test "a dash with spaces on both sides makes a range, however many there are" {
   }
 }
 
+test "a listing with a heading, a repeated name or an empty file is refused, and its line is quoted" {
+  tab = open_plate()
+  long = "-rw-r--r-- 1 ann vfx 0 Jan  8 10:02 plate"
+  for (lines, quoted) in [
+    (".:|plate.1001.exr|proxy||./proxy:|plate.1002.exr", ".:"),
+    ("plate.1001.exr|plate.1002.exr|plate.1001.exr", "plate.1001.exr"),
+    ("{long}.1001.exr|{long}.1002.exr", "-rw-r--r-- 1 ann vfx 0 Jan 8 10:02 plate.1001.exr"),
+    ("0B plate.1001.exr|0B plate.1002.exr", "0B plate.1001.exr"),
+  ] {
+    paste(tab, "Frames on hand", lines.replace("|", "\n"))
+    expect tab.texts(css(".inspector .danger")).any(reason => reason.starts_with("“{quoted}” "))
+    expect tab.is_disabled("Undo")
+  }
+}
+
+test "a listing of one folder is accepted, whatever its files are called" {
+  tab = open_plate()
+  for lines in [
+    "plate.1001.exr|plate.1002.exr|Thumbs.db",
+    "Take 2 wide.1001.exr|Take 2 wide.1002.exr",
+    `C:\show\plate_1001.exr|C:\show\plate_1002.exr`,
+  ] {
+    paste(tab, "Frames on hand", lines.replace("|", "\n"))
+    expect order_rows(tab) == ["Plate | 1001-1048 | 1001-1002 | 1003-1048 | 46"]
+    tab.click("Undo")
+  }
+}
+
 test "an entry that's left without Enter goes to its own box, and not to the next one chosen" {
   tab = open_tab("/")
   choose(tab, "Rooftop plate")
