@@ -79,7 +79,14 @@ fn frames_in(names: [Text]) -> FrameSet {
 // Pasted text has a file's name on each line. A line that mentions any other frames is refused,
 // since they'd be passed over, and then ordered again.
 pub fn frames_in_text(text: Str) -> FrameSet {
-  lines = text.lines().map(line => Text(line.trim()))
+  spec pasted = lines_in(text)
+  claim if succeeds {
+    (every at in 0..pasted.size { not is_misleading(pasted, at) }) and every frame: Frame {
+      result.holds(frame) == any line in pasted { frame_of(line) == frame }
+    }
+  }
+
+  lines = lines_in(text)
 
   // The 2 in "Take 2 wide.1001.exr" is known to be part of the name only once that has come twice.
   named = lines.filter(line => split_name(line) is not none)
@@ -95,6 +102,15 @@ pub fn frames_in_text(text: Str) -> FrameSet {
 
   frames_in(lines)
 }
+
+// Whether a line is a sign that the listing has another folder's files, or empty ones.
+spec fn is_misleading(lines: [Text], at: Int) -> Bool {
+  lines[at].ends_with(":")
+    or (frame_of(lines[at]) is not none and lines[..at].has(lines[at]))
+    or any word in words_in(lines[at]) { word == "0" or word == "0B" }
+}
+
+fn lines_in(text: Str) -> List<Text> { text.lines().map(line => Text(line.trim())) }
 
 fn words_in(line: Str) -> List<Text> {
   line.replace(",", " ").replace(";", " ").words().list().map(word => Text(word))

@@ -103,6 +103,47 @@ test "a folder's listing is accepted, whatever else is in the folder" (frames: L
   expect read_list("{others.join("\n")}\n{names.join("\n")}") == FrameSet.of_frames(frames + [1, 2])
 }
 
+type Render = absent | empty | whole
+
+// The ways in which people's tools list a folder's files.
+type Tool = names | long | short_sizes | sizes_after
+
+fn listed_by(tool: Tool, renders: [Render]) -> Text {
+  var listing = ""
+  for at, render in renders {
+    if render is :absent { continue }
+    (name, size) = ("plate.{1001 + at}.exr", if render is :empty { 0 } else { 512 })
+    listing.add(match tool {
+      // Nothing would show that it's empty.
+      :names => if render is :empty { "" } else { "{name}\n" }
+      :long => "-rw-r--r-- 1 ann vfx {size} Jan  8 10:02 {name}\n"
+      :short_sizes => "  {size}B {name}\r\n"
+      :sizes_after => "{name}\t{size}\n"
+    })
+  }
+
+  listing
+}
+
+test "a listing that's accepted has just the folder's own frames that aren't empty" (
+  own: List<Render>,
+  proxies: List<Render>,
+  tool: Tool,
+) {
+  (first_heading, second_heading) = each((".:\n", "\n./proxy:\n"), ("", "\nproxy: \r\n"), ("", ""))
+  pasted = "{first_heading}{listed_by(tool, own)}{second_heading}{listed_by(tool, proxies)}"
+
+  // With no heading, only a name that comes twice shows that there's a second folder.
+  is_unmarked = second_heading.is_empty() and proxies.any(render => render is not :absent)
+  has_repeat = own.get(0) == :whole and proxies.get(0) == :whole
+  if is_unmarked and not has_repeat { return }
+
+  accepted = read_list(pasted) catch _ { return }
+  for at in 0..max(own.size, proxies.size) {
+    expect accepted.has(1001 + at) == (own.get(at) == :whole)
+  }
+}
+
 // Only a list of numbers can have a slip.
 expect read_list("a1,001b2 -2c.7.exr").frames() == [7]
 expect read_range("1001 -1040") == Run { first: 1001, last: 1040 }
