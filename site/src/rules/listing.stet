@@ -2,7 +2,14 @@
 import ./frames { Frame, FrameSet }
 import ./notation
 
-pub type ListingError = no_frames | mixed(one: Text, other: Text) | unclear(line: Text)
+// What a line may show about a listing: that it has another folder's files, or empty ones.
+pub type Sign = heading | repeat | zero_size
+
+pub type ListingError =
+  | no_frames
+  | mixed(one: Text, other: Text)
+  | unclear(line: Text)
+  | misleading(line: Text, sign: Sign)
 
 pub data ListedFile { name: Text, is_empty: Bool }
 
@@ -86,7 +93,13 @@ pub fn frames_in_text(text: Str) -> FrameSet {
     }
   }
 
+  claim (fails ListingError.misleading(_, _)) == any at in 0..pasted.size { is_misleading(pasted, at) }
+  claim if fails ListingError.misleading(quoted, _) {
+    any at, line in pasted { line == quoted and is_misleading(pasted, at) }
+  }
+
   lines = lines_in(text)
+  if first_sign(lines) is some((line, sign)) { fail ListingError.misleading(line, sign) }
 
   // The 2 in "Take 2 wide.1001.exr" is known to be part of the name only once that has come twice.
   named = lines.filter(line => split_name(line) is not none)
@@ -101,6 +114,25 @@ pub fn frames_in_text(text: Str) -> FrameSet {
   }
 
   frames_in(lines)
+}
+
+fn first_sign(lines: [Text]) -> (Text, Sign)? {
+  claim (result is none) == every at in 0..lines.size { not is_misleading(lines, at) }
+  claim if result is some((quoted, _)) {
+    any at, line in lines { line == quoted and is_misleading(lines, at) }
+  }
+
+  var seen = Set<Text>()
+  for at, line in lines {
+    invariant every name: Text { seen.has(name) == lines[..at].has(name) }
+
+    if line.ends_with(":") { return (line, :heading) }
+    if seen.has(line) and frame_of(line) is not none { return (line, :repeat) }
+    if words_in(line).any(word => word is "0" | "0B") { return (line, :zero_size) }
+    seen.add(line)
+  }
+
+  none
 }
 
 // Whether a line is a sign that the listing has another folder's files, or empty ones.

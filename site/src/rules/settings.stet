@@ -5,10 +5,13 @@ import ./effects { Effect, Fade, Neighbors, Speed, Term, most_neighbors }
 import ./frames { Frame, FrameSet, Run }
 import ./key_notation { Fault }
 import ./kinds { write_speed }
-import ./listing { ListedFile, ListingError, Stock }
+import ./listing { ListedFile, ListingError, Sign, Stock }
 import ./notation { write_run }
 import ./ramp { Ramp, longest_ramp, most_keys }
 import ./shot { Name, longest_name }
+
+// A line of a listing has its file's name last, which may be after a long path.
+const longest_quoted_line = 300
 
 pub table Setting | label: Str         | hint: Str {
   on_hand         | "Frames on hand"   | "Such as 1-40, 45, 50-60x2, or a file name on each line"
@@ -80,7 +83,14 @@ fn reason_for(problem: ListingError) -> Text {
     :mixed(one, other) => "Those are two sequences, {one} and {other}. Give just one."
     :unclear(line) =>
       "“{line.first_bytes(40)}” isn't one file's name. Give a name on each line, or only numbers."
+    :misleading(line, sign) => "“{line.first_bytes(longest_quoted_line)}” {meaning_of(sign)}"
   }
+}
+
+table meaning_of(sign: Sign) -> Str {
+  :heading   => "looks like a folder's heading. Give just one folder's files, without it."
+  :repeat    => "comes twice. Give just one folder's files."
+  :zero_size => "looks like an empty file. Leave those out, or use List from files."
 }
 
 // A folder's listing may be pasted in place of a list of frames.

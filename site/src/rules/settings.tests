@@ -99,8 +99,18 @@ test "a paste that's accepted has every frame that it mentions, and no other" (
 test "a folder's listing is accepted, whatever else is in the folder" (frames: List<Frame>) {
   prefix = each("plate.", "010-020_bg_v2.", "Take 2, wide_", "/jobs/a_1.old/sh 010/plate.")
   others = ["Thumbs.db", "", "010-020_ref.mov", "notes 2027-01-08.txt", "{prefix}7.exr.tmp"]
-  names = (frames + [1, 2]).map(frame => "{prefix}{frame}.exr")
-  expect read_list("{others.join("\n")}\n{names.join("\n")}") == FrameSet.of_frames(frames + [1, 2])
+  all = frames + [1, 2]
+  var names = List<Text>()
+  for frame in Set.of(all) { names.push("{prefix}{frame}.exr") }
+  expect read_list("{others.join("\n")}\n{names.join("\n")}") == FrameSet.of_frames(all)
+}
+
+// Only a frame's name can't come twice, and only a word by itself is a size.
+expect read_list("Thumbs.db\n\nv0 10B a_0.0.exr\nv0 10B a_0.1.exr\n\nThumbs.db").frames() == [0, 1]
+
+// Its first line would be refused too, for the number in it.
+expect read_list("total 8\n0 a.1.exr") fails Mistake {
+  message: "“0 a.1.exr” looks like an empty file. Leave those out, or use List from files.",
 }
 
 type Render = absent | empty | whole
