@@ -1,5 +1,5 @@
 import test_tabs { BrowserTab, css, open_tab, wait }
-import ../helpers { choose, enter, order_rows, verdict, warnings }
+import ../helpers { choose, enter, open_new, order_rows, verdict, warnings }
 
 with test_tabs
 
@@ -76,4 +76,32 @@ test "the notice that the order is copied is clear of the order's buttons, howev
   wait(1s)
   notice = tab.bounding_box(css(".toast"))
   expect notice.x >= 0.0 and notice.x + notice.width < tab.bounding_box("Download CSV").x
+}
+
+// Whether nothing in the Order list is cut off, or has to be scrolled to.
+fn shows_whole(tab: BrowserTab) -> Bool {
+  not tab.overflows_horizontally(css("html, .orders, .orders :is(.alert, .sources, td, .cell)"))
+}
+
+test "two long names can be read to their ends" {
+  tab = open_tab("/")
+  rename(tab, "Rooftop plate", "ABC_010_0040_plate_acescg_bg01")
+  rename(tab, "Alley plate", "ABC_010_0040_plate_acescg_bg02")
+  expect order_rows(tab).map(row => row.cut(' ').0)
+    == ["ABC_010_0040_plate_acescg_bg01", "ABC_010_0040_plate_acescg_bg02"]
+  for width in [390, 800, 852, 1280, 1920] {
+    tab.resize(width, 800)
+    expect shows_whole(tab)
+  }
+}
+
+test "a series of long frame numbers keeps its step" {
+  tab = open_new("Blank shot")
+  enter(tab, "Range to deliver", "20736001-20736048")
+  tab.click("Add Retime")
+  expect order_rows(tab) == ["Plate | 20736001-20736095x2 | 1001-1048 | 20736001-20736095x2 | 48"]
+  for width in [390, 800, 852, 1280, 1920] {
+    tab.resize(width, 800)
+    expect shows_whole(tab)
+  }
 }
