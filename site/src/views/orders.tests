@@ -1,5 +1,6 @@
 import test_tabs { BrowserTab, css, open_tab, wait }
 import ../helpers { choose, enter, open_new, order_rows, verdict, warnings }
+import ../rules/shot { longest_name }
 
 with test_tabs
 
@@ -101,6 +102,25 @@ test "a series of long frame numbers keeps its step" {
   tab.click("Add Retime")
   expect order_rows(tab) == ["Plate | 20736001-20736095x2 | 1001-1048 | 20736001-20736095x2 | 48"]
   for width in [390, 800, 852, 1280, 1920] {
+    tab.resize(width, 800)
+    expect shows_whole(tab)
+  }
+}
+
+// 769 is the narrowest window in which the rows aren't cards.
+test "the longest names, pieces and counts show whole at any width" {
+  set_time_limit(5m)
+  tab = open_new("Blank shot")
+  enter(tab, "Range to deliver", "-20736048--20736001")
+  tab.click("Add Retime")
+  enter(tab, "Pivot frame", "-20736001")
+  enter(tab, "Speed", "1000000/1")
+  add_source(tab, "W".repeat(longest_name))
+  rename(tab, "Plate", "W".repeat(longest_name))
+  enter(tab, "Clip range", "-50000000--20000000")
+  enter(tab, "Frames on hand", "-99999999--39999999x20000000, 1-2, 99999998-99999999")
+  expect order_rows(tab).size == 2 and warnings(tab).size == 2
+  for width in [390, 480, 600, 768, 769, 790, 820, 900, 901, 1024, 1440, 2560] {
     tab.resize(width, 800)
     expect shows_whole(tab)
   }
