@@ -61,6 +61,7 @@ Where the brief is silent, these rules hold.
   - A comma between a digit and exactly three digits that start with 0, as in `1,001`. So `1,100` is still frames 1 and 100, since it can't be told from a list such as `99,100`.
   - A digit, one or more spaces, and a dash or an en dash with a digit just after it, as in `1001 -1040`. A tab or a line break isn't a space.
 - **A dash or an en dash with a space after it is never a minus sign.** With spaces on both sides, however many, and between two numbers on one line, it makes a range, as in `1001  - 1040`. Anywhere else in a list of numbers it's refused, as a bullet is. A bullet with no space after it can't be told from a minus sign, so `-1001-1030` is read as frames -1001 to 1030.
+- **The Order list shows every name, list and count whole,** at any width from 390 pixels up, on more lines if need be. Only a list of more than 200 pieces is shortened, and it ends in "…".
 - **A whole list that the page writes reads back** as the same frames, within the limit on `x` pieces below.
 - **On a phone, the graph starts large enough to read,** even if only part of it is then in view. It starts at the first box, and moves to a box that's added. Show all and Tidy fit the whole of it.
 - **The keyboard doesn't place a box by hand.** Tidy lines them up.
@@ -113,6 +114,7 @@ That a shot has one delivery, at most 80 boxes, and no loop or stray wire is che
 
 - That the boxes mean the right thing. Needs and damage are compared with a separate forward renderer on random graphs, and with answers worked out by hand.
 - That a click or a key picks the right frames, that each panel shows the right answer in the right words, and that the buttons send the order for the latest edit. Page tests read back the lists, strips, wires, ribbons, clipboard and download.
+- That nothing in the Order list is cut off. The longest names and pieces are tried at a dozen widths.
 - The rest of the order's heading and warnings, which frames a shortened list shows, and that evenly spaced frames are written with an `x`.
 - Reading a Clip range, that it and Frames on hand leave each other alone, and that old shots open without one.
 - Reading speeds, single ranges and file names, the count of empty files, the place that's quoted for a slip, and when a typed list with an `x` is too long.

@@ -51,7 +51,7 @@ fn download_order(report: Report) {
 pub view Orders(report: Report) {
   live rows = report.sources.map(source => row_for(source))
   live columns = [
-    column("source", "Source", width: 200),
+    column("source", "Source"),
     column("needed", "Needed", sortable: false),
     column("on_hand", "On hand", sortable: false),
     column("missing", "To order", sortable: false),
