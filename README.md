@@ -27,7 +27,7 @@ It's written in Stet, whose pages are experimental. It has been tried only in Ch
 A source's Clip range is the first and last frames that exist, such as `1001-1064`. It's typed and refused as Range to deliver is, except that it may be blank. It starts blank, which means that the clip has no ends.
 
 - **Past its ends a clip repeats its end frame.** A source's needed frames and its order go by the frames that are used. So do held-up frames, damage, and what a delivered frame is made from.
-- **The Order list has one warning** for each source that's asked for frames outside its Clip range. It names the source and those frames, and shortens a long list. The verdict, the copied order and the CSV don't mention it.
+- **The Order list has one warning** for each source that's asked for frames outside its Clip range. It names the source and those frames, and shortens a list of more than 200 pieces. The verdict, the copied order and the CSV don't mention it.
 - **Clip range and Frames on hand never change each other.** Frames on hand that are outside the range stay in their list, and just aren't needed.
 - **The limits go by the frames that a source is asked for,** so a Clip range doesn't bring a shot within them. A box that's added after a source also starts from those frames.
 

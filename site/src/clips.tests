@@ -191,11 +191,17 @@ test "each source has its own warning, even if they share a name, and only while
   expect warnings(tab) == ["2 sources are named “Rooftop plate”."]
 }
 
-test "a long warning is shortened, and fits a phone" {
+test "a long warning is whole up to 200 pieces, and fits a phone" {
   tab = open_new("Harbor timelapse")
   set_clip_range(tab, "Harbor render", "1-96")
-  expect warnings(tab)
-    == [warning("Harbor render", "97-98, 101-102, 105-106, 109-110, 113-114, 117-118, …")]
+  pieces = List.filled_by(200, at => "{97 + 4 * at}-{98 + 4 * at}")
+  expect warnings(tab) == [warning("Harbor render", pieces[..11].join(", "))]
+
+  choose(tab, "Dissolve")
+  enter(tab, "Dissolve during", "500-510")
+  choose(tab, "Delivery")
+  enter(tab, "Range to deliver", "1-400")
+  expect warnings(tab) == [warning("Harbor render", "{pieces.join(", ")}, …")]
   tab.resize(360, 740)
   expect not tab.overflows_horizontally(css(".orders [role=alert]"))
 }

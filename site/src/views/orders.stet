@@ -80,7 +80,7 @@ pub view Orders(report: Report) {
       if source.past_ends.is_empty() { continue }
       <p class="alert warning" role="alert">
         "“{source.name}” repeats an end frame where it's asked for frames outside its Clip range: "
-        <FrameList text={notation.write_briefly(source.past_ends, 6)}/>
+        <FrameList text={listed(source.past_ends)}/>
       </p>
     }
     <data_table.Table
