@@ -77,6 +77,17 @@ test "a wire can be pulled out, and the empty socket dragged to a box" {
   expect has_wire(tab, "1-8a")
 }
 
+test "a wire that's let go over the settings isn't plugged into the box behind them" {
+  tab = open_tab("/")
+  tab.resize(1280, 800)
+  for _ in 0..2 { tab.click("Zoom in") }
+  tab.drag(outlet(4), css(".inspector"))
+  expect verdict(tab)[0] == "13 frames to order" and tab.is_disabled("Undo")
+  tab.click("Show all")
+  tab.drag(outlet(4), box(0))
+  expect verdict(tab)[0] == "61 frames to order"
+}
+
 test "a wire that would make a loop is refused, and goes back to its socket" {
   tab = open_tab("/")
   tab.drag(socket("0a"), socket("3a"))
