@@ -1,5 +1,8 @@
-import test_tabs { BrowserTab, css, open_tab }
+import json
+import test_tabs { BrowserTab, css, open_blank_tab, open_tab }
 import ../helpers { enter, is_within, open_touch_tab, order_rows, verdict }
+import ../rules/examples
+import ../rules/shot { Box, Shot }
 
 with test_tabs
 
@@ -86,6 +89,62 @@ test "a wire that's let go over the settings isn't plugged into the box behind t
   tab.click("Show all")
   tab.drag(outlet(4), box(0))
   expect verdict(tab)[0] == "61 frames to order"
+}
+
+// Box 2 is an Over with only input A wired. Boxes 3 to 6 are on its four sides, far enough away to
+// go out of view, and could each feed it or be fed by it.
+fn surrounded_shot() -> Shot {
+  blank = examples.blank()
+  var boxes: List<Box> = [
+    Box { ..blank.boxes[0], x: -200, y: -200 },
+    Box { id: 2, name: "Over", effect: :over, a: 1 },
+  ]
+  for at, (x, y) in [(-800, 0), (800, 0), (0, -250), (0, 250)] {
+    boxes.push(Box { id: 3 + at, name: "Shift", effect: :shift(0), x, y })
+  }
+
+  boxes.push(Box { ..blank.delivery(), a: 2, x: 200, y: 200 })
+  Shot { ..blank, boxes }
+}
+
+// The shot that's left when a wire is dragged to a point of the window. The drag is then undone.
+fn after_drop(tab: BrowserTab, plug: Str, x: F64, y: F64) -> Text? {
+  pull_away(tab, plug)
+  board = tab.bounding_box(css(".board"))
+  tab.point_at(css(".board > svg"), x - board.x, y - board.y)
+  tab.pointer_up()
+  shot = tab.stored(:local, "shot")
+  if tab.is_enabled("Undo") { tab.press("ctrl+z") }
+  shot
+}
+
+test "any wire that's let go on a box that's out of view does what it would over nothing" {
+  set_time_limit(5m)
+  tab = open_blank_tab()
+  tab.resize(2560, 800)  // That leaves room on the left of the graph.
+  tab.store(:local, "shot", json.encode(surrounded_shot()))
+  tab.visit("/")
+  for is_hidden in [false, true] {
+    for plug in [outlet(2), socket("2a"), socket("2b")] {
+      board = tab.bounding_box(css(".board"))
+      over_nothing = after_drop(tab, plug, board.x + 5.0, board.y + 5.0)
+      for id in 3..=6 {
+        expect is_within(tab, box(id), css(".board")) != is_hidden
+        at = tab.bounding_box(box(id))
+        over_box = after_drop(tab, plug, at.x + at.width / 2.0, at.y + at.height / 2.0)
+        expect (over_box == over_nothing) == is_hidden
+      }
+    }
+
+    for _ in 0..2 { tab.click("Zoom in") }
+  }
+}
+
+test "a box isn't in view where the zoom buttons cover it" {
+  tab = open_tab("/")
+  tab.drag(box(0), "Zoom out")
+  tab.drag(outlet(4), "Zoom out")
+  expect is_within(tab, "Zoom out", box(0)) and has_wire(tab, "8-0a")
 }
 
 test "a wire that would make a loop is refused, and goes back to its socket" {
