@@ -64,6 +64,7 @@ Where the brief is silent, these rules hold.
 - **The Order list shows every name, list and count whole,** at any width from 390 pixels up, on more lines if need be. Only a list of more than 200 pieces is shortened, and it ends in "…".
 - **A whole list that the page writes reads back** as the same frames, within the limit on `x` pieces below.
 - **On a phone, the graph starts large enough to read,** even if only part of it is then in view. It starts at the first box, and moves to a box that's added. Show all and Tidy fit the whole of it.
+- **A wire only plugs into what can be seen.** Letting it go outside the graph, or on the zoom buttons, is like letting it go over an empty part. A new wire is dropped, and one that was pulled out of its socket is removed.
 - **The keyboard doesn't place a box by hand.** Tidy lines them up.
 - **The limits** are 80 boxes, 50,000 frames asked of each, and frame numbers of eight digits. A shot that asks for more gets a reason and no list, and never a partial one. With 80 boxes of 50,000 frames, even if they're Ramps of 2,000 keys, a change takes a few seconds. A typed list's `x` pieces can't take it past 100,000 separate frames.
 

@@ -1,5 +1,6 @@
 // Drags on the board. The shot doesn't change until the drop, so a drag is one step for Undo, and
 // one that's interrupted leaves no trace.
+import browser
 import extra/gestures
 import ../rules/layout { Point, inlet_of, outlet_of }
 import ../rules/shot { Box, BoxId, Socket }
@@ -65,20 +66,33 @@ pub fn move(event: PointerEvent) {
 pub fn lift(event: PointerEvent) {
   @pointers.lift(event)
   @grip = none
-  if @drag.take() is some(held) { let_go(held) }
+  if @drag.take() is some(held) { let_go(held, aim_of(event)) }
 }
 
 pub fn abandon() {
   (@pointers, @grip, @drag) = (gestures.Pointers.new(), none, none)
 }
 
-fn let_go(held: Drag) {
+// The point of the board that can be seen under the pointer. The board goes on behind the other
+// panels, under its own buttons and past the window's edges, where there's nothing to aim at.
+fn aim_of(event: PointerEvent) -> Point? {
+  seen = try document.element_from_point(event.client_x, event.client_y)
+  if seen.closest(".board > svg") is none { none } else { camera.point_under(event.x, event.y) }
+}
+
+fn let_go(held: Drag, aim: Point?) {
   match held.grip {
     :box(id) => {
       camera.hold_still()
       editing.update(layout.dragged(session.shot.find(id) else return, held.start, held.tip))
     }
-    :wire(from, lifted) => editing.move_wire(from, lifted, layout.socket_at(session.shot, held.tip))
-    :empty_socket(socket) => editing.wire(layout.box_at(session.shot, held.tip) else return, socket)
+    :wire(from, lifted) => {
+      target = if aim is some(point) { layout.socket_at(session.shot, point) } else { none }
+      editing.move_wire(from, lifted, target)
+    }
+    :empty_socket(socket) => {
+      feeder = layout.box_at(session.shot, aim else return) else return
+      editing.wire(feeder, socket)
+    }
   }
 }
