@@ -85,6 +85,9 @@ main {
 .toast, :has(> .toast) { pointer-events: none }
 .toast button { pointer-events: auto }
 
+/* A toast may quote a long path. */
+.toast { overflow-wrap: anywhere }
+
 .frames { font-family: var(--mono); font-size: 0.93em }
 .frames .piece { white-space: nowrap }
 

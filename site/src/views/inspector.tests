@@ -97,6 +97,17 @@ test "a listing with a heading, a repeated name or an empty file is refused, and
   }
 }
 
+test "a long path is quoted whole, and fits its reason and its notice" {
+  tab = open_plate()
+  path = "{"/ABC_010_0040_plate_acescg_bg01".repeat(4)}.1001.exr"
+  paste(tab, "Frames on hand", "{path}\n{path}")
+  tab.press("tab")
+  expect tab.texts(css(".inspector .danger"))
+    == ["“{path}” comes twice. Give just one folder's files."]
+  expect tab.has_text(css(".toast"), path)
+  expect not tab.overflows_horizontally(css(".inspector .fields, .toast"))
+}
+
 test "a listing of one folder is accepted, whatever its files are called" {
   tab = open_plate()
   for lines in [
