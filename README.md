@@ -52,8 +52,8 @@ Where the brief is silent, these rules hold.
 - **Sources may share a name.** For as long as two or more have exactly the same one, the Order list has one warning for that name, whether or not they're short of frames. Other boxes don't count. The verdict, the copied order and the CSV don't mention it.
 - **A picked frame is only supposed to be damaged.** It isn't ordered until it's marked as missing.
 - **The click or tap that ends an entry also works its button,** even if the entry moves it. The entry comes first, so a button that it removes or disables does nothing.
-- **Going to another tab or window leaves a field just as it was typed,** with its cursor. What's in it so far is entered, or refused, but isn't tidied until Enter is pressed or the field is left.
-- **In Frames on hand and Keys, Enter starts a new line** once it has entered the text, so that the next number can't run on from the last. Text that's refused stays as it is, to be mended. The other fields hold one value, and have no lines.
+- **A field keeps its text and its cursor while you're in another tab or window.** What's in it so far is entered, or refused, but isn't tidied until Enter is pressed or the field is left.
+- **In Frames on hand and Keys, Enter starts a new line** once it has entered the text, so that the next number can't run on from the last. Text that's refused gets no new line, and nor do the other fields, which hold one value. There, what's typed next goes in at the cursor.
 - **An entry that's refused changes nothing,** and a notice says so when its field is left. A paste of file names is refused if a line mentions other frames too, as a list or a second name does. Lines for other files are passed over.
 - **Pasted file names are refused if they may be another folder's, or empty.** That's when a line ends in a colon, as a heading of `ls -R` does, when a frame's name comes twice, or when a line has `0` or `0B` as a word by itself. Words are parted by white space, commas and semicolons. The reason quotes the first such line, up to 300 bytes of it. The rule goes only by the text. It misses a second folder with no heading and no name in common, and an empty file whose size is left out or written another way, such as `0.0K`. It also refuses `Take 0 wide.1001.exr`. List from files goes by the real sizes.
 - **Files that are accepted replace a source's frames** with exactly those of the files that aren't empty, and anything still typed in Frames on hand is dropped. If every file with a frame's name is empty, it has none on hand, and one Undo takes that back. The notice counts the empty ones that have a frame's name. Files are refused if none has a frame's name, or if those that aren't empty are of two sequences.
@@ -103,7 +103,7 @@ The answers above go by the frames on hand as the page has read them, and less i
 - **A typed list of numbers** that's accepted is read as exactly the frames that its pieces name. It's cut into pieces at commas and white space, except for the spaces on both sides of a dash that's between two numbers on one line. That this never makes a minus sign of a dash with a space after it is only tested.
 - **A typed list is refused as a slip** just when it has one of the two forms above. Otherwise, one with no `x` is refused only for a piece that makes no sense or has more than eight digits.
 - **Chosen or dropped files** that are accepted give exactly the frames of those that aren't empty. They're refused only if none has a frame's name, or if two that aren't empty are of different sequences. Which names are a frame's, and of which frame and sequence, is only tested. `ABC_010.mov` passes for frame 10.
-- **Pasted file names** that are accepted give exactly the frames that their lines name. They're refused for a heading, a repeated name or a size of 0 just when a line has one, and the line that's picked for the reason is such a line. Cutting the text into lines and words is only tested, and so are the other refusals, and that any text in Frames on hand with a dot in it is taken for file names.
+- **Pasted file names** that are accepted give exactly the frames that their lines name. They're refused for a heading, a repeated name or a size of 0 just when a line has one, and the line that's picked for the reason is such a line. Cutting the text into lines and words, finding a line's frame, and the other refusals are only tested. Any text in Frames on hand with a dot in it is taken for file names.
 - **A list that the page writes** names exactly its frames, or else ends in "…". Even the Order list shortens one of more than 200 pieces, but a source's lists in the copied order and the CSV are always whole. The list in Frames on hand is whole too, and never has the form of a slip. That it reads back is only tested.
 - **Joining, subtracting and intersecting** sets of frames neither adds nor loses one.
 
@@ -116,12 +116,13 @@ That a shot has one delivery, at most 80 boxes, and no loop or stray wire is che
 - That the boxes mean the right thing. Needs and damage are compared with a separate forward renderer on random graphs, and with answers worked out by hand.
 - That a click or a key picks the right frames, that each panel shows the right answer in the right words, and that the buttons send the order for the latest edit. Page tests read back the lists, strips, wires, ribbons, clipboard and download.
 - That nothing in the Order list is cut off. The longest names and pieces are tried at a dozen widths.
+- That a wire isn't plugged into a box that's out of view. Letting go outside the window has only been tried by hand.
 - The rest of the order's heading and warnings, which frames a shortened list shows, and that evenly spaced frames are written with an `x`.
 - Reading a Clip range, that it and Frames on hand leave each other alone, and that old shots open without one.
 - Reading speeds, single ranges and file names, the count of empty files, the place that's quoted for a slip, and when a typed list with an `x` is too long.
 - Reading a Ramp's keys, which one a refusal quotes, and that the field reads back the same. The curve's line and its time axis.
 - Editing, Undo and saving, that what's typed in a field reaches the shot, and that a button takes the click or tap that ends an entry. The taps are Chromium's simulated ones.
-- That Enter and going to another tab never join two numbers. The tests send a field the events of a switch, and a real one has only been tried by hand.
+- That a field is kept as it was typed across tabs, and that Enter starts a new line. The tests send a field the events of a switch, and a real one has only been tried by hand.
 
 A pen, pinching and Ctrl with the wheel aren't tested, and nor is how the stand-in picture looks.
 

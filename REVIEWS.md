@@ -1,5 +1,7 @@
 # Reviews
 
+Each review is as it was written. Since then, the first review's bug 1 and all four of the second's have been mended. README.md has the owner's answers about listings with sizes, and about Enter.
+
 ## 2027-01-09, at 6d71cc7
 
 I drove the page through tests that aren't committed, in Chromium. On 400 random shots, it agreed with a separate model in exact fractions about the Order list, the Clip range warnings, held-up frames, damage, "Made from" and refusals for nine digits. The shots had every kind of box, Clip ranges, and frames near both limits. I also tried about 70 odd lists, speeds and keys, dropped files, missing wires, the copy and the CSV, a saved file that's cut short or opened twice, two tabs, Undo, the largest shots, a phone's screen and 600 random steps. Nothing panicked, and I found no fault in working out the needed frames.

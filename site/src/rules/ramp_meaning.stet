@@ -102,6 +102,7 @@ pub proof fn time_moves_by_the_average_speed(keys: Keys, at: Size, frame: Int) {
   keys_are_in_order(keys)
   start = keys.travel_to(at)
   if frame + 1 < to.frame {
+    // The next frame is between the same two keys.
     prove keys.exact_time(frame + 1) == between_speeds(start, from, to, frame + 1)
   } else {
     // The next frame is a key, whose time is the same from either side.
