@@ -93,7 +93,8 @@ pub fn frames_in_text(text: Str) -> FrameSet {
     }
   }
 
-  claim (fails ListingError.misleading(_, _)) == any at in 0..pasted.size { is_misleading(pasted, at) }
+  claim (fails ListingError.misleading(_, _))
+    == any at in 0..pasted.size { is_misleading(pasted, at) }
   claim if fails ListingError.misleading(quoted, _) {
     any at, line in pasted { line == quoted and is_misleading(pasted, at) }
   }
