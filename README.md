@@ -54,7 +54,7 @@ Where the brief is silent, these rules hold.
 - **The click or tap that ends an entry also works its button,** even if the entry moves it. The entry comes first, so a button that it removes or disables does nothing.
 - **A field keeps its text and its cursor while you're in another tab or window.** What's in it so far is entered, or refused, but isn't tidied until Enter is pressed or the field is left.
 - **In Frames on hand and Keys, Enter starts a new line** once it has entered the text, so that the next number can't run on from the last. Text that's refused gets no new line, and nor do the other fields, which hold one value. There, what's typed next goes in at the cursor.
-- **An entry that's refused changes nothing,** and a notice says so when its field is left. A paste of file names is refused if a line mentions other frames too, as a list or a second name does. Lines for other files are passed over.
+- **An entry that's refused changes nothing,** and a notice says so when its field is left. A paste of file names is refused if a line is seen to mention other frames too, as a list or a second name does. Lines for other files are passed over.
 - **Pasted file names are refused if they may be another folder's, or empty.** That's when a line ends in a colon, as a heading of `ls -R` does, when a frame's name comes twice, or when a line has `0` or `0B` as a word by itself. Words are parted by white space, commas and semicolons. The reason quotes the first such line, up to 300 bytes of it. The rule goes only by the text. It misses a second folder with no heading and no name in common, and an empty file whose size is left out or written another way, such as `0.0K`. It also refuses `Take 0 wide.1001.exr`. List from files goes by the real sizes.
 - **Files that are accepted replace a source's frames** with exactly those of the files that aren't empty, and anything still typed in Frames on hand is dropped. If every file with a frame's name is empty, it has none on hand, and one Undo takes that back. The notice counts the empty ones that have a frame's name. Files are refused if none has a frame's name, or if those that aren't empty are of two sequences.
 - **A list of numbers that looks like a slip is refused,** and the reason quotes the place. There are just two such forms:
@@ -66,7 +66,13 @@ Where the brief is silent, these rules hold.
 - **On a phone, the graph starts large enough to read,** even if only part of it is then in view. It starts at the first box, and moves to a box that's added. Show all and Tidy fit the whole of it.
 - **A wire only plugs into what can be seen.** Letting it go outside the graph, or on the zoom buttons, is like letting it go over an empty part. A new wire is dropped, and one that was pulled out of its socket is removed.
 - **The keyboard doesn't place a box by hand.** Tidy lines them up.
-- **The limits** are 80 boxes, 50,000 frames asked of each, and frame numbers of eight digits. A shot that asks for more gets a reason and no list, and never a partial one. With 80 boxes of 50,000 frames, even if they're Ramps of 2,000 keys, a change takes a few seconds. A typed list's `x` pieces can't take it past 100,000 separate frames.
+- **The limits** are 80 boxes, 50,000 frames asked of each, and frame numbers of eight digits. A shot that asks for more gets a reason and no list, and never a partial one. A typed list's `x` pieces can't take it past 100,000 separate frames.
+
+## Known limits
+
+- Undo holds 200 steps, and an edit in another tab clears them. So it can't always bring back a shot that was replaced.
+- Some pasted names of runs lose frames with no notice. `plate.1001..1048.exr` gives just 1048. So does `plate.1001-1010,1020-1040#.exr` above `plate.1048.exr`.
+- A shot of many wide Blends can take well over a few seconds for each change.
 
 ## What's proved
 
