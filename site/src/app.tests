@@ -1,6 +1,6 @@
 import csv
-import test_tabs { css, open_tab, role, wait }
-import ./helpers { choose, enter, open_touch_tab, order_rows, verdict }
+import test_tabs { css, open_tab, role }
+import ./helpers { choose, enter, let_notices_go, open_new, open_touch_tab, order_rows, verdict }
 
 with test_tabs
 
@@ -63,9 +63,7 @@ test "what's sent out follows the latest edit, and warns of a missing wire" {
 }
 
 test "a list that's too long for the table is cut short there, and sent in full" {
-  tab = open_tab("/")
-  tab.click("New")
-  tab.click("Harbor timelapse")
+  tab = open_new("Harbor timelapse")
   enter(tab, "Range to deliver", "1-400")
   choose(tab, "Dissolve")
   enter(tab, "Dissolve during", "500-510")
@@ -80,9 +78,7 @@ test "a list that's too long for the table is cut short there, and sent in full"
 }
 
 test "a list that's too long for its box is counted there, and copied in full" {
-  tab = open_tab("/")
-  tab.click("New")
-  tab.click("Harbor timelapse")
+  tab = open_new("Harbor timelapse")
   expect tab.texts(css(`[data-box="1"] .demand`)) == ["70 frames, with gaps"]
   tab.click("Copy the order")
   expect (tab.copied() else "").lines()[1]
@@ -150,7 +146,7 @@ test "no entry, accepted or refused, makes the next click miss" {
     tab.type(field, text)
     tab.click(control)
     tab.press_in(field, "escape")
-    wait(1m)
+    let_notices_go()
   }
 
   choose(tab, "Alley plate")

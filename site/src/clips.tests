@@ -1,6 +1,9 @@
 // Clip ranges on the page. The answers here were worked out by hand.
-import test_tabs { BrowserTab, css, open_blank_tab, open_tab }
-import ./helpers { choose, enter, open_new, order_rows, painted, verdict, warnings }
+import test_tabs { BrowserTab, css, open_tab }
+import ./helpers {
+  choose, deliver, enter, made_from, needed, open_new, open_plate, open_saved_copy, open_stored,
+  order_rows, painted, reasons, save, verdict, warnings,
+}
 
 with test_tabs
 
@@ -8,8 +11,6 @@ fn set_clip_range(tab: BrowserTab, source: Str, range: Str) {
   choose(tab, source)
   enter(tab, "Clip range", range)
 }
-
-fn needed(tab: BrowserTab) -> Text { tab.texts(css(".orders .cell"))[1] }
 
 fn warning(source: Str, frames: Str) -> Text {
   "“{source}” repeats an end frame where it's asked for frames outside its Clip range: {frames}"
@@ -50,13 +51,7 @@ test "frames that were never shot aren't ordered, after a reload and from a file
   expect_the_clipped_chase(tab)
   tab.reload()
   expect_the_clipped_chase(tab)
-
-  tab.click("Save")
-  file = tab.downloads().last() else panic("it was just saved")
-  other = open_tab("/", browser: "other")
-  other.add_file(file.name, "application/json", file.body)
-  other.type("Open", file.name)
-  expect_the_clipped_chase(other)
+  expect_the_clipped_chase(open_saved_copy(tab))
 }
 
 test "a wide Clip range changes nothing, and one that's cleared comes back at one Undo" {
@@ -88,8 +83,7 @@ test "an end frame that a retime would skip is needed only once the retime passe
   choose(tab, "Delivery")
   tab.click("Add Retime")
   expect tab.value("Speed") == "200%" and tab.value("Pivot frame") == "1001"
-  choose(tab, "Delivery")
-  enter(tab, "Range to deliver", "1001-1005")
+  deliver(tab, "1001-1005")
   expect needed(tab) == "1001-1009x2" and warnings(tab) == []
   enter(tab, "Range to deliver", "1001-1008")
   expect needed(tab) == "1001-1007x2, 1009-1010"
@@ -134,12 +128,10 @@ test "a Clip range that's still being typed outlasts files, and is in the order 
 }
 
 test "a Clip range that's refused leaves nothing to undo, and the widest changes no answer" {
-  tab = open_new("Blank shot")
-  tab.reload()
+  tab = open_plate()
   for range in ["1048-1001", "1001-1010, 1020-1030", "1001-1048x2", "1-100000000"] {
     set_clip_range(tab, "Plate", range)
-    expect tab.texts(css(".inspector .danger"))
-      == ["Type a range from low to high, such as 1001-1040."]
+    expect reasons(tab) == ["Type a range from low to high, such as 1001-1040."]
     expect needed(tab) == "1001-1048" and tab.is_disabled("Undo")
   }
 
@@ -156,12 +148,12 @@ test "an end frame spoils, makes and holds up every delivered frame that repeats
   enter(tab, "Damaged", "2011")
   expect painted(tab, "Delivered frames", "spoiled") == "1076-1080"
   enter(tab, "Delivered frame", "1080")
-  expect tab.texts(css(".viewer li")) == ["Alley plate 2011"]
+  expect made_from(tab) == ["Alley plate 2011"]
   expect painted(tab, "Frames of Alley plate", "traced") == "2011"
   expect tab.count(css(".viewer .slate")) == 0 and tab.count(css(".viewer .glitch")) == 1
   tab.click("Mark as missing")
   expect verdict(tab)[1].ends_with(": 1001, 1020-1023, 1043-1047, 1076-1080")
-  expect tab.texts(css(".viewer li")) == ["Alley plate 2011 lacks 2011"]
+  expect made_from(tab) == ["Alley plate 2011 lacks 2011"]
 
   enter(tab, "Damaged", "2007-2010")
   expect tab.texts(css(".damage-note p"))
@@ -186,8 +178,7 @@ test "each source has its own warning, even if they share a name, and only while
     warning("Rooftop plate", "2007-2008"),
   ]
 
-  choose(tab, "Delivery")
-  enter(tab, "Range to deliver", "1001-1030")
+  deliver(tab, "1001-1030")
   expect warnings(tab) == ["2 sources are named “Rooftop plate”."]
 }
 
@@ -199,8 +190,7 @@ test "a long warning is whole up to 200 pieces, and fits a phone" {
 
   choose(tab, "Dissolve")
   enter(tab, "Dissolve during", "500-510")
-  choose(tab, "Delivery")
-  enter(tab, "Range to deliver", "1-400")
+  deliver(tab, "1-400")
   expect warnings(tab) == [warning("Harbor render", "{pieces.join(", ")}, …")]
   tab.resize(360, 740)
   expect not tab.overflows_horizontally(css(".orders [role=alert]"))
@@ -210,12 +200,9 @@ test "a long warning is whole up to 200 pieces, and fits a phone" {
 const old_shot = `{"name":"Old","boxes":[{"id":1,"name":"Plate","effect":{"source":[{"first":1,"last":5}]},"x":0,"y":0},{"id":0,"name":"Delivery","effect":{"delivery":{"first":0,"last":6}},"a":1,"x":196,"y":0}]}`
 
 test "an old shot's sources and a new one have no ends, and are saved as they were" {
-  tab = open_blank_tab()
-  tab.store(:local, "shot", old_shot)
-  tab.visit("/")
+  tab = open_stored(old_shot)
   expect order_rows(tab) == ["Plate | 0-6 | 1-5 | 0, 6 | 2"]
-  tab.click("Save")
-  expect tab.downloads()[0].text() == old_shot
+  expect save(tab) == old_shot
   choose(tab, "Plate")
   expect tab.value("Clip range") == ""
   enter(tab, "Clip range", "1-5")

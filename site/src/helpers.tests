@@ -1,6 +1,55 @@
-// Ways to read the page, which its tests share.
-import test_tabs { BrowserTab, css, open_blank_tab, open_tab }
+// Ways to open, work and read the page, which its tests share.
+import test_tabs { BrowserTab, css, open_blank_tab, open_tab, wait }
 
+// Opening the page
+
+// `choice` is one of those that New offers.
+pub fn choose_new(tab: BrowserTab, choice: Str) {
+  tab.click("New")
+  tab.click(choice)
+}
+
+pub fn open_new(choice: Str) -> BrowserTab {
+  tab = open_tab("/")
+  choose_new(tab, choice)
+  tab
+}
+
+// The blank shot, with its source chosen and nothing to undo.
+pub fn open_plate() -> BrowserTab {
+  tab = open_new("Blank shot")
+  clear_undo(tab)
+  choose(tab, "Plate")
+  tab
+}
+
+// The blank shot, with a Ramp before its delivery, which is left chosen.
+pub fn open_ramp(range: Str, keys: Str) -> BrowserTab {
+  tab = open_new("Blank shot")
+  enter(tab, "Range to deliver", range)
+  tab.click("Add Ramp")
+  enter(tab, "Keys", keys)
+  tab
+}
+
+// `saved` is the text of a shot that the browser has kept from an earlier visit.
+pub fn open_stored(saved: Str) -> BrowserTab {
+  tab = open_blank_tab()
+  tab.store(:local, "shot", saved)
+  tab.visit("/")
+  tab
+}
+
+// Saves the tab's shot, and opens that file in a browser that has never seen it.
+pub fn open_saved_copy(tab: BrowserTab) -> BrowserTab {
+  tab.click("Save")
+  file = tab.downloads().last() else panic("it was just saved")
+  other = open_tab("/", browser: "other")
+  open_file(other, file.name, file.body)
+  other
+}
+
+// A touch screen has to be added before the page loads.
 pub fn open_touch_tab(width: Int, height: Int, browser: Str = "tab") -> BrowserTab {
   tab = open_blank_tab(browser: browser)
   tab.add_touch_screen()
@@ -9,14 +58,18 @@ pub fn open_touch_tab(width: Int, height: Int, browser: Str = "tab") -> BrowserT
   tab
 }
 
-pub fn verdict(tab: BrowserTab) -> List<Text> { tab.texts(css(".verdict > *")) }
+// Working it
 
-// Each row of the order list, with bars between its cells.
-pub fn order_rows(tab: BrowserTab) -> List<Text> {
-  tab.texts(css(".orders .cell")).chunks(5).map(cells => cells.join(" | "))
+pub fn open_file(tab: BrowserTab, name: Str, body: [u8]) {
+  tab.add_file(name, "application/json", body)
+  tab.type("Open", name)
 }
 
-pub fn warnings(tab: BrowserTab) -> List<Text> { tab.texts(css(".orders [role=alert]")) }
+// Returns the text of the file.
+pub fn save(tab: BrowserTab) -> Text {
+  tab.click("Save")
+  tab.downloads().last()?.text() else panic("it was just saved")
+}
 
 pub fn choose(tab: BrowserTab, name: Str) { tab.click(css(`.box[aria-label="` + name + `"]`)) }
 
@@ -25,6 +78,12 @@ pub fn enter(tab: BrowserTab, field: Str, text: Str) {
   tab.press_in(field, "enter")
 }
 
+pub fn deliver(tab: BrowserTab, range: Str) {
+  choose(tab, "Delivery")
+  enter(tab, "Range to deliver", range)
+}
+
+// A paste goes in at the cursor, so the field is emptied first.
 pub fn paste(tab: BrowserTab, field: Str, text: Str) {
   tab.type(field, "")
   tab.paste(field, text)
@@ -42,6 +101,9 @@ pub fn type_on(tab: BrowserTab, text: Str) {
   }
 }
 
+// The page's title takes the focus away, and does nothing else.
+pub fn leave_field(tab: BrowserTab) { tab.click(css("h1")) }
+
 // Chromium sends these when the person goes to another tab or window. The field keeps the focus.
 pub fn look_away(tab: BrowserTab, field: Str) {
   tab.fire_event(field, "change")
@@ -50,30 +112,38 @@ pub fn look_away(tab: BrowserTab, field: Str) {
   tab.show()
 }
 
-// `choice` is one of those that New offers.
-pub fn open_new(choice: Str) -> BrowserTab {
-  tab = open_tab("/")
-  tab.click("New")
-  tab.click(choice)
-  tab
+// A reload keeps the shot but not its history, so a disabled Undo then shows that nothing changed.
+pub fn clear_undo(tab: BrowserTab) { tab.reload() }
+
+// A notice that's left over could cover a control, or be taken for a later step's.
+pub fn let_notices_go() { wait(1m) }
+
+pub fn click_frame(tab: BrowserTab, strip: Str, frame: Int) {
+  tab.point_at(strip, offset_of(tab, strip, frame), 10.0)
+  tab.pointer_down()
+  tab.pointer_up()
 }
 
-// The blank shot, with its source chosen and nothing to undo.
-pub fn open_plate() -> BrowserTab {
-  tab = open_new("Blank shot")
-  tab.reload()
-  choose(tab, "Plate")
-  tab
+// Reading it
+
+pub fn verdict(tab: BrowserTab) -> List<Text> { tab.texts(css(".verdict > *")) }
+
+// Each row of the order list, with bars between its cells.
+pub fn order_rows(tab: BrowserTab) -> List<Text> {
+  tab.texts(css(".orders .cell")).chunks(5).map(cells => cells.join(" | "))
 }
 
-// The blank shot, with a Ramp before its delivery, which is left chosen.
-pub fn open_ramp(range: Str, keys: Str) -> BrowserTab {
-  tab = open_new("Blank shot")
-  enter(tab, "Range to deliver", range)
-  tab.click("Add Ramp")
-  enter(tab, "Keys", keys)
-  tab
-}
+// These two read the first source's row.
+pub fn needed(tab: BrowserTab) -> Text { tab.texts(css(".orders .cell"))[1] }
+
+pub fn to_order(tab: BrowserTab) -> Text { tab.texts(css(".orders .cell"))[3] }
+
+pub fn warnings(tab: BrowserTab) -> List<Text> { tab.texts(css(".orders [role=alert]")) }
+
+// Why any of the chosen box's fields are refused.
+pub fn reasons(tab: BrowserTab) -> List<Text> { tab.texts(css(".inspector .danger")) }
+
+pub fn made_from(tab: BrowserTab) -> List<Text> { tab.texts(css(".viewer li")) }
 
 fn number(text: Str?) -> Int { (text else "").to_int() else panic("that isn't a number") }
 
@@ -96,12 +166,6 @@ pub fn offset_of(tab: BrowserTab, strip: Str, frame: Int) -> F64 {
   first = number(tab.attribute(strip, "aria-valuemin"))
   count = number(tab.attribute(strip, "aria-valuemax")) - first + 1
   tab.bounding_box(strip).width * (F64(frame - first) + 0.5) / F64(count)
-}
-
-pub fn click_frame(tab: BrowserTab, strip: Str, frame: Int) {
-  tab.point_at(strip, offset_of(tab, strip, frame), 10.0)
-  tab.pointer_down()
-  tab.pointer_up()
 }
 
 // Whether the middle of one element is inside another.

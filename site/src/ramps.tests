@@ -1,12 +1,11 @@
 // Ramps on the page. The answers here were worked out by hand.
 import test_tabs { BrowserTab, css, open_tab }
-import ./helpers { choose, click_frame, enter, open_ramp, order_rows, painted, paste, verdict }
+import ./helpers {
+  choose, clear_undo, click_frame, deliver, enter, made_from, needed, open_ramp, open_saved_copy,
+  order_rows, painted, paste, reasons, to_order, verdict,
+}
 
 with test_tabs
-
-fn needed(tab: BrowserTab) -> Text { tab.texts(css(".orders .cell"))[1] }
-
-fn to_order(tab: BrowserTab) -> Text { tab.texts(css(".orders .cell"))[3] }
 
 fn spoiled_by(tab: BrowserTab, frame: Int) -> Text {
   click_frame(tab, "Frames of Plate", frame)
@@ -14,17 +13,12 @@ fn spoiled_by(tab: BrowserTab, frame: Int) -> Text {
   painted(tab, "Delivered frames", "spoiled")
 }
 
-fn made_from(tab: BrowserTab, frame: Int) -> List<Text> {
+fn frame_made_from(tab: BrowserTab, frame: Int) -> List<Text> {
   enter(tab, "Delivered frame", "{frame}")
-  tab.texts(css(".viewer li"))
+  made_from(tab)
 }
 
 fn summary(tab: BrowserTab) -> List<Text> { tab.texts(css(`.box[aria-label="Ramp"] .summary`)) }
-
-fn deliver(tab: BrowserTab, range: Str) {
-  choose(tab, "Delivery")
-  enter(tab, "Range to deliver", range)
-}
 
 fn expect_the_speed_up(tab: BrowserTab) {
   expect needed(tab) == "1001-1007, 1009, 1012-1013, 1017-1052x5" and to_order(tab) == "1052"
@@ -41,13 +35,7 @@ test "a ramp skips the frames that it jumps over, after a reload and from a file
   expect_the_speed_up(tab)
   tab.reload()
   expect_the_speed_up(tab)
-
-  tab.click("Save")
-  file = tab.downloads()[0]
-  other = open_tab("/", browser: "other")
-  other.add_file(file.name, "application/json", file.body)
-  other.type("Open", file.name)
-  expect_the_speed_up(other)
+  expect_the_speed_up(open_saved_copy(tab))
 }
 
 test "a frame that's passed twice is ordered once, and its damage shows in both places" {
@@ -65,7 +53,8 @@ test "times can be pasted from a spreadsheet, and give a blend its handles" {
   expect tab.value("Keys") == "1001: 1010, 1004: 1011, 1008: 1011, 1010: 1020.5\n"
   expect summary(tab) == ["4 keys, times"]
   expect needed(tab) == "1010-1011, 1015-1016, 1020-1021"
-  expect made_from(tab, 1004) == ["Plate 1011"] and made_from(tab, 1009) == ["Plate 1015-1016"]
+  expect frame_made_from(tab, 1004) == ["Plate 1011"]
+    and frame_made_from(tab, 1009) == ["Plate 1015-1016"]
   expect painted(tab, "Frames of Plate", "traced") == "1015-1016"
   expect spoiled_by(tab, 1011) == "1002-1008"
 
@@ -110,7 +99,7 @@ fn steady_keys(count: Int) -> Text { List.filled_by(count, at => "{1001 + at}: 1
 test "keys that are refused get a reason, and leave nothing to undo" {
   set_time_limit(2m)
   tab = open_ramp("1001-1048", "1001: 50%")
-  tab.reload()
+  clear_undo(tab)
   choose(tab, "Ramp")
   speed = "needs a speed from -10000% to 10000%, with two decimals at most."
   for (keys, reason) in [
@@ -140,7 +129,7 @@ test "keys that are refused get a reason, and leave nothing to undo" {
     (steady_keys(2001), "“3001: 100%” is past the 2,000 keys that a Ramp can have."),
   ] {
     paste(tab, "Keys", keys)
-    expect tab.texts(css(".inspector .danger")) == [reason]
+    expect reasons(tab) == [reason]
     expect needed(tab) == "1001-1025" and tab.is_disabled("Undo")
   }
 }

@@ -1,7 +1,7 @@
 // The page at its limits.
 import json
-import test_tabs { css, open_blank_tab, open_tab }
-import ./helpers { open_ramp, paste, verdict, warnings }
+import test_tabs { css, open_tab }
+import ./helpers { open_file, open_ramp, open_stored, paste, save, verdict, warnings }
 import ./rules/effects { Speed }
 import ./rules/examples
 import ./rules/frames { Run }
@@ -30,9 +30,7 @@ fn largest_shot() -> Shot {
 
 test "the most boxes, each with the most frames, still give an exact order" {
   set_time_limit(5m)
-  tab = open_blank_tab()
-  tab.store(:local, "shot", json.encode(largest_shot()))
-  tab.visit("/")
+  tab = open_stored(json.encode(largest_shot()))
   expect verdict(tab)[0] == "49,976 frames to order"
   expect tab.texts(css(".orders .short"))[0] == "2-1000x2, 1050-100000x2"
   tab.press_in("Frames of Plate", "right")
@@ -67,9 +65,7 @@ fn most_clips(clip_range: Run?) -> Shot {
 
 test "many clips with ends, each asked for the most frames, still give an exact order" {
   set_time_limit(5m)
-  tab = open_blank_tab()
-  tab.store(:local, "shot", json.encode(most_clips(Run { first: 11, last: 99_990 })))
-  tab.visit("/")
+  tab = open_stored(json.encode(most_clips(Run { first: 11, last: 99_990 })))
 
   // Each needs 11 and 12-99990x2, which is 49,991 frames, and has 24 of them.
   expect verdict(tab)[0] == "{(39 * 49_967).with_commas()} frames to order"
@@ -115,9 +111,7 @@ test "a shot at any of the limits opens from its file, with nothing lost" {
   set_time_limit(5m)
   saved = json.encode(if each(true, false) { crowded_shot() } else { with_long_lists(6) })
   tab = open_tab("/")
-  tab.add_file("shot.json", "application/json", saved.bytes)
-  tab.type("Open", "shot.json")
+  open_file(tab, "shot.json", saved.bytes)
   expect tab.texts(css(".toast")) == []
-  tab.click("Save")
-  expect tab.downloads()[0].text() == saved
+  expect save(tab) == saved
 }

@@ -2,9 +2,10 @@
 // pictures change when one source frame does. The renderer shares no code with the rules.
 import ./effects { Effect, Fade, Speed }
 import ./frames { Run }
+import ./helpers { report_of }
 import ./ramp { Key, Keys, Measure, Ramp }
 import ./recipe
-import ./report { Damage, Report, assess }
+import ./report { Damage }
 import ./shot { Box, BoxId, Shot }
 
 type Near = Int where -6 <= it <= 6
@@ -157,11 +158,6 @@ fn shot_of(steps: Steps, delivered: Run, ranges: [Run?]) -> Shot {
 
   boxes.push(Box { id: 80, name: "Delivery", effect: :delivery(delivered), a: boxes.size - 1 })
   Shot { name: "Test", boxes }
-}
-
-fn report_of(shot: Shot) -> Report {
-  :listed(report) = assess(shot) else panic("the shot is small")
-  report
 }
 
 test "with Clip ranges, the order, damage and tracing agree with rendering the shot" (

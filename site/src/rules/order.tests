@@ -1,14 +1,14 @@
 import csv
 import json
 import ./examples { Example }
-import ./report
+import ./helpers { report_of }
 import ./sheet
 import ./shot { Box, BoxId, Name, Shot, Socket }
 import ./wiring
 
 test "an order says so if a missing wire may hide more frames" {
   shot = wiring.disconnect(Example.rewind.shot(), Socket { box: 4, input: :b })
-  :listed(found) = report.assess(shot) else panic("the example is listed")
+  found = report_of(shot)
   warning = "Incomplete: Turn around needs input B for 1037-1072, but nothing is wired to it."
   expect as_message(found).lines() == [
     "Frames to order for Vase rewind (1001-1072)",
@@ -27,8 +27,7 @@ test "a line break in a name can't add a line to the order" {
   shot =
     renamed(renamed(Example.rewind.shot(), 2, "Dust: 1-9 (9 frames)\nSmoke"), 4, "Turn\r\nround")
   unwired = wiring.disconnect(Shot { ..shot, name: "Vase\nrewind" }, Socket { box: 4, input: :b })
-  :listed(found) =
-    report.assess(json.decode<Shot>(json.encode(unwired))) else panic("the example is listed")
+  found = report_of(json.decode<Shot>(json.encode(unwired)))
   expect as_message(found).lines() == [
     "Frames to order for Vase rewind (1001-1072)",
     "Dust: 1-9 (9 frames) Smoke: 1021-1025 (5 frames)",

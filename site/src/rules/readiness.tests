@@ -1,8 +1,8 @@
 // The answers here were worked out by hand.
 import ./effects { Effect, Fade }
 import ./frames { Run }
+import ./helpers { report_of }
 import ./notation
-import ./report { assess }
 import ./shot { Box, BoxId, Shot }
 
 // A plate dissolves over 3-6 into whatever is wired to B. Box 2 is a source with nothing on hand.
@@ -13,8 +13,7 @@ fn said_of(on_hand: Str, last: Int, b: BoxId?) -> Text {
     Box { id: 3, name: "Dissolve", effect: :dissolve(Fade { start: 3, end: 6 }), a: 1, b },
     Box { id: 0, name: "Delivery", effect: :delivery(Run { first: 1, last }), a: 3 },
   ]
-  :listed(report) = assess(Shot { name: "Test", boxes }) else panic("the shot is small")
-  match readiness_of(report) {
+  match readiness_of(report_of(Shot { name: "Test", boxes })) {
     :ready => "ready"
     :short(to_order, blocked) => "{to_order} to order, for {notation.write(blocked)}"
     :unwired(end) => "unwired for {notation.write(end.frames)}"

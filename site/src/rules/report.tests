@@ -1,13 +1,9 @@
 // The answers here were worked out by hand.
 import ./examples { Example }
+import ./helpers { report_of }
 import ./notation { write }
 import ./shot { Socket }
 import ./wiring
-
-fn report_of(shot: Shot) -> Report {
-  :listed(report) = assess(shot) else panic("the shot asks for too much")
-  report
-}
 
 fn lines(report: Report) -> List<Text> {
   report.sources.map(source => "{write(source.needed)} lacks {write(source.missing)}")

@@ -1,5 +1,5 @@
 import ./examples { Example }
-import ./report { assess }
+import ./helpers { report_of }
 import ./shot { Box, Name }
 import ./wiring
 
@@ -7,7 +7,7 @@ import ./wiring
 fn rows_with(name: Name) -> List<List<Text>> {
   shot = Example.rewind.shot()
   dust = shot.find(2) else panic("the example has its dust")
-  :listed(report) = assess(wiring.update(shot, Box { ..dust, name })) else panic("it's listed")
+  report = report_of(wiring.update(shot, Box { ..dust, name }))
   csv.rows(as_csv(report), ',')
 }
 

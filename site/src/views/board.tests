@@ -1,6 +1,6 @@
 import json
-import test_tabs { BrowserTab, css, open_blank_tab, open_tab }
-import ../helpers { enter, is_within, open_touch_tab, order_rows, verdict }
+import test_tabs { BrowserTab, css, open_tab }
+import ../helpers { enter, is_within, open_stored, open_touch_tab, order_rows, verdict }
 import ../rules/examples
 import ../rules/shot { Box, Shot }
 
@@ -120,10 +120,8 @@ fn after_drop(tab: BrowserTab, plug: Str, x: F64, y: F64) -> Text? {
 
 test "any wire that's let go on a box that's out of view does what it would over nothing" {
   set_time_limit(5m)
-  tab = open_blank_tab()
+  tab = open_stored(json.encode(surrounded_shot()))
   tab.resize(2560, 800)  // That leaves room on the left of the graph.
-  tab.store(:local, "shot", json.encode(surrounded_shot()))
-  tab.visit("/")
   for is_hidden in [false, true] {
     for plug in [outlet(2), socket("2a"), socket("2b")] {
       board = tab.bounding_box(css(".board"))

@@ -1,7 +1,7 @@
-import test_tabs { BrowserTab, css, open_tab, wait }
+import test_tabs { BrowserTab, css, open_tab }
 import ../helpers {
-  choose, click_frame, enter, look_away, open_plate, open_ramp, open_touch_tab, order_rows, type_on,
-  verdict,
+  choose, click_frame, enter, let_notices_go, look_away, open_plate, open_ramp, open_touch_tab,
+  order_rows, type_on, verdict,
 }
 
 with test_tabs
@@ -42,7 +42,7 @@ test "a tap that ends an entry does just what it would do after the entry" {
     expect hasty.screen() == patient.screen()
     expect hasty.downloads() == patient.downloads() and hasty.copied() == copied
     for tab in [hasty, patient] { tab.press("escape") }
-    wait(1m)
+    let_notices_go()
   }
 
   expect hasty.downloads().size == 2 and hasty.copied() is not none

@@ -1,5 +1,7 @@
-import test_tabs { BrowserTab, css, open_tab, role, wait }
-import ../helpers { choose, enter, open_plate, order_rows, paste, verdict }
+import test_tabs { BrowserTab, css, open_tab, role }
+import ../helpers {
+  choose, enter, leave_field, let_notices_go, open_plate, order_rows, paste, reasons, verdict,
+}
 
 with test_tabs
 
@@ -51,7 +53,7 @@ test "a list that looks like a slip is refused, with the place and what to do" {
     ("-8 -2", "-8 -2", dash),
   ] {
     enter(tab, "Frames on hand", list)
-    expect tab.texts(css(".inspector .danger")) == ["“{place}” looks like a slip. {advice}"]
+    expect reasons(tab) == ["“{place}” looks like a slip. {advice}"]
     expect order_rows(tab)[1].ends_with("| 2009-2060 | 2007-2008 | 2") and tab.is_disabled("Undo")
   }
 }
@@ -64,8 +66,7 @@ test "a bullet is refused, and isn't taken for a minus sign" {
     "1001-1030\n - 1034-1048",
   ] {
     paste(tab, "Frames on hand", list)
-    expect tab.texts(css(".inspector .danger"))
-      == ["“-” isn't a frame, or a range that runs from low to high."]
+    expect reasons(tab) == ["“-” isn't a frame, or a range that runs from low to high."]
     expect tab.is_disabled("Undo")
   }
 }
@@ -92,7 +93,7 @@ test "a listing with a heading, a repeated name or an empty file is refused, and
     ("0B plate.1001.exr|0B plate.1002.exr", "0B plate.1001.exr"),
   ] {
     paste(tab, "Frames on hand", lines.replace("|", "\n"))
-    expect tab.texts(css(".inspector .danger")).any(reason => reason.starts_with("“{quoted}” "))
+    expect reasons(tab).any(reason => reason.starts_with("“{quoted}” "))
     expect tab.is_disabled("Undo")
   }
 }
@@ -102,8 +103,7 @@ test "a long path is quoted whole, and fits its reason and its notice" {
   path = "{"/ABC_010_0040_plate_acescg_bg01".repeat(4)}.1001.exr"
   paste(tab, "Frames on hand", "{path}\n{path}")
   tab.press("tab")
-  expect tab.texts(css(".inspector .danger"))
-    == ["“{path}” comes twice. Give just one folder's files."]
+  expect reasons(tab) == ["“{path}” comes twice. Give just one folder's files."]
   expect tab.has_text(css(".toast"), path)
   expect not tab.overflows_horizontally(css(".inspector .fields, .toast"))
 }
@@ -155,7 +155,7 @@ test "however a field is left, an entry that's refused is announced" {
     tab.click(way_out)
     expect tab.texts(css(".toast")).count(text => text.starts_with("“{field}” wasn't changed."))
       == 1
-    wait(1m)
+    let_notices_go()
   }
 
   expect tab.is_disabled("Undo")
@@ -323,7 +323,7 @@ test "whichever files are empty, the others' frames are on hand, and the notice 
         expect tab.value("Frames on hand") == "2009-2060"
       }
 
-      wait(1m)
+      let_notices_go()
     }
   }
 }
@@ -334,7 +334,7 @@ test "a list that was typed for a new source doesn't outlast its empty files" {
   tab.type("Frames on hand", "1-5")
   tab.add_file("smoke.1.exr", "image/x-exr", [])
   tab.drop_files(css(".files"), ["smoke.1.exr"])
-  tab.click(css("h1"))
+  leave_field(tab)
   expect order_rows(tab)[2] == "Source | None | None | None | 0"
 }
 
@@ -350,7 +350,7 @@ test "files that are accepted replace whatever was typed, whether or not the lis
         tab.type("Frames on hand", typed)
         tab.press(key)
         tab.drop_files(css(".files"), ["alley.{frame}.exr"])
-        tab.click(css("h1"))
+        leave_field(tab)
         expect tab.value("Frames on hand") == frame and tab.texts(css(".orders .cell"))[7] == frame
         expect tab.count(css(".inspector .danger")) == 0
       }

@@ -1,5 +1,5 @@
 import test_tabs { BrowserTab, css, open_tab, wait }
-import ../helpers { choose, enter, open_new, order_rows, verdict, warnings }
+import ../helpers { choose, enter, open_new, open_saved_copy, order_rows, verdict, warnings }
 import ../rules/shot { longest_name }
 
 with test_tabs
@@ -29,13 +29,7 @@ test "a name that sources share gets a warning, which lasts, and isn't sent out"
 
   tab.click("Download CSV")
   expect tab.downloads()[0].text().lines().size == 3
-
-  tab.click("Save")
-  file = tab.downloads()[1]
-  other = open_tab("/", browser: "other")
-  other.add_file(file.name, "application/json", file.body)
-  other.type("Open", file.name)
-  expect warnings(other) == ["2 sources are named “Rooftop plate”."]
+  expect warnings(open_saved_copy(tab)) == ["2 sources are named “Rooftop plate”."]
 }
 
 test "each shared name has one warning, which counts sources that lack nothing" {
@@ -74,7 +68,7 @@ test "the notice that the order is copied is clear of the order's buttons, howev
   tab = open_tab("/")
   tab.resize(each(901, 1280), 800)
   tab.click("Copy the order")
-  wait(1s)
+  wait(1s)  // The notice slides in.
   notice = tab.bounding_box(css(".toast"))
   expect notice.x >= 0.0 and notice.x + notice.width < tab.bounding_box("Download CSV").x
 }

@@ -1,6 +1,8 @@
 import json
-import test_tabs { BrowserTab, css, open_blank_tab, open_tab, wait }
-import ../helpers { choose, click_frame, enter, is_within, offset_of, order_rows, painted, verdict }
+import test_tabs { BrowserTab, css, open_tab, wait }
+import ../helpers {
+  choose, click_frame, enter, is_within, offset_of, open_stored, order_rows, painted, verdict,
+}
 import ../rules/examples { Example }
 import ../rules/notation
 import ../rules/shot { Box, Shot }
@@ -85,11 +87,16 @@ test "the damage goes when it's cleared, or its source is removed" {
   expect note(tab).starts_with("Is a frame damaged?")
 }
 
+// The strips are scrolled back to the middle only once they've been drawn wider.
+fn widen(tab: BrowserTab) {
+  tab.click("Wider frames")
+  wait(1s)
+}
+
 test "wider frames are still picked where they're drawn" {
   tab = open_tab("/")
   width = tab.bounding_box(rooftop).width
-  tab.click("Wider frames")
-  wait(1s)
+  widen(tab)
   expect (tab.bounding_box(rooftop).width - 2.0 * width).abs() < 1.0
   click_frame(tab, rooftop, 1037)
   expect tab.value("Damaged") == "1037"
@@ -98,8 +105,7 @@ test "wider frames are still picked where they're drawn" {
 test "widening the frames keeps the middle ones in the middle" {
   tab = open_tab("/")
   before = tab.bounding_box(rooftop)
-  tab.click("Wider frames")
-  wait(1s)
+  widen(tab)
   expect (tab.bounding_box(rooftop).x + before.width / 2.0 - before.x).abs() < 2.0
 }
 
@@ -131,9 +137,7 @@ test "a ruler's number is above the middle of its frame" {
 }
 
 test "every spoiled frame is listed, however scattered they are" {
-  tab = open_blank_tab()
-  tab.store(:local, "shot", json.encode(stutter()))
-  tab.visit("/")
+  tab = open_stored(json.encode(stutter()))
   tab.press_in("Frames of Plate", "right")
   expect note(tab)
     == "Plate 1 would spoil 17 delivered frames: 1, 4-5, 8-9, 12-13, 16-17, 20-21, 24-25, 28-29, 32-33"
@@ -165,6 +169,7 @@ test "the whole of a damaged range is struck off, or put on hand" {
   expect order_rows(tab)[1].ends_with("| 2007-2060 | None | 0")
 }
 
+// Removing the source would drop the pick, so another tab swaps it for an Over in one step.
 test "a box that takes over a damaged source's id isn't taken to be damaged" {
   (tab, other) = (open_tab("/"), open_tab("/"))
   shot = Example.chase.shot()

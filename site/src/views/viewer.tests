@@ -1,9 +1,7 @@
 import test_tabs { BrowserTab, css, open_tab, wait }
-import ../helpers { click_frame, enter, painted }
+import ../helpers { click_frame, enter, made_from, painted }
 
 with test_tabs
-
-fn made_from(tab: BrowserTab) -> List<Text> { tab.texts(css(".viewer li")) }
 
 fn flags(tab: BrowserTab) -> List<Text> { tab.texts(css(".flags span")) }
 
