@@ -38,6 +38,9 @@ pub view Board() {
       <g transform="translate({place.x} {place.y}) scale({place.scale})">
         for box in dragging.boxes { <Wires box={box}/> }
         for box in dragging.boxes {
+          // A piece holds the pointer from the press, wherever it then goes, only if it has both of
+          // these handlers (stet doc PAGES.animation). Its moves bubble up to the svg, which does
+          // the dragging, so the second is empty.
           <BoxCard
             box={box}
             on.pointerdown={dragging.take_hold(event, :box(box.id))}
@@ -86,7 +89,8 @@ view Sockets(box: Box) {
   }
 }
 
-// The outer circle is unseen, and makes the plug easier to hit.
+// The outer circle is unseen, and makes the plug easier to hit. The empty on.pointermove lets the
+// plug hold the pointer, as a box's does.
 view Plug(at: Point, grip: Grip, ...g) {
   <g
     class="plug"
