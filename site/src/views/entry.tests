@@ -1,51 +1,147 @@
-import test_tabs { BrowserTab, css, open_tab }
+import test_tabs { BrowserTab, css, open_tab, role }
 import ../helpers {
-  choose, click_frame, enter, let_notices_go, look_away, open_plate, open_ramp, open_touch_tab,
+  choose, click_frame, enter, leave_field, let_notices_go, look_away, open_plate, open_ramp,
   order_rows, type_on, verdict,
 }
 
 with test_tabs
 
-// The patient tab leaves the field first, so nothing moves during its tap.
-test "a tap that ends an entry does just what it would do after the entry" {
+test "an entry that's refused changes nothing, and stays until Escape" {
+  tab = open_tab("/")
+  choose(tab, "Speed up")
+  enter(tab, "Speed", "2")
+  expect tab.has_text(role(:alert), "such as 150%") and tab.value("Speed") == "2"
+  expect verdict(tab)[0] == "13 frames to order" and tab.is_disabled("Undo")
+  tab.press_in("Speed", "escape")
+  expect tab.count(role(:alert)) == 0 and tab.value("Speed") == "150%"
+}
+
+test "an entry that's left without Enter goes to its own box, and not to the next one chosen" {
+  tab = open_tab("/")
+  choose(tab, "Rooftop plate")
+  tab.type("Frames on hand", "1000-1071")
+  choose(tab, "Alley plate")
+  expect tab.value("Frames on hand") == "2009-2060"
+  expect verdict(tab)[0] == "2 frames to order"
+}
+
+test "a refused entry is still reported when its field goes with the next box chosen" {
+  tab = open_tab("/")
+  choose(tab, "Speed up")
+  tab.type("Speed", "200")
+  choose(tab, "Alley plate")
+  expect tab.texts(css(".toast")).any(text => text.starts_with("“Speed” wasn't changed. Type a"))
+}
+
+// By then the field may have gone, or be scrolled out of sight.
+test "however a field is left, an entry that's refused is announced" {
   set_time_limit(5m)
-  width = each(390, 1280)
-  (hasty, patient) = (open_touch_tab(width, 800), open_touch_tab(width, 800, browser: "other"))
-  heading = css("th:first-child button")
-  for (field, text, control) in [
-    ("Range to deliver", "1001-1030", "Download CSV"),
-    ("Range to deliver", "1001-1300", "Copy the order"),
-    ("Range to deliver", "?", "Wider frames"),
-    ("Range to deliver", "1002-1019", "Zoom out"),
-    ("Range to deliver", "1001-1080", heading),
-    ("Damaged", "2007-2011", "Mark as missing"),
-    ("Damaged", "2010-2014", "Mark as on hand"),
-    ("Damaged", "2001-2050", "Clear the damage"),
-    ("Shot name", "The long take on the roof, just before the leap to the alley", "Save"),
-    ("Shot name", "Roof", "Undo"),
-    ("Range to deliver", "1002-1019", "Add Shift"),
-    ("Frames later", "500", "Remove"),
-    ("Range to deliver", "1001-1300", css(`[data-box="2"]`)),
-    ("Name", " ", "List from files"),
-    ("Name", "Alley", css(".lane-name:first-child")),
-    ("Range to deliver", "1002-1019", "Tidy"),
-    ("Shot name", "Leap", "Help"),
-    ("Shot name", "Roof", "New"),
+  tab = open_tab("/")
+  way_out = each(css(`[data-box="5"]`), css(".lane-name:last-child"), css(".orders h2"))
+  for (box, field) in [
+    ("Delivery", "Range to deliver"),
+    ("Rooftop plate", "Frames on hand"),
+    ("Motion blur", "Name"),
+    ("Delivery", "Damaged"),
+    ("Delivery", "Delivered frame"),
   ] {
-    if control == heading and width == 390 { continue }  // A phone shows no headings.
-    patient.type(field, text)
-    patient.tap(css("h1"))
-    patient.tap(control)
-    copied = patient.copied()
-    hasty.type(field, text)
-    hasty.tap(control)
-    expect hasty.screen() == patient.screen()
-    expect hasty.downloads() == patient.downloads() and hasty.copied() == copied
-    for tab in [hasty, patient] { tab.press("escape") }
+    choose(tab, box)
+    tab.type(field, "?".repeat(61))
+    tab.click(way_out)
+    expect tab.texts(css(".toast")).count(text => text.starts_with("“{field}” wasn't changed."))
+      == 1
     let_notices_go()
   }
 
-  expect hasty.downloads().size == 2 and hasty.copied() is not none
+  expect tab.is_disabled("Undo")
+}
+
+fn retype_last(tab: BrowserTab, field: Str, char: Str) {
+  tab.press_in(field, "end")
+  if tab.value(field).ends_with("\n") { tab.press("backspace") }  // Enter has started a line.
+  tab.press("backspace")
+  tab.press(char)
+}
+
+test "a list that's entered, and then typed back as it was, goes back" {
+  tab = open_tab("/")
+  choose(tab, "Alley plate")
+  retype_last(tab, "Frames on hand", "1")
+  tab.press("enter")
+  retype_last(tab, "Frames on hand", "0")
+  tab.press("tab")
+  expect order_rows(tab)[1] == "Alley plate | 2007-2019, 2031-2050 | 2009-2060 | 2007-2008 | 2"
+}
+
+test "a field that's left shows what the shot has, or else a reason, whatever was typed before" {
+  set_time_limit(5m)
+  (box, field, stem) = each(
+    ("Alley plate", "Frames on hand", "2009-206"),
+    ("Delivery", "Range to deliver", "1001-108"),
+  )
+  tab = open_tab("/")
+  choose(tab, box)
+  for first in ["1", "?"] {
+    for key in ["enter", "escape"] {
+      for second in ["0", "1", "?"] {
+        retype_last(tab, field, first)
+        tab.press(key)
+        retype_last(tab, field, second)
+        tab.press("tab")
+
+        entered = if first == "1" and key == "enter" { "1" } else { "0" }
+        kept = if second == "?" { entered } else { second }
+        expect tab.texts(css(".orders .cell, .box .summary")).has("{stem}{kept}")
+        expect tab.value(field) == "{stem}{second}"
+        expect tab.is_visible(css(".inspector .danger")) == (second == "?")
+
+        retype_last(tab, field, "0")
+        tab.press("tab")
+      }
+    }
+  }
+}
+
+test "Undo and Redo take each change in one step, and the fields follow" {
+  tab = open_tab("/")
+  choose(tab, "Rooftop plate")
+  enter(tab, "Frames on hand", "1000-1071")
+  enter(tab, "Name", "Roof")
+  tab.click("Undo")
+  tab.click("Undo")
+  expect tab.value("Frames on hand") == "1001-1030, 1034-1064" and tab.is_disabled("Undo")
+  tab.click("Redo")
+  expect tab.value("Frames on hand") == "1000-1071" and tab.value("Name") == "Rooftop plate"
+}
+
+test "a list that was typed for a new source doesn't outlast its empty files" {
+  tab = open_tab("/")
+  tab.click("Add Source")
+  tab.type("Frames on hand", "1-5")
+  tab.add_file("smoke.1.exr", "image/x-exr", [])
+  tab.drop_files(css(".files"), ["smoke.1.exr"])
+  leave_field(tab)
+  expect order_rows(tab)[2] == "Source | None | None | None | 0"
+}
+
+test "files that are accepted replace whatever was typed, whether or not the list changes" {
+  set_time_limit(5m)
+  tab = open_tab("/")
+  choose(tab, "Alley plate")
+  for frame in ["7", "9"] {
+    tab.add_file("alley.{frame}.exr", "image/x-exr", "x".bytes)
+    for typed in ["1-5", "?"] {
+      for key in ["end", "enter"] {
+        enter(tab, "Frames on hand", "7")
+        tab.type("Frames on hand", typed)
+        tab.press(key)
+        tab.drop_files(css(".files"), ["alley.{frame}.exr"])
+        leave_field(tab)
+        expect tab.value("Frames on hand") == frame and tab.texts(css(".orders .cell"))[7] == frame
+        expect tab.count(css(".inspector .danger")) == 0
+      }
+    }
+  }
 }
 
 fn column(first: Int, last: Int) -> Text {

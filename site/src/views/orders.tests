@@ -1,3 +1,4 @@
+import csv
 import test_tabs { BrowserTab, css, open_tab, wait }
 import ../helpers { choose, enter, open_new, open_saved_copy, order_rows, verdict, warnings }
 import ../rules/shot { longest_name }
@@ -118,4 +119,73 @@ test "the longest names, pieces and counts show whole at any width" {
     tab.resize(width, 800)
     expect shows_whole(tab)
   }
+}
+
+test "the order can be copied or downloaded" {
+  tab = open_tab("/")
+  tab.click("Copy the order")
+  expect tab.copied() == """
+    Frames to order for Rooftop chase (1001-1080)
+    Rooftop plate: 1000, 1031-1033, 1065-1071 (11 frames)
+    Alley plate: 2007-2008 (2 frames)
+    """
+
+  tab.click("Download CSV")
+  file = tab.downloads()[0]
+  expect file.name == "Rooftop chase order.csv"
+  expect file.text().lines()[2]
+    == `Alley plate,"frames 2007-2019, 2031-2050",frames 2009-2060,frames 2007-2008,2`
+}
+
+test "the CSV is marked as UTF-8, so that Excel keeps a name's accents" {
+  tab = open_tab("/")
+  choose(tab, "Alley plate")
+  enter(tab, "Name", "Allée")
+  tab.click("Download CSV")
+  file = tab.downloads()[0]
+  expect file.body.starts_with("\u{feff}Source,") and csv.rows(file.text(), ',')[2][0] == "Allée"
+}
+
+test "what's sent out follows the latest edit, and warns of a missing wire" {
+  tab = open_tab("/")
+  tab.click("Copy the order")
+  choose(tab, "Speed up")
+  tab.type("Input", "Nothing")
+  warning = "Incomplete: Speed up needs input A for 1001-1047, but nothing is wired to it."
+  tab.click("Copy the order")
+  expect (tab.copied() else "").lines() == [
+    "Frames to order for Rooftop chase (1001-1080)",
+    "Alley plate: 2007-2008 (2 frames)",
+    warning,
+  ]
+
+  tab.click("Download CSV")
+  expect csv.rows(tab.downloads()[0].text(), ',')[1..] == [
+    ["Rooftop plate", "", "frames 1001-1030, 1034-1064", "", "0"],
+    ["Alley plate", "frames 2007-2019, 2031-2050", "frames 2009-2060", "frames 2007-2008", "2"],
+    [warning, "", "", "", ""],
+  ]
+}
+
+test "a list that's too long for the table is cut short there, and sent in full" {
+  tab = open_new("Harbor timelapse")
+  enter(tab, "Range to deliver", "1-400")
+  choose(tab, "Dissolve")
+  enter(tab, "Dissolve during", "500-510")
+
+  // Delivered frame n takes 4n-3 and 4n-2, and those for the first 24 are on hand.
+  all = List.filled_by(376, i => "{97 + 4 * i}-{98 + 4 * i}")
+  expect order_rows(tab)[0].ends_with("| {all[..200].join(", ")}, … | 752")
+  tab.click("Copy the order")
+  expect (tab.copied() else "").lines()[1..] == ["Harbor render: {all.join(", ")} (752 frames)"]
+  tab.click("Download CSV")
+  expect csv.rows(tab.downloads()[0].text(), ',')[1][3] == "frames {all.join(", ")}"
+}
+
+test "a list that's too long for its box is counted there, and copied in full" {
+  tab = open_new("Harbor timelapse")
+  expect tab.texts(css(`[data-box="1"] .demand`)) == ["70 frames, with gaps"]
+  tab.click("Copy the order")
+  expect (tab.copied() else "").lines()[1]
+    == "Harbor render: 97-98, 101-102, 105-106, 109-110, 113-114, 117-118, 121-122, 125-126, 129-130, 133-134, 137-138 (22 frames)"
 }

@@ -179,7 +179,7 @@ test "a box that takes over a damaged source's id isn't taken to be damaged" {
     effect: :over,
   })))
 
-  wait(1s)
+  wait(1s)  // The first tab hears of it.
   expect note(tab).starts_with("Is a frame damaged?")
   expect painted(tab, "Delivered frames", "spoiled") == ""
 }

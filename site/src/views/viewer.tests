@@ -41,7 +41,7 @@ test "playing goes round to the first frame, and stops at Pause" {
   tab = open_tab("/")
   enter(tab, "Delivered frame", "1075")
   tab.click("Play")
-  wait(1040ms)
+  wait(1040ms)  // That's twelve frames, and is well clear of the thirteenth.
   tab.click("Pause")
   wait(1s)
   expect tab.value("Delivered frame") == "1007"
