@@ -1,8 +1,8 @@
 // Clip ranges on the page. The answers here were worked out by hand.
 import test_tabs { BrowserTab, css, open_tab }
 import ./helpers {
-  choose, deliver, enter, made_from, needed, open_new, open_plate, open_saved_copy, open_stored,
-  order_rows, painted, reasons, save, verdict, warnings,
+  choose, click_frame, deliver, enter, made_from, needed, open_file, open_new, open_plate,
+  open_saved_copy, open_stored, order_rows, painted, reasons, save, to_order, verdict, warnings,
 }
 
 with test_tabs
@@ -208,6 +208,33 @@ test "an old shot's sources and a new one have no ends, and are saved as they we
   enter(tab, "Clip range", "1-5")
   tab.click("Add Source")
   expect tab.value("Name") == "Source" and tab.value("Clip range") == ""
+}
+
+const ramped_clip = `{"name":"Untitled shot","boxes":[{"id":1,"name":"Plate","effect":{"source":[{"first":1001,"last":1015}]},"x":0,"y":0,"clip_range":{"first":1001,"last":1020}},{"id":2,"name":"Ramp","effect":{"ramp":{"measure":"speed","list":[{"frame":1001,"value":10000},{"frame":1005,"value":30000}]}},"a":1,"x":196,"y":0},{"id":0,"name":"Delivery","effect":{"delivery":{"first":1001,"last":1010}},"a":2,"x":392,"y":0}]}`
+
+test "a file is saved as it was opened, and a Clip range on its Ramp changes no answer" {
+  stray = each("", `,"clip_range":{"first":1,"last":2}`)
+  file = ramped_clip.replace(`"x":196,"y":0`, `"x":196,"y":0` + stray)
+  tab = open_tab("/")
+  open_file(tab, "shot.json", file.bytes)
+  expect to_order(tab) == "1018, 1020" and verdict(tab)[1].ends_with(": 1008-1010")
+  expect warnings(tab) == [warning("Plate", "1021, 1024")]
+  choose(tab, "Ramp")
+  expect not tab.has_text(css(".inspector"), "Clip range") and save(tab) == file
+}
+
+test "a Blend's handles past the ends of a clip take its end frames" {
+  tab = open_plate()
+  enter(tab, "Clip range", "1011-1020")
+  enter(tab, "Frames on hand", "1012-1020")
+  tab.click("Add Blend")
+  expect to_order(tab) == "1011" and verdict(tab)[1].ends_with(": 1001-1012")
+  expect warnings(tab) == [warning("Plate", "1000-1010, 1021-1049")]
+  click_frame(tab, "Frames of Plate", 1020)
+  enter(tab, "Damaged", "1020-1025")
+  expect painted(tab, "Delivered frames", "spoiled") == "1019-1048"
+  enter(tab, "Delivered frame", "1011")
+  expect made_from(tab) == ["Plate 1011-1012 lacks 1011"]
 }
 
 test "on a laptop, a source's settings and its needed frames fit without scrolling" {

@@ -1,6 +1,8 @@
 // Giving a source its frames on hand: as a list, as pasted names, or as files.
 import test_tabs { css, open_tab }
-import ./helpers { choose, enter, let_notices_go, open_plate, order_rows, paste, reasons, verdict }
+import ./helpers {
+  choose, enter, let_notices_go, open_plate, order_rows, paste, reasons, to_order, verdict,
+}
 
 with test_tabs
 
@@ -46,6 +48,12 @@ test "a bullet is refused, and isn't taken for a minus sign" {
   }
 }
 
+test "a dash with no space after it is a minus sign, even if it was meant as a bullet" {
+  tab = open_plate()
+  paste(tab, "Frames on hand", "-1001-1030")
+  expect reasons(tab) == [] and to_order(tab) == "1031-1048"
+}
+
 test "a dash with spaces on both sides makes a range, however many there are" {
   tab = open_plate()
   for (list, row) in [
@@ -70,6 +78,27 @@ test "a listing with a heading, a repeated name or an empty file is refused, and
     paste(tab, "Frames on hand", lines.replace("|", "\n"))
     expect reasons(tab).any(reason => reason.starts_with("“{quoted}” "))
     expect tab.is_disabled("Undo")
+  }
+}
+
+test "names that can't be trusted are refused, each for its own reason" {
+  tab = open_plate()
+  for (lines, reason) in [
+    (
+      "Take 2 wide.1001.exr",
+      "“Take 2 wide.1001.exr” isn't one file's name. Give a name on each line, or only numbers.",
+    ),
+    (
+      "Take 0 wide.1001.exr|Take 0 wide.1002.exr",
+      "“Take 0 wide.1001.exr” looks like an empty file. Leave those out, or use List from files.",
+    ),
+    (
+      "plate.1001.exr|plate.1001.dpx",
+      "Those are two sequences, plate.#.exr and plate.#.dpx. Give just one.",
+    ),
+  ] {
+    paste(tab, "Frames on hand", lines.replace("|", "\n"))
+    expect reasons(tab) == [reason] and tab.is_disabled("Undo")
   }
 }
 

@@ -26,6 +26,18 @@ test "Delete spares the delivery, and keys in a field are left to the field" {
   expect tab.count(css(".box")) == 9 and tab.is_visible("Play")
 }
 
+test "Space chooses the focused box, Backspace removes it, and P then plays and pauses" {
+  tab = open_tab("/")
+  tab.press_in(css(`.box[aria-label="Hold the leap"]`), "space")
+  expect tab.value("Name") == "Hold the leap" and tab.value("Freeze during") == "1056-1067"
+  tab.press("backspace")
+  expect tab.count(css(".box")) == 8 and order_rows(tab)[1].starts_with("Alley plate | 2007-2050 |")
+  tab.press("p")
+  expect tab.is_visible("Pause") and not tab.is_visible("Play")
+  tab.press("p")
+  expect tab.is_visible("Play") and not tab.is_visible("Pause")
+}
+
 test "the help opens and closes" {
   tab = open_tab("/")
   tab.press("?")

@@ -1,7 +1,7 @@
 import test_tabs { BrowserTab, css, open_tab, role }
 import ../helpers {
-  choose, click_frame, enter, leave_field, let_notices_go, look_away, open_plate, open_ramp,
-  order_rows, type_on, verdict,
+  choose, click_frame, enter, leave_field, let_notices_go, look_away, needed, open_plate, open_ramp,
+  order_rows, reasons, to_order, type_on, verdict,
 }
 
 with test_tabs
@@ -179,6 +179,26 @@ test "frames that are typed after Enter start a new line, and take their own Und
   expect order_rows(tab)[0].ends_with("| 1031-1033, 1035-1048 | 17")
   tab.click("Undo")
   expect verdict(tab)[0] == "18 frames to order"
+}
+
+test "after a refused Enter, typing carries on at the cursor" {
+  tab = open_plate()
+  enter(tab, "Frames on hand", "1001-")
+  expect reasons(tab).size == 1
+  type_on(tab, "1030")
+  expect reasons(tab).size == 1 and tab.value("Frames on hand") == "1001-1030"
+  tab.press("enter")
+  expect reasons(tab) == [] and verdict(tab)[0] == "18 frames to order"
+}
+
+test "Shift with Enter enters one value, but only starts a new line in a list" {
+  tab = open_plate()
+  tab.type("Clip range", "01001-1010")
+  tab.press("shift+enter")
+  expect tab.value("Clip range") == "1001-1010" and needed(tab) == "1001-1010"
+  tab.type("Frames on hand", "07")
+  tab.press("shift+enter")
+  expect tab.value("Frames on hand") == "07\n" and to_order(tab) == "None"
 }
 
 test "a key that's typed after Enter starts a new line" {

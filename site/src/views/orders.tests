@@ -167,6 +167,18 @@ test "what's sent out follows the latest edit, and warns of a missing wire" {
   ]
 }
 
+test "with two wires missing, the verdict names the first, and the CSV names both" {
+  tab = open_tab("/")
+  choose(tab, "Dissolve")
+  for input in ["Input A", "Input B"] { tab.type(input, "Nothing") }
+  a = "Dissolve needs input A for 1001-1047, but nothing is wired to it."
+  b = "Dissolve needs input B for 1037-1080, but nothing is wired to it."
+  expect verdict(tab) == ["A wire is missing", a] and tab.is_disabled("Copy the order")
+  tab.click("Download CSV")
+  expect csv.rows(tab.downloads()[0].text(), ',')[3..].map(row => row[0])
+    == ["Incomplete: {a}", "Incomplete: {b}"]
+}
+
 test "a list that's too long for the table is cut short there, and sent in full" {
   tab = open_new("Harbor timelapse")
   enter(tab, "Range to deliver", "1-400")

@@ -1,5 +1,5 @@
 import json
-import test_tabs { BrowserTab, css, open_tab }
+import test_tabs { BrowserTab, css, open_tab, role }
 import ../helpers { choose_new, enter, open_file, open_saved_copy, order_rows, verdict }
 import ../rules/examples
 
@@ -30,6 +30,16 @@ test "work that isn't in a file is replaced only after asking, and Undo brings i
   choose_new(tab, "Blank shot")
   tab.click("Replace")
   expect shot_name(tab) == "Untitled shot" and verdict(tab)[0] == "Every needed frame is on hand"
+  tab.click("Undo")
+  expect shot_name(tab) == "ABC_010"
+}
+
+test "work that has been saved is replaced without asking, and Undo brings it back" {
+  tab = open_tab("/")
+  enter(tab, "Shot name", "ABC_010")
+  tab.click("Save")
+  choose_new(tab, "Blank shot")
+  expect tab.count(role(:dialog)) == 0 and shot_name(tab) == "Untitled shot"
   tab.click("Undo")
   expect shot_name(tab) == "ABC_010"
 }
