@@ -33,8 +33,8 @@ pub fn curve_of(ramp: Ramp, needed: FrameSet) -> Curve {
 
 fn frames_shown(keys: Keys, needed: FrameSet) -> Run {
   keyed = keys.extent()
-  wanted = needed.extent() else return keyed
-  Run { first: min(keyed.first, wanted.first), last: max(keyed.last, wanted.last) }
+  ends = needed.extent() else return keyed
+  Run { first: min(keyed.first, ends.first), last: max(keyed.last, ends.last) }
 }
 
 // The earliest and latest time of each slice. Evenly spaced frames could miss a swing between them.

@@ -43,6 +43,6 @@ test "the time axis ends at the lowest and highest frames that the curve takes" 
   expect curve.frames.last == max(9, max(needed.0, needed.1))
 
   effect = Effect.ramp(Ramp.of(key_notation.read(keys)))
-  taken = needs.asked_of(effect, :a, FrameSet.of([curve.frames]))?.extent()
+  taken = needs.asked_of_input(effect, :a, FrameSet.of([curve.frames]))?.extent()
   expect taken == Run { first: curve.lowest, last: curve.highest }
 }

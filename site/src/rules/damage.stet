@@ -1,9 +1,9 @@
-// Works forward from bad frames, to the needed frames that they would spoil.
+// Works forward from bad frames, to the frames that they would spoil.
 import ./clip { clip_frame }
 import ./effects { Input }
 import ./frames { Frame, FrameSet, Run }
 import ./graph { Graph, Node }
-import ./needs { Needs, is_used, used_frames_are_exact }
+import ./needs { Needs, is_needed, needed_frames_are_exact }
 
 part damage_lemmas
 
@@ -41,14 +41,15 @@ pub proof fn taint_is_own_or_fed(graph: Graph, bad: [FrameSet], node: Size, fram
   }
 }
 
-// `bad` has each node's own bad frames. The result has each node's needed frames that show one.
-pub fn spoiled_by(needs: Needs, bad: [FrameSet]) -> List<FrameSet> {
-  require bad.size == needs.by_node.size
-  claim result.size == bad.size and are_exact(needs, bad, result)
+// `bad` has each node's own bad frames, among those that it's asked for. The result has the frames
+// that each node is asked for which show one.
+pub fn spoiled_among_asked(needs: Needs, bad: [FrameSet]) -> List<FrameSet> {
+  require bad.size == needs.asked.size
+  claim result.size == bad.size and are_spoiled_among_asked(needs, bad, result)
 
   var spoiled = List<FrameSet>()
   for node in 0..bad.size {
-    invariant spoiled.size == node and are_exact(needs, bad, spoiled)
+    invariant spoiled.size == node and are_spoiled_among_asked(needs, bad, spoiled)
 
     spoiled.push(spoiled_at(needs, bad, spoiled))
   }
@@ -58,78 +59,83 @@ pub fn spoiled_by(needs: Needs, bad: [FrameSet]) -> List<FrameSet> {
 
 // Whether any of the `damaged` frames of node `from` is in the picture for a node's frame.
 pub spec fn shows_any(graph: Graph, from: Int, damaged: Run, node: Int, frame: Int) -> Bool {
-  any used: Int {
-    damaged.first <= used <= damaged.last and graph.shows(from, used, node, frame)
+  any needed: Int {
+    damaged.first <= needed <= damaged.last and graph.shows(from, needed, node, frame)
   }
 }
 
-// As `spoiled_by`, but for frames that a clip has, and not those that it's asked for.
-pub fn spoiled_by_clip(needs: Needs, from: Size, damaged: Run) -> List<FrameSet> {
-  require from < needs.by_node.size
-  claim result.size == needs.by_node.size and every node, spoiled in result {
+// The needed frames of each node that show a damaged one. Damage travels by the frames that are
+// asked for, so it's turned into those at the start, and back into needed frames at the end.
+pub fn spoiled_among_needed(needs: Needs, from: Size, damaged: Run) -> List<FrameSet> {
+  require from < needs.asked.size
+  claim result.size == needs.asked.size and every node, spoiled in result {
     every frame: Int {
       spoiled.holds(frame)
-        == (is_used(needs.graph, needs.wanted, node, frame)
+        == (is_needed(needs.graph, needs.wanted, node, frame)
           and shows_any(needs.graph, from, damaged, node, frame))
     }
   }
 
   nodes = needs.graph.nodes
   var bad = List.filled(nodes.size, FrameSet.empty())
-  bad[from] = clip.frames_using(nodes[from].clip_range, needs.by_node[from], FrameSet.of([damaged]))
-  asked = spoiled_by(needs, bad)
+  bad[from] =
+    clip.needed_to_asked(nodes[from].clip_range, needs.asked[from], FrameSet.of([damaged]))
+  among_asked = spoiled_among_asked(needs, bad)
   prove every node in 0..nodes.size {
     every frame: Int {
       (any one: Int {
-        asked[node].holds(one) and clip_frame(nodes[node].clip_range, one) == frame
+        among_asked[node].holds(one) and clip_frame(nodes[node].clip_range, one) == frame
       })
-        == (is_used(needs.graph, needs.wanted, node, frame)
+        == (is_needed(needs.graph, needs.wanted, node, frame)
           and shows_any(needs.graph, from, damaged, node, frame))
     }
   } by {
-    spoils_the_frames_used(needs, from, damaged, bad, asked, node, frame)
+    spoils_the_needed_frames(needs, from, damaged, bad, among_asked, node, frame)
   }
 
-  List.filled_by(nodes.size, node => clip.frames_used(nodes[node].clip_range, asked[node]))
+  List.filled_by(
+    nodes.size,
+    node => clip.asked_to_needed(nodes[node].clip_range, among_asked[node]),
+  )
 }
 
-pub spec fn are_exact(needs: Needs, bad: [FrameSet], spoiled: [FrameSet]) -> Bool {
-  require spoiled.size <= needs.by_node.size
+pub spec fn are_spoiled_among_asked(needs: Needs, bad: [FrameSet], spoiled: [FrameSet]) -> Bool {
+  require spoiled.size <= needs.asked.size
 
   every node in 0..spoiled.size {
     every frame: Int {
-      spoiled[node].holds(frame) == is_spoiled(needs, bad, node, frame)
+      spoiled[node].holds(frame) == is_spoiled_among_asked(needs, bad, node, frame)
     }
   }
 }
 
-pub spec fn is_spoiled(needs: Needs, bad: [FrameSet], node: Int, frame: Int) -> Bool {
-  require 0 <= node < needs.by_node.size
+pub spec fn is_spoiled_among_asked(needs: Needs, bad: [FrameSet], node: Int, frame: Int) -> Bool {
+  require 0 <= node < needs.asked.size
 
-  needs.by_node[node].holds(frame) and is_tainted(needs.graph, bad, node, frame)
+  needs.asked[node].holds(frame) and is_tainted(needs.graph, bad, node, frame)
 }
 
 // The spoiled frames of the node that comes after those in `earlier`.
 fn spoiled_at(needs: Needs, bad: [FrameSet], earlier: [FrameSet]) -> FrameSet {
-  require earlier.size < bad.size == needs.by_node.size
-  proved require are_exact(needs, bad, earlier)
+  require earlier.size < bad.size == needs.asked.size
+  proved require are_spoiled_among_asked(needs, bad, earlier)
   claim every frame: Int {
-    result.holds(frame) == is_spoiled(needs, bad, earlier.size, frame)
+    result.holds(frame) == is_spoiled_among_asked(needs, bad, earlier.size, frame)
   }
 
   node = earlier.size
-  needed = needs.by_node[node]
-  inherited = needed.frames().filter(frame => inherits(needs.graph, earlier, frame))
+  asked = needs.asked[node]
+  inherited = asked.frames().filter(frame => inherits(needs.graph, earlier, frame))
   prove every frame: Int {
-    if needed.holds(frame) {
+    if asked.holds(frame) {
       is_tainted(needs.graph, bad, node, frame)
         == (bad[node].holds(frame) or is_fed(needs.graph, earlier, frame))
     }
   } by {
-    spoils_through_needs(needs, bad, earlier, frame)
+    spoils_through_asked_frames(needs, bad, earlier, frame)
   }
 
-  needed.shared_with(bad[node]).plus(FrameSet.of_frames(inherited))
+  asked.shared_with(bad[node]).plus(FrameSet.of_frames(inherited))
 }
 
 // Whether the node after those in `earlier` takes one of their frames to make `frame`.

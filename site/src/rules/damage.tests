@@ -131,11 +131,11 @@ test "needs and damage agree with rendering the shot" (steps: Steps, wanted: Lis
     for taken in -12..=12 {
       lit = needs.wanted.frames()
         .filter(frame => brightness(graph, graph.output(), frame, (at, taken)) > 0.0)
-      expect needs.by_node[at].has(taken) == not lit.is_empty()
+      expect needs.asked[at].has(taken) == not lit.is_empty()
 
       var bad = List.filled(graph.nodes.size, FrameSet.empty())
       bad[at] = FrameSet.of_frames([taken])
-      expect spoiled_by(needs, bad)[graph.output()].frames() == lit
+      expect spoiled_among_asked(needs, bad)[graph.output()].frames() == lit
     }
   }
 }
@@ -179,20 +179,20 @@ test "with Clip ranges, the order, damage and tracing agree with rendering the s
     expect source.needed.frames().all(frame => -6 <= frame <= 6)
     expect report.needed_from(source.id) == source.needed
     expect report.held_up_at(source.id) == source.missing
-    for taken in -8..=8 {
+    for white in -8..=8 {
       lit = frames.filter(
-        frame => brightness(graph, graph.output(), frame, (source.id, taken)) > 0.0
+        frame => brightness(graph, graph.output(), frame, (source.id, white)) > 0.0
       )
-      expect source.needed.has(taken) == not lit.is_empty()
-      expect source.missing.has(taken) == (not lit.is_empty() and taken % 2 != 0)
-      if taken % 2 != 0 { blocked.extend(lit) }
+      expect source.needed.has(white) == not lit.is_empty()
+      expect source.missing.has(white) == (not lit.is_empty() and white % 2 != 0)
+      if white % 2 != 0 { blocked.extend(lit) }
 
-      spoiled = report.spoiled_by(Damage { source: source.id, frames: Run.single(taken) })
+      spoiled = report.spoiled_by(Damage { source: source.id, frames: Run.single(white) })
       expect spoiled.get(80) == FrameSet.of_frames(lit)
-      expect spoiled.get(source.id) == source.needed.shared_with(FrameSet.of_frames([taken]))
+      expect spoiled.get(source.id) == source.needed.shared_with(FrameSet.of_frames([white]))
       for at, frame in frames {
-        expect recipes[at].taken_from(source.id).has(taken) == lit.has(frame)
-        expect recipes[at].ingredients.count(it => (it.source, it.frame) == (source.id, taken))
+        expect recipes[at].needed_from(source.id).has(white) == lit.has(frame)
+        expect recipes[at].ingredients.count(it => (it.source, it.frame) == (source.id, white))
           == if lit.has(frame) { 1 } else { 0 }
       }
     }

@@ -87,29 +87,40 @@ proof fn taint_follows_a_wire(
   }
 }
 
-// Whatever feeds a needed frame is needed too, so it's enough to follow the needed frames.
-proof fn spoils_through_needs(needs: Needs, bad: [FrameSet], earlier: [FrameSet], frame: Int) {
-  require earlier.size < bad.size == needs.by_node.size
-  require are_exact(needs, bad, earlier) and needs.by_node[earlier.size].holds(frame)
+// Whatever feeds a frame that's asked for is asked for too, so it's enough to follow those.
+proof fn spoils_through_asked_frames(
+  needs: Needs,
+  bad: [FrameSet],
+  earlier: [FrameSet],
+  frame: Int,
+) {
+  require earlier.size < bad.size == needs.asked.size
+  require are_spoiled_among_asked(needs, bad, earlier) and needs.asked[earlier.size].holds(frame)
   claim is_tainted(needs.graph, bad, earlier.size, frame)
     == (bad[earlier.size].holds(frame) or is_fed(needs.graph, earlier, frame))
 
   taint_is_own_or_fed(needs.graph, bad, earlier.size, frame)
 }
 
-proof fn what_reaches_a_need_is_needed(needs: Needs, from: Size, taken: Int, to: Size, frame: Int) {
-  require to < needs.by_node.size and needs.by_node[to].holds(frame)
+proof fn what_reaches_an_asked_frame_is_asked(
+  needs: Needs,
+  from: Size,
+  taken: Int,
+  to: Size,
+  frame: Int,
+) {
+  require to < needs.asked.size and needs.asked[to].holds(frame)
   decreases max(to - from, 0)
   claim if needs.graph.reaches(from, taken, to, frame) {
-    from <= to and needs.by_node[from].holds(taken)
+    from <= to and needs.asked[from].holds(taken)
   }
 
   prove every next in from + 1..to + 1 {
     every made: Int {
-      if needs.graph.reaches(next, made, to, frame) { needs.by_node[next].holds(made) }
+      if needs.graph.reaches(next, made, to, frame) { needs.asked[next].holds(made) }
     }
   } by {
-    what_reaches_a_need_is_needed(needs, next, made, to, frame)
+    what_reaches_an_asked_frame_is_asked(needs, next, made, to, frame)
   }
 }
 
@@ -134,40 +145,42 @@ proof fn an_end_frame_shows_what_those_past_it_do(
   }
 }
 
-proof fn spoils_the_frames_used(
+proof fn spoils_the_needed_frames(
   needs: Needs,
   from: Size,
   damaged: Run,
   bad: [FrameSet],
-  asked: [FrameSet],
+  among_asked: [FrameSet],
   node: Size,
   frame: Int,
 ) {
   spec graph = needs.graph
 
-  require from < bad.size and node < bad.size and bad.size == asked.size == needs.by_node.size
-  require are_exact(needs, bad, asked)
+  require from < bad.size and node < bad.size and bad.size == among_asked.size == needs.asked.size
+  require are_spoiled_among_asked(needs, bad, among_asked)
   require every at in 0..bad.size {
     every taken: Int {
       bad[at].holds(taken)
         == (at == from
-          and needs.by_node[from].holds(taken)
+          and needs.asked[from].holds(taken)
           and damaged.first <= clip_frame(graph.nodes[from].clip_range, taken) <= damaged.last)
     }
   }
 
   claim (any one: Int {
-    asked[node].holds(one) and clip_frame(graph.nodes[node].clip_range, one) == frame
-  }) == (is_used(graph, needs.wanted, node, frame) and shows_any(graph, from, damaged, node, frame))
+    among_asked[node].holds(one) and clip_frame(graph.nodes[node].clip_range, one) == frame
+  })
+    == (is_needed(graph, needs.wanted, node, frame)
+      and shows_any(graph, from, damaged, node, frame))
 
   prove every one: Int {
     every taken: Int {
-      if needs.by_node[node].holds(one) and graph.reaches(from, taken, node, one) {
-        needs.by_node[from].holds(taken)
+      if needs.asked[node].holds(one) and graph.reaches(from, taken, node, one) {
+        needs.asked[from].holds(taken)
       }
     }
   } by {
-    what_reaches_a_need_is_needed(needs, from, taken, node, one)
+    what_reaches_an_asked_frame_is_asked(needs, from, taken, node, one)
   }
 
   prove every one: Int {
@@ -180,8 +193,8 @@ proof fn spoils_the_frames_used(
   }
 
   prove every one: Int {
-    asked[node].holds(one)
-      == (needs.by_node[node].holds(one) and shows_any(graph, from, damaged, node, one))
+    among_asked[node].holds(one)
+      == (needs.asked[node].holds(one) and shows_any(graph, from, damaged, node, one))
   }
 
   prove every one: Int {
@@ -191,5 +204,5 @@ proof fn spoils_the_frames_used(
     an_end_frame_shows_what_those_past_it_do(graph, from, damaged, node, one)
   }
 
-  used_frames_are_exact(needs, node)
+  needed_frames_are_exact(needs, node)
 }

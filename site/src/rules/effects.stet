@@ -112,7 +112,7 @@ pub fn Effect.asks(self, input: Input, frame: Frame) -> Span? {
 }
 
 // Whether any frame of the input is in the picture for `frame`.
-pub fn Effect.uses(self, input: Input, frame: Frame) -> Bool {
+pub fn Effect.asks_any(self, input: Input, frame: Frame) -> Bool {
   claim result == any taken: Int { @weight(input, frame, taken) > 0 }
 
   span = @asks(input, frame) else return false

@@ -31,8 +31,8 @@ pub spec fn Graph.feeds(self, from: Int, taken: Int, to: Int, frame: Int) -> Boo
   }
 }
 
-// Whether frame `taken` of node `from` is in the picture that node `to` makes for `frame`, by any
-// chain of wires.
+// Whether node `from` is asked for frame `taken`, by any chain of wires, when node `to` makes
+// `frame`.
 pub spec fn Graph.reaches(self, from: Int, taken: Int, to: Int, frame: Int) -> Bool {
   decreases max(to - from, 0)
 
@@ -44,15 +44,15 @@ pub spec fn Graph.reaches(self, from: Int, taken: Int, to: Int, frame: Int) -> B
   }
 }
 
-// Whether a frame of a node's own is in that picture. A clip's end frame is also in it wherever a
-// frame past that end is asked for.
-pub spec fn Graph.shows(self, from: Int, used: Int, to: Int, frame: Int) -> Bool {
+// Whether a frame of node `from` is needed for that picture. A clip's end frame is needed wherever
+// a frame past that end is asked for.
+pub spec fn Graph.shows(self, from: Int, needed: Int, to: Int, frame: Int) -> Bool {
   0 <= from < @nodes.size and any taken: Int {
-    clip_frame(@nodes[from].clip_range, taken) == used and @reaches(from, taken, to, frame)
+    clip_frame(@nodes[from].clip_range, taken) == needed and @reaches(from, taken, to, frame)
   }
 }
 
-// Whether a node could render `frame` today. A source has to have the frame that it uses on hand,
+// Whether a node could render `frame` today. A source has to have the needed frame on hand,
 // and any other node has to be wired to a node that can render each frame with some weight in it.
 pub spec fn Graph.can_make(self, node: Int, frame: Int) -> Bool {
   require 0 <= node < @nodes.size

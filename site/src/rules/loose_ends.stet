@@ -51,7 +51,7 @@ pub fn loose_ends_in(shot: Shot, needs: Needs) -> List<LooseEnd> {
 }
 
 fn loose_end_at(box: Box, needs: Needs, node: Size, input: Input) -> LooseEnd? {
-  proved require node < needs.by_node.size
+  proved require node < needs.asked.size
   claim (result is none) == every frame: Int { not is_stranded(needs, node, input, frame) }
   claim if result is some(end) {
     end.socket.input == input and is_loose_end_of(end, box, needs, node)

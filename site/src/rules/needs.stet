@@ -1,4 +1,5 @@
-// Works backward from the frames to deliver, to those that are needed from each node.
+// Works backward from the frames to deliver, to those that each node is asked for, and those that
+// are needed from it. clip.stet says how the two differ.
 import ./clip
 import ./effects { Effect, Input }
 import ./frames { Frame, FrameSet, Run, covers }
@@ -15,33 +16,33 @@ pub type Overreach = too_many(node: Size) | off_the_timeline(node: Size)
 
 pub type Needs {
   pub readonly graph: Graph,
-  pub readonly wanted: FrameSet,
-  pub readonly by_node: List<FrameSet>,  // What each is asked for, even past the ends of a clip.
+  pub readonly wanted: FrameSet,       // The frames to deliver.
+  pub readonly asked: List<FrameSet>,  // What each node is asked for.
 }
-  claim @by_node.size == @graph.nodes.size
-  claim every node in 0..@by_node.size { is_settled(@graph, @wanted, @by_node, node) }
+  claim @asked.size == @graph.nodes.size
+  claim every node in 0..@asked.size { is_settled(@graph, @wanted, @asked, node) }
 
-// A node's needs are just the frames that are wanted from it, or that feed a later node's needs.
-pub spec fn is_settled(graph: Graph, wanted: FrameSet, by_node: [FrameSet], node: Int) -> Bool {
-  require 0 <= node < by_node.size
+// The last node is asked for just the wanted frames, and any other for what later nodes ask of it.
+pub spec fn is_settled(graph: Graph, wanted: FrameSet, asked: [FrameSet], node: Int) -> Bool {
+  require 0 <= node < asked.size
 
   every taken: Int {
-    by_node[node].holds(taken)
+    asked[node].holds(taken)
       == if node == graph.output() {
         wanted.holds(taken)
       } else {
-        is_asked(graph, by_node, node, taken)
+        is_asked_by_later(graph, asked, node, taken)
       }
   }
 }
 
-// Whether any later node takes this frame for one that it needs to make.
-spec fn is_asked(graph: Graph, by_node: [FrameSet], node: Int, taken: Int) -> Bool {
+// Whether any later node takes this frame for one that it's asked for.
+spec fn is_asked_by_later(graph: Graph, asked: [FrameSet], node: Int, taken: Int) -> Bool {
   require 0 <= node
 
-  any next in node + 1..by_node.size {
+  any next in node + 1..asked.size {
     any made: Int {
-      by_node[next].holds(made) and graph.feeds(node, taken, next, made)
+      asked[next].holds(made) and graph.feeds(node, taken, next, made)
     }
   }
 }
@@ -53,46 +54,46 @@ pub fn Needs.of(take graph: Graph, take wanted: FrameSet) -> Needs fails Overrea
   claim if succeeds { result.graph == graph and result.wanted == wanted }
   claim if fails overreach { is_true_of(overreach, graph, wanted) }
 
-  var by_node = List.filled(graph.nodes.size, FrameSet.empty())
+  var asked = List.filled(graph.nodes.size, FrameSet.empty())
   for node in reverse 0..graph.nodes.size {
     // Only later nodes ask a node for frames, and they're all settled by now.
-    invariant every done in node..by_node.size { is_settled(graph, wanted, by_node, done) }
+    invariant every done in node..asked.size { is_settled(graph, wanted, asked, done) }
 
-    by_node[node] = if node == graph.output() {
+    asked[node] = if node == graph.output() {
       copy wanted
     } else {
-      requests_to(graph, wanted, by_node, node)
+      asked_by_later(graph, wanted, asked, node)
     }
 
-    proof settled_needs_show_the_limits(graph, wanted, by_node, node)
-    if by_node[node].count() > most_frames { fail Overreach.too_many(node) }
+    proof settled_frames_show_the_limits(graph, wanted, asked, node)
+    if asked[node].count() > most_frames { fail Overreach.too_many(node) }
   }
 
-  Needs { graph, wanted, by_node }
+  Needs { graph, wanted, asked }
 }
 
-// Whether a node's frame is in the picture of any wanted frame.
-pub spec fn is_seen(graph: Graph, wanted: FrameSet, node: Int, taken: Int) -> Bool {
+// Whether any wanted frame asks a node for this one, by any chain of wires.
+pub spec fn is_asked(graph: Graph, wanted: FrameSet, node: Int, taken: Int) -> Bool {
   any frame: Int {
     wanted.holds(frame) and graph.reaches(node, taken, graph.output(), frame)
   }
 }
 
 // The limits are spelled out here as README.md gives them, so that the code's can't drift.
-pub spec fn sees_too_many(graph: Graph, wanted: FrameSet, node: Int) -> Bool {
-  range_list(-99_999_999, 100_000_000).count(taken => is_seen(graph, wanted, node, taken)) > 50_000
+pub spec fn is_asked_too_many(graph: Graph, wanted: FrameSet, node: Int) -> Bool {
+  range_list(-99_999_999, 100_000_000).count(taken => is_asked(graph, wanted, node, taken)) > 50_000
 }
 
-pub spec fn sees_nine_digits(graph: Graph, wanted: FrameSet, node: Int) -> Bool {
+pub spec fn is_asked_nine_digits(graph: Graph, wanted: FrameSet, node: Int) -> Bool {
   any taken: Int {
-    is_seen(graph, wanted, node, taken) and has_nine_digits(taken)
+    is_asked(graph, wanted, node, taken) and has_nine_digits(taken)
   }
 }
 
 pub spec fn has_nine_digits(frame: Int) -> Bool { not -99_999_999 <= frame <= 99_999_999 }
 
 pub spec fn node_is_within_limits(graph: Graph, wanted: FrameSet, node: Int) -> Bool {
-  not sees_too_many(graph, wanted, node) and not sees_nine_digits(graph, wanted, node)
+  not is_asked_too_many(graph, wanted, node) and not is_asked_nine_digits(graph, wanted, node)
 }
 
 pub spec fn is_within_limits(graph: Graph, wanted: FrameSet) -> Bool {
@@ -101,77 +102,78 @@ pub spec fn is_within_limits(graph: Graph, wanted: FrameSet) -> Bool {
 
 pub spec fn is_true_of(overreach: Overreach, graph: Graph, wanted: FrameSet) -> Bool {
   match overreach {
-    :too_many(node) => node < graph.nodes.size and sees_too_many(graph, wanted, node)
-    :off_the_timeline(node) => node < graph.nodes.size and sees_nine_digits(graph, wanted, node)
+    :too_many(node) => node < graph.nodes.size and is_asked_too_many(graph, wanted, node)
+    :off_the_timeline(node) => node < graph.nodes.size and is_asked_nine_digits(graph, wanted, node)
   }
 }
 
-// Every frame that would be seen is needed, and no other is.
-pub proof fn needs_are_exact(needs: Needs) {
-  claim every node, needed in needs.by_node {
+pub proof fn asked_frames_are_exact(needs: Needs) {
+  claim every node, asked in needs.asked {
     every frame: Int {
-      needed.holds(frame) == is_seen(needs.graph, needs.wanted, node, frame)
+      asked.holds(frame) == is_asked(needs.graph, needs.wanted, node, frame)
     }
   } by {
-    settled_needs_are_exact(needs.graph, needs.wanted, needs.by_node, node, frame)
+    settled_frames_are_exact(needs.graph, needs.wanted, needs.asked, node, frame)
   }
 }
 
-// Whether a frame of a node's own shows in any wanted frame.
-pub spec fn is_used(graph: Graph, wanted: FrameSet, node: Int, used: Int) -> Bool {
+// Whether a node's frame shows in any wanted frame.
+pub spec fn is_needed(graph: Graph, wanted: FrameSet, node: Int, needed: Int) -> Bool {
   any frame: Int {
-    wanted.holds(frame) and graph.shows(node, used, graph.output(), frame)
+    wanted.holds(frame) and graph.shows(node, needed, graph.output(), frame)
   }
 }
 
-pub proof fn used_frames_are_exact(needs: Needs, node: Size) {
-  require node < needs.by_node.size
-  claim every used: Int {
-    is_used(needs.graph, needs.wanted, node, used) == any asked: Int {
-      needs.by_node[node].holds(asked)
-        and clip.clip_frame(needs.graph.nodes[node].clip_range, asked) == used
+pub proof fn needed_frames_are_exact(needs: Needs, node: Size) {
+  require node < needs.asked.size
+  claim every needed: Int {
+    is_needed(needs.graph, needs.wanted, node, needed) == any asked: Int {
+      needs.asked[node].holds(asked)
+        and clip.clip_frame(needs.graph.nodes[node].clip_range, asked) == needed
     }
   }
 
-  needs_are_exact(needs)
+  asked_frames_are_exact(needs)
 }
 
-// These are the frames that the node is asked for, unless some are past the ends of its clip.
-pub fn Needs.used_from(self, node: Size) -> FrameSet {
-  require node < @by_node.size
-  claim every frame: Int { result.holds(frame) == is_used(@graph, @wanted, node, frame) }
+pub fn Needs.needed_from(self, node: Size) -> FrameSet {
+  require node < @asked.size
+  claim every frame: Int {
+    result.holds(frame) == is_needed(@graph, @wanted, node, frame)
+  }
 
-  proof used_frames_are_exact(self, node)
-  clip.frames_used(@graph.nodes[node].clip_range, @by_node[node])
+  proof needed_frames_are_exact(self, node)
+  clip.asked_to_needed(@graph.nodes[node].clip_range, @asked[node])
 }
 
-fn requests_to(graph: Graph, wanted: FrameSet, by_node: [FrameSet], node: Size) -> FrameSet
+fn asked_by_later(graph: Graph, wanted: FrameSet, asked: [FrameSet], node: Size) -> FrameSet
     fails Overreach {
-  require node < by_node.size and by_node.size == graph.nodes.size
-  proved require every next in node + 1..by_node.size { is_settled(graph, wanted, by_node, next) }
+  require node < asked.size and asked.size == graph.nodes.size
+  proved require every next in node + 1..asked.size { is_settled(graph, wanted, asked, next) }
   claim if succeeds {
-    every taken: Int { result.holds(taken) == is_asked(graph, by_node, node, taken) }
+    every taken: Int {
+      result.holds(taken) == is_asked_by_later(graph, asked, node, taken)
+    }
   }
 
   claim if fails overreach { is_true_of(overreach, graph, wanted) }
 
   prove every taken: Int {
-    if is_asked(graph, by_node, node, taken) { is_seen(graph, wanted, node, taken) }
+    if is_asked_by_later(graph, asked, node, taken) { is_asked(graph, wanted, node, taken) }
   } by {
-    what_is_asked_is_seen(graph, wanted, by_node, node, taken)
+    what_later_nodes_ask_is_asked(graph, wanted, asked, node, taken)
   }
 
-  var requests = FrameSet.empty()
+  var found = FrameSet.empty()
   for next in node + 1..graph.nodes.size {
-    requests = requests.plus(requests_between(graph, node, next, by_node[next]))
+    found = found.plus(asked_by_node(graph, node, next, asked[next]))
   }
 
-  requests
+  found
 }
 
 // A node may be wired to both inputs of another.
-fn requests_between(graph: Graph, from: Size, to: Size, made: FrameSet) -> FrameSet
-    fails Overreach {
+fn asked_by_node(graph: Graph, from: Size, to: Size, made: FrameSet) -> FrameSet fails Overreach {
   require to < graph.nodes.size
   claim if succeeds {
     every taken: Int {
@@ -188,15 +190,15 @@ fn requests_between(graph: Graph, from: Size, to: Size, made: FrameSet) -> Frame
   }
 
   node = graph.nodes[to]
-  by_a = if node.a == from { asked_of(node.effect, :a, made) } else { FrameSet.empty() }
-  by_b = if node.b == from { asked_of(node.effect, :b, made) } else { FrameSet.empty() }
+  by_a = if node.a == from { asked_of_input(node.effect, :a, made) } else { FrameSet.empty() }
+  by_b = if node.b == from { asked_of_input(node.effect, :b, made) } else { FrameSet.empty() }
   (some(a), some(b)) = (by_a, by_b) else fail Overreach.off_the_timeline(from)
   a.plus(b)
 }
 
 // The frames that an effect asks of one input to make all of `made`. It's none if any of them is
 // beyond the ends of the timeline.
-pub fn asked_of(effect: Effect, input: Input, made: FrameSet) -> FrameSet? {
+pub fn asked_of_input(effect: Effect, input: Input, made: FrameSet) -> FrameSet? {
   claim if result is some(asked) {
     every taken: Int {
       asked.holds(taken)

@@ -1,7 +1,7 @@
 // Whether the shot can be made now, which is the first thing that the page says.
 import ./frames { FrameSet }
 import ./loose_ends { LooseEnd }
-import ./needs { needs_are_exact }
+import ./needs { asked_frames_are_exact }
 import ./report { Report }
 import ./shortfall
 
@@ -39,5 +39,5 @@ proof fn every_lack_is_reported(report: Report) {
     == (report.loose_ends.is_empty()
       and every source in report.sources { source.missing.is_empty() })
 
-  needs_are_exact(report.needs)
+  asked_frames_are_exact(report.needs)
 }

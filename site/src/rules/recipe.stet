@@ -9,17 +9,18 @@ import ./shot { BoxId }
 // A source frame, and its part of the picture. The parts of one picture add up to 1.
 pub data Ingredient { source: BoxId, frame: Frame, part: F64 }
 
-pub data Recipe { taken: Map<BoxId, FrameSet>, ingredients: List<Ingredient> }
+// `needed` has the frames of each source that this one delivered frame needs.
+pub data Recipe { needed: Map<BoxId, FrameSet>, ingredients: List<Ingredient> }
 
-pub fn Recipe.taken_from(self, id: BoxId) -> FrameSet { @taken.get(id) else FrameSet.empty() }
+pub fn Recipe.needed_from(self, id: BoxId) -> FrameSet { @needed.get(id) else FrameSet.empty() }
 
 // `frame` has to be one that's delivered.
 pub fn recipe_for(report: Report, frame: Frame) -> Recipe {
   spec graph = report.needs.graph
   claim every node, box in report.shot.boxes {
     if box.effect is :source(_) {
-      every taken: Int {
-        result.taken_from(box.id).holds(taken) == graph.shows(node, taken, graph.output(), frame)
+      every needed: Int {
+        result.needed_from(box.id).holds(needed) == graph.shows(node, needed, graph.output(), frame)
       }
     }
   }
@@ -29,20 +30,20 @@ pub fn recipe_for(report: Report, frame: Frame) -> Recipe {
   }
 
   parts = parts_by_node(traced, frame)
-  var recipe = Recipe { taken: Map(), ingredients: [] }
+  var recipe = Recipe { needed: Map(), ingredients: [] }
   for node, box in report.shot.boxes {
     invariant every done, earlier in report.shot.boxes[..node] {
       if earlier.effect is :source(_) {
-        recipe.taken.get(earlier.id) is some(used) and every taken: Int {
-          used.holds(taken) == graph.shows(done, taken, graph.output(), frame)
+        recipe.needed.get(earlier.id) is some(found) and every needed: Int {
+          found.holds(needed) == graph.shows(done, needed, graph.output(), frame)
         }
       }
     }
 
     if box.effect is not :source(_) { continue }
-    recipe.taken[box.id] = traced.used_from(node)
-    for taken, part in parts[node] {
-      recipe.ingredients.push(Ingredient { source: box.id, frame: taken, part })
+    recipe.needed[box.id] = traced.needed_from(node)
+    for needed, part in parts[node] {
+      recipe.ingredients.push(Ingredient { source: box.id, frame: needed, part })
     }
   }
 
@@ -51,7 +52,7 @@ pub fn recipe_for(report: Report, frame: Frame) -> Recipe {
 
 // The parts are only for the preview, so they can be rounded. No list of frames depends on them.
 fn parts_by_node(traced: Needs, delivered: Frame) -> List<Map<Frame, F64>> {
-  var parts = List.filled(traced.by_node.size, Map<Frame, F64>())
+  var parts = List.filled(traced.asked.size, Map<Frame, F64>())
   parts[traced.graph.output()][delivered] = 1.0
   for at, node in reverse traced.graph.nodes {
     for input in Input.all {
@@ -59,8 +60,8 @@ fn parts_by_node(traced: Needs, delivered: Frame) -> List<Map<Frame, F64>> {
       for frame, part in copy parts[at] {
         span = node.effect.asks(input, frame) else continue
         for taken in span.first..=span.last {
-          used = clip.frame_used(traced.graph.nodes[feeder].clip_range, taken)
-          parts[feeder].get_or_insert(used, 0.0) += part
+          needed = clip.needed_frame(traced.graph.nodes[feeder].clip_range, taken)
+          parts[feeder].get_or_insert(needed, 0.0) += part
             * share(node.effect, input, frame, taken, span)
         }
       }

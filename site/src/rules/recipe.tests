@@ -33,8 +33,8 @@ test "the parts of every example's frames add up, and are of just the traced fra
     recipe = recipe_for(report, frame)
     expect (recipe.ingredients.sum(it => it.part) - 1.0).abs() < 0.000001
     expect recipe.ingredients.all(
-      it => it.part > 0.0 and recipe.taken_from(it.source).has(it.frame)
+      it => it.part > 0.0 and recipe.needed_from(it.source).has(it.frame)
     )
-    expect recipe.ingredients.size == recipe.taken.values().sum(set => set.count())
+    expect recipe.ingredients.size == recipe.needed.values().sum(set => set.count())
   }
 }

@@ -5,7 +5,7 @@ import ./frames { FrameSet, Run }
 import ./graph { Graph }
 import ./loose_ends { LooseEnd, are_all_reported, loose_ends_in }
 import ./needs {
-  Needs, Overreach, is_seen, is_used, is_within_limits, most_frames, needs_are_exact,
+  Needs, Overreach, is_asked, is_needed, is_within_limits, most_frames, asked_frames_are_exact,
   node_is_within_limits,
 }
 import ./shortfall
@@ -38,7 +38,7 @@ pub type Report {
     every earlier in 0..later { @sources[earlier].id < @sources[later].id }
   }
   claim are_all_reported(@loose_ends, @shot, @needs)
-  claim shortfall.are_held_up(@held_up, @needs)
+  claim shortfall.are_held_up_among_asked(@held_up, @needs)
 
 // A shot that asks for too much has no report, since a part of an order would pass for all of it.
 pub type Outcome = listed(Report) | unlisted(reason: Text)
@@ -67,7 +67,7 @@ pub fn assess(shot: Shot) -> Outcome {
     shot,
     sources: sources_in(shot, needs),
     loose_ends: loose_ends_in(shot, needs),
-    held_up: shortfall.held_up(needs),
+    held_up: shortfall.held_up_among_asked(needs),
     needs,
   })
 }
@@ -89,11 +89,11 @@ spec fn is_line_for(source: Source, box: Box, needs: Needs, node: Int) -> Bool {
     and source.name == box.name
     and box.effect == :source(source.on_hand)
     and every frame: Int {
-      source.needed.holds(frame) == is_used(needs.graph, needs.wanted, node, frame)
+      source.needed.holds(frame) == is_needed(needs.graph, needs.wanted, node, frame)
         and source.missing.holds(frame)
           == (source.needed.holds(frame) and not source.on_hand.holds(frame))
         and source.past_ends.holds(frame)
-          == (is_seen(needs.graph, needs.wanted, node, frame)
+          == (is_asked(needs.graph, needs.wanted, node, frame)
             and box.clip_range is some(ends)
             and not ends.has(frame))
     }
@@ -133,15 +133,15 @@ fn line_for(box: Box, needs: Needs, node: Size) -> Source? {
   claim (result is none) == (box.effect is not :source(_))
   claim if result is some(source) { is_line_for(source, box, needs, node) }
 
-  proof needs_are_exact(needs)
+  proof asked_frames_are_exact(needs)
   :source(on_hand) = box.effect else return none
   Source {
     id: box.id,
     name: box.name,
-    needed: needs.used_from(node),
+    needed: needs.needed_from(node),
     on_hand,
     missing: shortfall.to_order(needs, node),
-    past_ends: clip.frames_past_ends(box.clip_range, needs.by_node[node]),
+    past_ends: clip.frames_past_ends(box.clip_range, needs.asked[node]),
   }
 }
 
@@ -155,8 +155,8 @@ fn unlisted(shot: Shot, overreach: Overreach) -> Outcome {
 }
 
 // Whether a box's frame shows in any delivered frame.
-pub spec fn Report.sees(self, node: Int, frame: Int) -> Bool {
-  is_used(@needs.graph, @needs.wanted, node, frame)
+pub spec fn Report.is_needed(self, node: Int, frame: Int) -> Bool {
+  is_needed(@needs.graph, @needs.wanted, node, frame)
 }
 
 pub fn Report.missing_count(self) -> Int {
@@ -169,11 +169,11 @@ pub fn Report.missing_count(self) -> Int {
 pub fn Report.needed_from(self, id: BoxId) -> FrameSet {
   claim every node, box in @shot.boxes {
     if box.id == id {
-      every frame: Int { result.holds(frame) == @sees(node, frame) }
+      every frame: Int { result.holds(frame) == @is_needed(node, frame) }
     }
   }
 
-  @needs.used_from(@shot.position_of(id) else return FrameSet.empty())
+  @needs.needed_from(@shot.position_of(id) else return FrameSet.empty())
 }
 
 // Unlike its needed frames, these may be past the ends of a source's clip.
@@ -181,26 +181,26 @@ pub fn Report.asked_of(self, id: BoxId) -> FrameSet {
   claim every node, box in @shot.boxes {
     if box.id == id {
       every frame: Int {
-        result.holds(frame) == is_seen(@needs.graph, @needs.wanted, node, frame)
+        result.holds(frame) == is_asked(@needs.graph, @needs.wanted, node, frame)
       }
     }
   }
 
-  proof needs_are_exact(@needs)
-  @needs.by_node[@shot.position_of(id) else return FrameSet.empty()]
+  proof asked_frames_are_exact(@needs)
+  @needs.asked[@shot.position_of(id) else return FrameSet.empty()]
 }
 
 pub fn Report.held_up_at(self, id: BoxId) -> FrameSet {
   claim every node, box in @shot.boxes {
     if box.id == id {
       every frame: Int {
-        result.holds(frame) == (@sees(node, frame) and not @needs.graph.can_make(node, frame))
+        result.holds(frame) == (@is_needed(node, frame) and not @needs.graph.can_make(node, frame))
       }
     }
   }
 
   node = @shot.position_of(id) else return FrameSet.empty()
-  shortfall.held_up_of_own(@needs, @held_up, node)
+  shortfall.held_up_among_needed(@needs, @held_up, node)
 }
 
 // The delivered frames that can't be made yet.
@@ -220,9 +220,9 @@ pub data Damage { source: BoxId, frames: Run }
 // Whether a damaged frame is in the picture that a box makes for `frame`.
 pub spec fn Report.shows(self, harm: Damage, node: Int, frame: Int) -> Bool {
   any from, box in @shot.boxes {
-    box.id == harm.source and any taken: Int {
-      harm.frames.first <= taken <= harm.frames.last
-        and @needs.graph.shows(from, taken, node, frame)
+    box.id == harm.source and any needed: Int {
+      harm.frames.first <= needed <= harm.frames.last
+        and @needs.graph.shows(from, needed, node, frame)
     }
   }
 }
@@ -232,7 +232,7 @@ pub fn Report.spoiled_by(self, harm: Damage) -> Map<BoxId, FrameSet> {
   claim never panics
   claim every node, box in @shot.boxes {
     result.get(box.id) is some(spoiled) and every frame: Int {
-      spoiled.holds(frame) == (@sees(node, frame) and @shows(harm, node, frame))
+      spoiled.holds(frame) == (@is_needed(node, frame) and @shows(harm, node, frame))
     }
   }
 
@@ -243,5 +243,5 @@ pub fn Report.spoiled_by(self, harm: Damage) -> Map<BoxId, FrameSet> {
 
   from = @shot.position_of(harm.source)
     else return @shot.by_id(List.filled(@shot.boxes.size, FrameSet.empty()))
-  @shot.by_id(damage.spoiled_by_clip(@needs, from, harm.frames))
+  @shot.by_id(damage.spoiled_among_needed(@needs, from, harm.frames))
 }

@@ -8,7 +8,7 @@ pub proof fn a_frame_that_was_never_shot_is_never_ordered(report: Report, node: 
 
   require box.effect is :source(_) and box.clip_range is some(range) and not range.has(frame)
 
-  claim not report.sees(node, frame)
+  claim not report.is_needed(node, frame)
   claim every source in report.sources {
     if source.id == box.id {
       not source.needed.holds(frame) and not source.missing.holds(frame)
@@ -26,7 +26,7 @@ spec fn adds_a_wide_range(before: Report, after: Report, at: Int, range: Run) ->
       after.shot.boxes[node] == if node == at { Box { ..box, clip_range: range } } else { box }
     })
     and every frame: Int {
-      if before.sees(at, frame) { range.has(frame) }
+      if before.is_needed(at, frame) { range.has(frame) }
     }
 }
 
@@ -42,7 +42,9 @@ pub proof fn a_wide_clip_range_changes_no_answer(
 
   // The same frames are needed from each box, and so the same ones are ordered.
   claim every node in 0..one.nodes.size {
-    every frame: Int { after.sees(node, frame) == before.sees(node, frame) }
+    every frame: Int {
+      after.is_needed(node, frame) == before.is_needed(node, frame)
+    }
   }
 
   // The same delivered frames are held up.
@@ -50,17 +52,17 @@ pub proof fn a_wide_clip_range_changes_no_answer(
 
   // Each delivered frame is made from the same frames, and so is spoiled by the same ones.
   claim every node in 0..one.nodes.size {
-    every used: Int {
+    every needed: Int {
       every frame: Int {
         if before.shot.range().has(frame) {
-          other.shows(node, used, other.output(), frame)
-            == one.shows(node, used, one.output(), frame)
+          other.shows(node, needed, other.output(), frame)
+            == one.shows(node, needed, one.output(), frame)
         }
       }
     }
   }
 
-  only_an_unused_range_differs(before, after, at, range)
+  only_a_wide_range_differs(before, after, at, range)
   prove every node in 0..one.nodes.size {
     every taken: Int {
       every frame: Int {
@@ -72,13 +74,13 @@ pub proof fn a_wide_clip_range_changes_no_answer(
     ranges_change_no_chain(one, other, node, taken, one.output(), frame)
   }
 
-  needs_are_exact(before.needs)
+  asked_frames_are_exact(before.needs)
   prove every frame: Int {
     if before.shot.range().has(frame) {
       other.can_make(other.output(), frame) == one.can_make(one.output(), frame)
     }
   } by {
-    unused_ranges_hold_nothing_up(before.needs, other, one.output(), frame)
+    wide_ranges_hold_nothing_up(before.needs, other, one.output(), frame)
   }
 }
 
@@ -90,10 +92,10 @@ spec fn are_wired_alike(one: Graph, other: Graph) -> Bool {
   }
 }
 
-spec fn uses_the_same_frames(needs: Needs, other: Graph) -> Bool {
+spec fn needs_the_same_frames(needs: Needs, other: Graph) -> Bool {
   are_wired_alike(needs.graph, other) and every at, node in needs.graph.nodes {
     every asked: Int {
-      if needs.by_node[at].holds(asked) {
+      if needs.asked[at].holds(asked) {
         clip.clip_frame(other.nodes[at].clip_range, asked)
           == clip.clip_frame(node.clip_range, asked)
       }
@@ -101,12 +103,12 @@ spec fn uses_the_same_frames(needs: Needs, other: Graph) -> Bool {
   }
 }
 
-proof fn only_an_unused_range_differs(before: Report, after: Report, at: Size, range: Run) {
+proof fn only_a_wide_range_differs(before: Report, after: Report, at: Size, range: Run) {
   require adds_a_wide_range(before, after, at, range)
-  claim uses_the_same_frames(before.needs, after.needs.graph)
+  claim needs_the_same_frames(before.needs, after.needs.graph)
   claim after.shot.range() == before.shot.range()
 
-  needs.used_frames_are_exact(before.needs, at)
+  needs.needed_frames_are_exact(before.needs, at)
 }
 
 proof fn ranges_change_no_chain(
@@ -130,10 +132,10 @@ proof fn ranges_change_no_chain(
   }
 }
 
-proof fn unused_ranges_hold_nothing_up(needs: Needs, other: Graph, node: Size, frame: Int) {
-  require uses_the_same_frames(needs, other)
-    and node < needs.by_node.size
-    and needs.by_node[node].holds(frame)
+proof fn wide_ranges_hold_nothing_up(needs: Needs, other: Graph, node: Size, frame: Int) {
+  require needs_the_same_frames(needs, other)
+    and node < needs.asked.size
+    and needs.asked[node].holds(frame)
   decreases node
   claim other.can_make(node, frame) == needs.graph.can_make(node, frame)
 
@@ -144,6 +146,6 @@ proof fn unused_ranges_hold_nothing_up(needs: Needs, other: Graph, node: Size, f
       }
     }
   } by {
-    unused_ranges_hold_nothing_up(needs, other, from, taken)
+    wide_ranges_hold_nothing_up(needs, other, from, taken)
   }
 }

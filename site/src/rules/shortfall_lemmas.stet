@@ -3,7 +3,7 @@
 part of shortfall
 
 proof fn a_lack_holds_up_what_shows_it(needs: Needs, lacks: [FrameSet], node: Size, frame: Int) {
-  require node < lacks.size == needs.by_node.size and needs.by_node[node].holds(frame)
+  require node < lacks.size == needs.asked.size and needs.asked[node].holds(frame)
   require every at in 0..lacks.size {
     every own: Int { lacks[at].holds(own) == is_lacking(needs, at, own) }
   }
@@ -24,8 +24,8 @@ proof fn a_lack_holds_up_what_shows_it(needs: Needs, lacks: [FrameSet], node: Si
   }
 }
 
-proof fn with_no_lack_a_needed_frame_can_be_made(needs: Needs, node: Size, frame: Int) {
-  require lacks_nothing(needs) and node < needs.by_node.size and needs.by_node[node].holds(frame)
+proof fn with_no_lack_an_asked_frame_can_be_made(needs: Needs, node: Size, frame: Int) {
+  require lacks_nothing(needs) and node < needs.asked.size and needs.asked[node].holds(frame)
   decreases node
   claim needs.graph.can_make(node, frame)
 
@@ -34,22 +34,22 @@ proof fn with_no_lack_a_needed_frame_can_be_made(needs: Needs, node: Size, frame
       if needs.graph.feeds(from, taken, node, frame) { needs.graph.can_make(from, taken) }
     }
   } by {
-    with_no_lack_a_needed_frame_can_be_made(needs, from, taken)
+    with_no_lack_an_asked_frame_can_be_made(needs, from, taken)
   }
 }
 
 proof fn an_unmade_frame_blocks_a_wanted_one(needs: Needs, node: Size, taken: Int) {
-  require node < needs.by_node.size
-    and needs.by_node[node].holds(taken)
+  require node < needs.asked.size
+    and needs.asked[node].holds(taken)
     and not needs.graph.can_make(node, taken)
-  decreases needs.by_node.size - node
+  decreases needs.asked.size - node
   claim any frame: Int {
     needs.wanted.holds(frame) and not needs.graph.can_make(needs.graph.output(), frame)
   }
 
-  prove every next in node + 1..needs.by_node.size {
+  prove every next in node + 1..needs.asked.size {
     every made: Int {
-      if needs.by_node[next].holds(made) and needs.graph.feeds(node, taken, next, made) {
+      if needs.asked[next].holds(made) and needs.graph.feeds(node, taken, next, made) {
         any frame: Int {
           needs.wanted.holds(frame) and not needs.graph.can_make(needs.graph.output(), frame)
         }

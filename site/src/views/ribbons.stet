@@ -23,10 +23,10 @@ pub view Ribbons(report: Report) {
   >
     for at, source in report.sources {
       window = ruler.window_for(source) else continue
-      if playhead.recipe?.taken_from(source.id) is some(taken) and not taken.is_empty() {
+      if playhead.recipe?.needed_from(source.id) is some(needed) and not needed.is_empty() {
         <path
           class="traces"
-          d={ribbons(FrameSet.of_frames([playhead.frame]), range, taken, window, at + 1)}
+          d={ribbons(FrameSet.of_frames([playhead.frame]), range, needed, window, at + 1)}
         />
       }
       if picks.damaged_in(source.id) is some(damaged) {
@@ -37,9 +37,9 @@ pub view Ribbons(report: Report) {
   </svg>
 }
 
-// Joins each run of `delivered` to each run of `taken`, whose strip is in the given lane.
-fn ribbons(delivered: FrameSet, range: Run, taken: FrameSet, window: Run, lane: Int) -> Text {
-  shown = taken.shared_with(FrameSet.of([window]))
+// Joins each run of `delivered` to each run of `needed`, whose strip is in the given lane.
+fn ribbons(delivered: FrameSet, range: Run, needed: FrameSet, window: Run, lane: Int) -> Text {
+  shown = needed.shared_with(FrameSet.of([window]))
   var path = ""
   if delivered.runs.size * shown.runs.size > most_ribbons { return path }
   for upper in delivered.runs {

@@ -132,7 +132,7 @@ view SourceStrip(source: Source, zoom: Int) {
         },
         Layer {
           state: "traced",
-          frames: playhead.recipe?.taken_from(source.id) else FrameSet.empty(),
+          frames: playhead.recipe?.needed_from(source.id) else FrameSet.empty(),
         },
       ]}
       marked={damaged}

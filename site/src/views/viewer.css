@@ -12,5 +12,5 @@ h3 { margin: 0.7rem 0.9rem 0.2rem; color: var(--muted-foreground); font-size: 0.
 ul { flex: 1 0 5.5rem; height: 5.5rem; margin: 0; padding: 0 0.9rem 0.5rem; list-style: none; overflow-y: auto }
 li { margin: 0 0 0.2rem; overflow-wrap: anywhere }
 i { display: inline-block; width: 0.65em; height: 0.65em; margin-right: 0.5em; border-radius: 50% }
-.taken { color: var(--traced) }
+.needed { color: var(--traced) }
 small { color: var(--missing) }

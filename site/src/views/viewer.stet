@@ -42,8 +42,8 @@ pub view Viewer(report: Report, recipe: Recipe) {
     <h3>"Made from"</h3>
     <ul>
       for source in report.sources {
-        taken = recipe.taken_from(source.id)
-        if not taken.is_empty() { <Contribution source={source} taken={taken}/> }
+        needed = recipe.needed_from(source.id)
+        if not needed.is_empty() { <Contribution source={source} needed={needed}/> }
       }
       if recipe.ingredients.is_empty() {
         <li class="muted">"No source is wired to this frame."</li>
@@ -52,13 +52,13 @@ pub view Viewer(report: Report, recipe: Recipe) {
   </section>
 }
 
-view Contribution(source: Source, taken: FrameSet) {
-  lacking = taken.shared_with(source.missing)
+view Contribution(source: Source, needed: FrameSet) {
+  lacking = needed.shared_with(source.missing)
 
   <li>
     <i style.background-color="hsl({hue_of(source.id)} 60% 55%)"></i>
     "{source.name} "
-    <FrameList class="taken" text={notation.write_briefly(taken, 6)}/>
+    <FrameList class="needed" text={notation.write_briefly(needed, 6)}/>
     if not lacking.is_empty() {
       " " <small>"lacks {notation.write_briefly(lacking, 3)}"</small>
     }
