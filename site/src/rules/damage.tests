@@ -171,7 +171,7 @@ test "with Clip ranges, the order, damage and tracing agree with rendering the s
   (graph, frames) = (report.needs.graph, report.needs.wanted.frames())
   recipes = frames.map(frame => recipe.recipe_for(report, frame))
   endless = report_of(shot_of(steps, report.shot.range(), [none]))
-  var blocked = List<Frame>()
+  var held_up = List<Frame>()
   for turn, source in report.sources {
     ends = ranges[turn % 2] else panic("each has a range")
     expect source.past_ends.frames()
@@ -185,7 +185,7 @@ test "with Clip ranges, the order, damage and tracing agree with rendering the s
       )
       expect source.needed.has(white) == not lit.is_empty()
       expect source.missing.has(white) == (not lit.is_empty() and white % 2 != 0)
-      if white % 2 != 0 { blocked.extend(lit) }
+      if white % 2 != 0 { held_up.extend(lit) }
 
       spoiled = report.spoiled_by(Damage { source: source.id, frames: Run.single(white) })
       expect spoiled.get(80) == FrameSet.of_frames(lit)
@@ -198,7 +198,7 @@ test "with Clip ranges, the order, damage and tracing agree with rendering the s
     }
   }
 
-  expect report.blocked() == FrameSet.of_frames(blocked)
+  expect report.held_up_at_delivery() == FrameSet.of_frames(held_up)
 }
 
 test "a Clip range that only just takes in what's asked for changes no answer" (

@@ -15,7 +15,7 @@ fn said_of(on_hand: Str, last: Int, b: BoxId?) -> Text {
   ]
   match readiness_of(report_of(Shot { name: "Test", boxes })) {
     :ready => "ready"
-    :short(to_order, blocked) => "{to_order} to order, for {notation.write(blocked)}"
+    :short(to_order, held_up) => "{to_order} to order, for {notation.write(held_up)}"
     :unwired(end) => "unwired for {notation.write(end.frames)}"
   }
 }

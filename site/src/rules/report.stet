@@ -28,7 +28,7 @@ pub type Report {
   pub readonly needs: Needs,
   pub readonly sources: List<Source>,
   pub readonly loose_ends: List<LooseEnd>,
-  pub readonly held_up: List<FrameSet>,  // What each box is asked for, and can't make yet.
+  pub readonly held_up: List<FrameSet>,  // Each box's needed frames that can't be made yet.
 }
   // It's about this shot's graph, and about the whole of its delivered range.
   claim @needs.graph == @shot.graph()
@@ -38,7 +38,7 @@ pub type Report {
     every earlier in 0..later { @sources[earlier].id < @sources[later].id }
   }
   claim are_all_reported(@loose_ends, @shot, @needs)
-  claim shortfall.are_held_up_among_asked(@held_up, @needs)
+  claim shortfall.are_held_up(@held_up, @needs)
 
 // A shot that asks for too much has no report, since a part of an order would pass for all of it.
 pub type Outcome = listed(Report) | unlisted(reason: Text)
@@ -67,7 +67,7 @@ pub fn assess(shot: Shot) -> Outcome {
     shot,
     sources: sources_in(shot, needs),
     loose_ends: loose_ends_in(shot, needs),
-    held_up: shortfall.held_up_among_asked(needs),
+    held_up: shortfall.held_up_among_needed(needs),
     needs,
   })
 }
@@ -199,18 +199,17 @@ pub fn Report.held_up_at(self, id: BoxId) -> FrameSet {
     }
   }
 
-  node = @shot.position_of(id) else return FrameSet.empty()
-  shortfall.held_up_among_needed(@needs, @held_up, node)
+  @held_up[@shot.position_of(id) else return FrameSet.empty()]
 }
 
 // The delivered frames that can't be made yet.
-pub fn Report.blocked(self) -> FrameSet {
-  claim every frame: Int { result.holds(frame) == @is_blocked(frame) }
+pub fn Report.held_up_at_delivery(self) -> FrameSet {
+  claim every frame: Int { result.holds(frame) == @is_held_up_at_delivery(frame) }
 
   @held_up_at(@shot.delivery().id)
 }
 
-pub spec fn Report.is_blocked(self, frame: Int) -> Bool {
+pub spec fn Report.is_held_up_at_delivery(self, frame: Int) -> Bool {
   @shot.range().has(frame) and not @needs.graph.can_make(@needs.graph.output(), frame)
 }
 

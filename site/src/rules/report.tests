@@ -18,7 +18,7 @@ test "the chase needs handles for its blur, and nothing that its freeze skips" {
   expect lines(report)
     == ["1000-1071 lacks 1000, 1031-1033, 1065-1071", "2007-2019, 2031-2050 lacks 2007-2008"]
   expect report.missing_count() == 13
-  expect write(report.blocked()) == "1001, 1020-1023, 1043-1047, 1079-1080"
+  expect write(report.held_up_at_delivery()) == "1001, 1020-1023, 1043-1047, 1079-1080"
   expect spoiled(:chase) == "1056-1067"
 }
 
@@ -26,7 +26,7 @@ test "the timelapse needs two frames of every four" {
   report = report_of(Example.timelapse.shot())
   expect report.sources[0].needed.count() == 70 and report.sources[0].missing.count() == 22
   expect write(report.sources[1].needed) == "1" and report.sources[1].missing.is_empty()
-  expect write(report.blocked()) == "25-35"
+  expect write(report.held_up_at_delivery()) == "25-35"
   expect spoiled(:timelapse) == "16"
 }
 
@@ -40,20 +40,20 @@ test "the jump needs every frame while it's slow, and half of them once it's fas
   report = report_of(Example.jump.shot())
   fast = List.filled_by(14, at => "{1050 + 4 * at}-{1051 + 4 * at}").join(", ")
   expect lines(report) == ["1001-1019x2, 1021-1045, 1047-1048, {fast} lacks 1098-1099, 1102-1103"]
-  expect write(report.blocked()) == "1055-1056" and spoiled(:jump) == "1025-1027"
+  expect write(report.held_up_at_delivery()) == "1055-1056" and spoiled(:jump) == "1025-1027"
 }
 
-test "an input with no wire blocks just the frames that it would be seen in" {
+test "an input with no wire holds up just the frames that it would be seen in" {
   report = report_of(wiring.disconnect(Example.rewind.shot(), Socket { box: 4, input: :b }))
   expect report.loose_ends.map(end => "{end.name} {write(end.frames)}") == ["Turn around 1037-1072"]
-  expect write(report.blocked()) == "1037-1072"
+  expect write(report.held_up_at_delivery()) == "1037-1072"
 }
 
 test "an input with no wire does no harm if it's never seen" {
   shot = wiring.disconnect(Example.rewind.shot(), Socket { box: 4, input: :b })
   early = Box { ..shot.delivery(), effect: :delivery(Run { first: 1001, last: 1036 }) }
   report = report_of(wiring.update(shot, early))
-  expect report.loose_ends.is_empty() and report.blocked().is_empty()
+  expect report.loose_ends.is_empty() and report.held_up_at_delivery().is_empty()
 }
 
 test "a shot that asks for too much says which box is asked" {
@@ -69,7 +69,7 @@ fn with_clip_range(shot: Shot, first: Int, last: Int) -> Shot {
 
 test "a clip that's asked only for frames past its end needs just its last frame" {
   report = report_of(with_clip_range(examples.blank(), 1, 900))
-  expect lines(report) == ["900 lacks 900"] and write(report.blocked()) == "1001-1048"
+  expect lines(report) == ["900 lacks 900"] and write(report.held_up_at_delivery()) == "1001-1048"
 }
 
 test "a Clip range doesn't bring a shot within the limits" {

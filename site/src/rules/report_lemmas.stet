@@ -48,7 +48,9 @@ pub proof fn a_wide_clip_range_changes_no_answer(
   }
 
   // The same delivered frames are held up.
-  claim every frame: Int { after.is_blocked(frame) == before.is_blocked(frame) }
+  claim every frame: Int {
+    after.is_held_up_at_delivery(frame) == before.is_held_up_at_delivery(frame)
+  }
 
   // Each delivered frame is made from the same frames, and so is spoiled by the same ones.
   claim every node in 0..one.nodes.size {

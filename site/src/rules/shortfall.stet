@@ -60,9 +60,47 @@ pub fn stranded(needs: Needs, node: Size, input: Input) -> FrameSet {
   FrameSet.of_frames(asked.filter(frame => box.effect.asks_any(input, frame)))
 }
 
+// Whether each node's set has just the frames that are needed from it, and can't be made yet.
+pub spec fn are_held_up(sets: [FrameSet], needs: Needs) -> Bool {
+  sets.size == needs.asked.size and every node in 0..sets.size {
+    every frame: Int {
+      sets[node].holds(frame)
+        == (is_needed(needs.graph, needs.wanted, node, frame)
+          and not needs.graph.can_make(node, frame))
+    }
+  }
+}
+
+// A lack travels by the frames that are asked for, which are then turned into needed ones.
+pub fn held_up_among_needed(needs: Needs) -> List<FrameSet> {
+  claim are_held_up(result, needs)
+
+  nodes = needs.graph.nodes
+  among_asked = held_up_among_asked(needs)
+  prove every node in 0..nodes.size {
+    every frame: Int {
+      is_needed(needs.graph, needs.wanted, node, frame) == any asked: Int {
+        needs.asked[node].holds(asked) and clip_frame(nodes[node].clip_range, asked) == frame
+      }
+    }
+  } by {
+    needed_frames_are_exact(needs, node)
+  }
+
+  List.filled_by(
+    nodes.size,
+    node => clip.asked_to_needed(nodes[node].clip_range, among_asked[node]),
+  )
+}
+
 // For each node, the frames that it's asked for and can't make yet.
-pub fn held_up_among_asked(needs: Needs) -> List<FrameSet> {
-  claim are_held_up_among_asked(result, needs)
+fn held_up_among_asked(needs: Needs) -> List<FrameSet> {
+  claim result.size == needs.asked.size and every node in 0..result.size {
+    every frame: Int {
+      result[node].holds(frame)
+        == (needs.asked[node].holds(frame) and not needs.graph.can_make(node, frame))
+    }
+  }
 
   lacks = List.filled_by(needs.asked.size, node => lacking(needs, node))
   prove every node in 0..lacks.size {
@@ -76,29 +114,6 @@ pub fn held_up_among_asked(needs: Needs) -> List<FrameSet> {
   }
 
   damage.spoiled_among_asked(needs, lacks)
-}
-
-// A clip's end frame is held up in place of those past it.
-pub fn held_up_among_needed(needs: Needs, sets: [FrameSet], node: Size) -> FrameSet {
-  require node < sets.size
-  proved require are_held_up_among_asked(sets, needs)
-  claim every frame: Int {
-    result.holds(frame)
-      == (is_needed(needs.graph, needs.wanted, node, frame)
-        and not needs.graph.can_make(node, frame))
-  }
-
-  proof needed_frames_are_exact(needs, node)
-  clip.asked_to_needed(needs.graph.nodes[node].clip_range, sets[node])
-}
-
-pub spec fn are_held_up_among_asked(sets: [FrameSet], needs: Needs) -> Bool {
-  sets.size == needs.asked.size and every node in 0..sets.size {
-    every frame: Int {
-      sets[node].holds(frame)
-        == (needs.asked[node].holds(frame) and not needs.graph.can_make(node, frame))
-    }
-  }
 }
 
 pub spec fn is_lacking(needs: Needs, node: Int, frame: Int) -> Bool {
@@ -149,7 +164,7 @@ pub proof fn all_can_be_made_unless_one_is_lacking(needs: Needs) {
         }
       }
     } by {
-      an_unmade_frame_blocks_a_wanted_one(needs, node, taken)
+      an_unmade_frame_holds_up_a_wanted_one(needs, node, taken)
     }
   }
 }

@@ -38,7 +38,7 @@ proof fn with_no_lack_an_asked_frame_can_be_made(needs: Needs, node: Size, frame
   }
 }
 
-proof fn an_unmade_frame_blocks_a_wanted_one(needs: Needs, node: Size, taken: Int) {
+proof fn an_unmade_frame_holds_up_a_wanted_one(needs: Needs, node: Size, taken: Int) {
   require node < needs.asked.size
     and needs.asked[node].holds(taken)
     and not needs.graph.can_make(node, taken)
@@ -56,6 +56,6 @@ proof fn an_unmade_frame_blocks_a_wanted_one(needs: Needs, node: Size, taken: In
       }
     }
   } by {
-    an_unmade_frame_blocks_a_wanted_one(needs, next, made)
+    an_unmade_frame_holds_up_a_wanted_one(needs, next, made)
   }
 }

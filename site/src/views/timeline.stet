@@ -60,7 +60,7 @@ pub view Timeline(report: Report) {
       <div>
         <LaneName
           name="Delivery"
-          short={report.blocked().count()}
+          short={report.held_up_at_delivery().count()}
           lack="held up"
           on.click={editing.choose(report.shot.delivery().id)}
         />
@@ -104,7 +104,7 @@ view DeliveryStrip(report: Report, zoom: Int) {
     zoom={zoom}
     layers={[
       Layer { state: "ready", frames: FrameSet.of([range]) },
-      Layer { state: "missing", frames: report.blocked() },
+      Layer { state: "missing", frames: report.held_up_at_delivery() },
       Layer { state: "spoiled", frames: picks.spoiled_at(report.shot.delivery().id) },
     ]}
     marked={Run.single(playhead.frame)}

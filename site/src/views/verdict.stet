@@ -24,12 +24,12 @@ view Findings(report: Report) {
     :ready => <Line tone="good" headline="Every needed frame is on hand">
       "The delivery's {total.with_noun("frame", "frames")} can be made now."
     </Line>
-    :short(to_order, blocked) => <Line
+    :short(to_order, held_up) => <Line
       tone="short"
       headline="{to_order.with_noun("frame", "frames")} to order"
     >
-      "That holds up {blocked.count().with_commas()} of {total.with_noun("delivered frame", "delivered frames")}: "
-      <FrameList class="blocked" text={notation.write_briefly(blocked, 6)}/>
+      "That holds up {held_up.count().with_commas()} of {total.with_noun("delivered frame", "delivered frames")}: "
+      <FrameList class="held-up" text={notation.write_briefly(held_up, 6)}/>
     </Line>
   }
 }

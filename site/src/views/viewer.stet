@@ -33,7 +33,7 @@ pub view Viewer(report: Report, recipe: Recipe) {
     <div class="screen">
       <Picture ingredients={recipe.ingredients} sources={report.sources}/>
       <div class="flags">
-        if report.blocked().has(playhead.frame) { <span class="held">"Held up"</span> }
+        if report.held_up_at_delivery().has(playhead.frame) { <span class="held">"Held up"</span> }
         if picks.spoiled_at(report.shot.delivery().id).has(playhead.frame) {
           <span class="spoiled">"Spoiled"</span>
         }
