@@ -6,9 +6,9 @@ import ./rules/order
 import ./state/commands
 import ./state/editing
 import ./state/playhead
+import ./state/presses
 import ./state/session
 import ./views/curve_panel { CurvePanel }
-import ./views/entry
 import ./views/graph_panel { GraphPanel }
 import ./views/help { Help }
 import ./views/inspector { Inspector }
@@ -27,9 +27,9 @@ view Page() {
   <div
     class="app dark"
     on.keydown={commands.press(event)}
-    on.pointerdown={entry.keep_press(event)}
-    on.mousedown={entry.begin_tap(event)}
-    on.mouseup={entry.end_tap(event)}
+    on.pointerdown={presses.keep_press(event)}
+    on.mousedown={presses.begin_tap(event)}
+    on.mouseup={presses.end_tap(event)}
   >
     <Toolbar/>
     <main>

@@ -1,4 +1,3 @@
-// The click or tap that ends an entry also works its button.
 import test_tabs { css, open_tab }
 import ../helpers { choose, let_notices_go, open_touch_tab, order_rows, verdict }
 
