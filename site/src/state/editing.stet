@@ -12,8 +12,9 @@ import ./session
 
 var chosen_id: BoxId? = none
 
-// How many times files have been accepted for a source.
-pub var stock_takes = 0
+// Files that are accepted drop whatever is still typed in Frames on hand. They may give the list
+// that the source already has, so the field watches this count to learn of them.
+pub var times_files_accepted = 0
 
 // The delivery stands in for a box that has gone, as after Undo.
 pub live chosen: Box = find(@chosen_id) else session.shot.delivery()
@@ -59,7 +60,7 @@ pub fn take_stock(id: BoxId, files: [File]) {
   }
 
   update(Box { ..box, effect: :source(stock.on_hand) })
-  @stock_takes += 1
+  @times_files_accepted += 1
 
   count = stock.on_hand.count()
   frames = if count == 0 { "no frames" } else { count.with_noun("frame", "frames") }

@@ -56,8 +56,8 @@ pub view Inspector(box: Box) {
           label={setting.label}
           text={text}
           hint={setting.hint}
-          is_long={setting is :on_hand | :keys}
-          revision={if setting is :on_hand { editing.stock_takes } else { 0 }}
+          is_list={setting is :on_hand | :keys}
+          times_replaced={if setting is :on_hand { editing.times_files_accepted } else { 0 }}
           parse={with_setting(copy box.effect, setting, _)}
           on.enter={editing.update(Box { ..box, effect: value })}
         />
