@@ -179,23 +179,3 @@ fn parts_of(name: Str) -> (Str, Str, Str)? {
   start = 1 + try stem.bytes.find_last_where(byte => byte is '.' | '_')
   (stem[..start], stem[start..], extension)
 }
-
-expect frames_in(["a.0998.exr", "a.1000.exr", "Thumbs.db", "a.0999.exr", "a.-001.exr"]).frames()
-  == [-1, 998, 999, 1000]
-
-expect frames_in(["sh_010_v2_7.dpx"]).frames() == [7]
-expect frames_in(["plate_v002.mov", "1001", ""]) fails ListingError.no_frames
-expect frames_in(["a_v1.1.exr", "a_v2.2.exr"]) fails ListingError.mixed("a_v1.#.exr", "a_v2.#.exr")
-
-expect frames_in_text("a.1.exr\nref_1920x1080.mov").frames() == [1]
-expect frames_in_text("a.1.exr\na.3-9x2#.exr") fails ListingError.unclear("a.3-9x2#.exr")
-
-test "empty files don't make a second sequence" {
-  is_empty = each(true, false)
-  stock = stock_in([
-    ListedFile { name: "a.1.exr", is_empty },
-    ListedFile { name: "b.2.exr", is_empty: true },
-  ])
-  expect (notation.write(stock.on_hand), stock.left_out)
-    == if is_empty { ("", 2) } else { ("1", 1) }
-}

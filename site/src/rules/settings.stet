@@ -94,7 +94,7 @@ table meaning_of(sign: Sign) -> Str {
 }
 
 // A folder's listing may be pasted in place of a list of frames.
-fn read_list(text: Str) -> FrameSet fails Mistake {
+pub fn read_list(text: Str) -> FrameSet fails Mistake {
   if text.has('.') {
     return listing.frames_in_text(text) catch problem { refuse(reason_for(problem)) }
   }
