@@ -3,15 +3,30 @@ import ./frames { Run }
 import ./notation { write_run }
 import ./settings { Mistake, read_list }
 
+fn frames_in(names: [Text]) -> FrameSet {
+  stock_in(names.map(name => ListedFile { name, is_empty: false })).on_hand
+}
+
 expect frames_in(["a.0998.exr", "a.1000.exr", "Thumbs.db", "a.0999.exr", "a.-001.exr"]).frames()
   == [-1, 998, 999, 1000]
 
 expect frames_in(["sh_010_v2_7.dpx"]).frames() == [7]
 expect frames_in(["plate_v002.mov", "1001", ""]) fails ListingError.no_frames
 expect frames_in(["a_v1.1.exr", "a_v2.2.exr"]) fails ListingError.mixed("a_v1.#.exr", "a_v2.#.exr")
+expect frames_in([" a.1.exr", "a.2.exr\t"]).frames() == [1, 2]
 
 expect frames_in_text("a.1.exr\nref_1920x1080.mov").frames() == [1]
 expect frames_in_text("a.1.exr\na.3-9x2#.exr") fails ListingError.unclear("a.3-9x2#.exr")
+
+test "the first unclear line is refused, even ahead of a second sequence" {
+  expect frames_in_text("a.1.exr\nb.2.exr\n3-4\n5-6") fails ListingError.unclear("3-4")
+}
+
+// README.md gives these as a known limit.
+test "some names of runs lose frames with no notice" {
+  pasted = each("plate.1001..1048.exr", "plate.1001-1010,1020-1040#.exr\nplate.1048.exr")
+  expect frames_in_text(pasted).frames() == [1048]
+}
 
 test "empty files don't make a second sequence" {
   is_empty = each(true, false)
