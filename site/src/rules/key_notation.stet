@@ -1,4 +1,5 @@
 // A ramp's keys as people type or paste them, such as "1001: 100%, 1024: 400%".
+import ./decimals
 import ./notation
 import ./ramp { Key, Keys, Measure, Value, longest_ramp, most_keys }
 
@@ -21,9 +22,7 @@ pub fn write(keys: Keys) -> Text {
 }
 
 fn write_value(measure: Measure, value: Value) -> Text {
-  (size, one) = (value.abs(), 10.pow(measure.places))
-  number = "{size / one}.{(size % one).zero_pad(measure.places)}".without_trailing_zeros()
-  "{if value < 0 { "-" } else { "" }}{number}{if measure is :speed { "%" } else { "" }}"
+  "{decimals.write(value, measure.places)}{if measure is :speed { "%" } else { "" }}"
 }
 
 pub fn read(text: Str) -> Keys fails KeysError {
@@ -68,12 +67,12 @@ fn read_key(piece: Str) -> Key fails Fault {
 // rounded.
 fn read_value(measure: Measure, number: Str) -> Value fails Fault {
   (whole, after) = (number.strip_prefix("-") else number.strip_prefix("+") else number).cut('.')
-  decimals = after else ""
-  digits = "{whole}{decimals}"
+  fraction = after else ""
+  digits = "{whole}{fraction}"
   if digits.is_empty() or not digits.bytes.all(byte => byte.is_digit()) { fail Fault.unreadable }
-  if whole.size > 8 or decimals.size > measure.places { fail Fault.past_limits(measure) }
+  if whole.size > 8 or fraction.size > measure.places { fail Fault.past_limits(measure) }
 
-  size = "{whole}{decimals.pad_end(measure.places, fill: '0')}".to_int()
+  size = "{whole}{fraction.pad_end(measure.places, fill: '0')}".to_int()
     else panic("it has fourteen digits at most")
   if size > measure.largest { fail Fault.past_limits(measure) }
   if number.starts_with("-") { -size } else { size }

@@ -1,7 +1,8 @@
 // How each kind of box is named and described.
-import ./effects { Effect, Speed }
+import ./effects { Effect }
 import ./notation { write_run }
 import ./ramp { Keys }
+import ./speed_notation
 
 pub table Kind | label: Str | purpose: Str {
   source       | "Source"   | "A clip or a render, and its frames on hand."
@@ -40,7 +41,7 @@ pub fn summary(effect: Effect) -> Text {
     :shift(delay) if delay < 0 => "{(-delay).with_noun("frame", "frames")} earlier"
     :shift(delay) => "{delay.with_noun("frame", "frames")} later"
     :reverse(range) => "{range.last} down to {range.first}"
-    :retime(speed, pivot) => "{write_speed(speed)} from {pivot}"
+    :retime(speed, pivot) => "{speed_notation.write(speed)} from {pivot}"
     :ramp(ramp) => count_keys(ramp.keys)
     :freeze(range, held) => "{held} for {write_run(range)}"
     :blend(before, after) => "{before} before, {after} after"
@@ -55,23 +56,3 @@ fn count_keys(keys: Keys) -> Text {
   if keys.list.size == 1 { return "1 key, a {keys.measure.name}" }
   "{keys.list.size.with_commas()} keys, {keys.measure.name}s"
 }
-
-// A speed is never rounded, so it's a fraction unless two decimals give its percentage exactly.
-pub fn write_speed(speed: Speed) -> Text {
-  scaled = Int(speed.frames_in) * 10_000
-  if scaled % speed.frames_out != 0 {
-    common = speed.frames_in.gcd(speed.frames_out)
-    return "{speed.frames_in / common}/{speed.frames_out / common}"
-  }
-
-  hundredths = scaled / speed.frames_out
-  if hundredths % 100 == 0 { return "{hundredths / 100}%" }
-  if hundredths % 10 == 0 { return "{hundredths / 100}.{hundredths / 10 % 10}%" }
-  "{hundredths / 100}.{(hundredths % 100).zero_pad(2)}%"
-}
-
-expect write_speed(Speed { frames_in: 3, frames_out: 2 }) == "150%"
-expect write_speed(Speed { frames_in: 1, frames_out: 8 }) == "12.5%"
-expect write_speed(Speed { frames_in: 3305, frames_out: 10_000 }) == "33.05%"
-expect write_speed(Speed { frames_in: 1, frames_out: 3 }) == "1/3"
-expect write_speed(Speed { frames_in: 2, frames_out: 18 }) == "1/9"

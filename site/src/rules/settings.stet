@@ -1,16 +1,18 @@
 // A box's settings, as the text that people read and type. A range is one setting and not two, so
 // that moving it never has to pass through a range that ends before it starts.
 import unicode
-import ./effects { Effect, Fade, Neighbors, Speed, Term, most_neighbors }
+import ./effects { Effect, Fade, Neighbors, Speed, most_neighbors }
 import ./frames { Frame, FrameSet, Run }
 import ./key_notation { Fault }
-import ./kinds { write_speed }
 import ./listing { ListedFile, ListingError, Sign, Stock }
 import ./notation { write_run }
 import ./ramp { Ramp, longest_ramp, most_keys }
 import ./shot { Name, longest_name }
+import ./speed_notation { SpeedError }
 
-// A line of a listing has its file's name last, which may be after a long path.
+// How many bytes a reason quotes. A line of a listing gets more, since its file's name comes last,
+// and may be after a long path.
+const longest_quote = 40
 const longest_quoted_line = 300
 
 pub table Setting | label: Str         | hint: Str {
@@ -36,7 +38,7 @@ pub fn settings_of(effect: Effect) -> List<(Setting, Text)> {
     :source(on_hand) => [(:on_hand, notation.write(on_hand))]
     :shift(delay) => [(:delay, "{delay}")]
     :reverse(range) => [(:reversed, write_run(range))]
-    :retime(speed, pivot) => [(:speed, write_speed(speed)), (:pivot, "{pivot}")]
+    :retime(speed, pivot) => [(:speed, speed_notation.write(speed)), (:pivot, "{pivot}")]
     :ramp(ramp) => [(:keys, key_notation.write(ramp.keys))]
     :freeze(range, held) => [(:frozen, write_run(range)), (:held, "{held}")]
     :blend(before, after) => [(:before, "{before}"), (:after, "{after}")]
@@ -69,6 +71,10 @@ pub fn with_setting(effect: Effect, setting: Setting, text: Str) -> Effect fails
 
 fn refuse(message: Str) -> never fails Mistake { fail Mistake { message } }
 
+fn quoted(text: Str, most_bytes: Size = longest_quote) -> Text {
+  "“{text.first_bytes(most_bytes)}”"
+}
+
 pub fn read_name(text: Str) -> Name fails Mistake {
   Name.of(unicode.trim(text)) else refuse("Give it a name of 1 to {longest_name} characters.")
 }
@@ -82,8 +88,8 @@ fn reason_for(problem: ListingError) -> Text {
     :no_frames => "Found no frames. Their files need names such as plate.1001.exr."
     :mixed(one, other) => "Those are two sequences, {one} and {other}. Give just one."
     :unclear(line) =>
-      "“{line.first_bytes(40)}” isn't one file's name. Give a name on each line, or only numbers."
-    :misleading(line, sign) => "“{line.first_bytes(longest_quoted_line)}” {meaning_of(sign)}"
+      "{quoted(line)} isn't one file's name. Give a name on each line, or only numbers."
+    :misleading(line, sign) => "{quoted(line, most_bytes: longest_quoted_line)} {meaning_of(sign)}"
   }
 }
 
@@ -102,13 +108,13 @@ pub fn read_list(text: Str) -> FrameSet fails Mistake {
   notation.read(text) catch problem {
     match problem {
       :unreadable(piece) =>
-        refuse("“{piece.first_bytes(40)}” isn't a frame, or a range that runs from low to high.")
+        refuse("{quoted(piece)} isn't a frame, or a range that runs from low to high.")
       :too_long => refuse("That list has too many separate frames.")
       :slip(:comma(place)) => refuse(
-        "“{place.first_bytes(40)}” looks like a slip. Write frame numbers without commas, or put a space after the comma."
+        "{quoted(place)} looks like a slip. Write frame numbers without commas, or put a space after the comma."
       )
       :slip(:dash(place)) => refuse(
-        "“{place.first_bytes(40)}” looks like a slip. Close up the range, or put a comma before a negative frame."
+        "{quoted(place)} looks like a slip. Close up the range, or put a comma before a negative frame."
       )
     }
   }
@@ -144,7 +150,7 @@ fn read_ramp(text: Str) -> Ramp fails Mistake {
   keys = key_notation.read(text) catch problem {
     :bad_key(typed, fault) =
       problem else refuse("Give it some keys, such as 1001: 100%, 1024: 400%.")
-    refuse("“{typed.first_bytes(40)}” {complaint_of(fault)}")
+    refuse("{quoted(typed)} {complaint_of(fault)}")
   }
 
   Ramp.of(keys)
@@ -164,28 +170,12 @@ fn complaint_of(fault: Fault) -> Text {
   }
 }
 
-type Percent = Decimal(2)
-
-// A bare "2" could mean 2% or twice the speed, and a wrong guess would order the wrong frames.
 fn read_speed(text: Str) -> Speed fails Mistake {
-  (top, bottom) = fraction_in(text.trim()) else refuse(
-    "Type a percentage with two decimals at most, such as 150%, or a fraction, such as 1/3."
-  )
-  if top <= 0 or bottom <= 0 {
-    refuse("A speed has to be above zero. Use a Freeze or a Reverse.")
-  }
-
-  common = top.gcd(bottom)
-  (some(frames_in), some(frames_out)) =
-    (Term.of(top / common), Term.of(bottom / common)) else refuse("That speed is too extreme.")
-  Speed { frames_in, frames_out }
+  speed_notation.read(text) catch problem { refuse(advice_on(problem)) }
 }
 
-fn fraction_in(text: Str) -> (Int, Int)? {
-  if text.strip_suffix("%") is some(number) {
-    return ((try Percent.read(number.trim())).units, 10_000)
-  }
-
-  (top, bottom) = text.cut('/')
-  (try top.trim().to_int(), try (try bottom).trim().to_int())
+table advice_on(problem: SpeedError) -> Str {
+  :unreadable     => "Type a percentage with two decimals at most, such as 150%, or a fraction, such as 1/3."
+  :not_above_zero => "A speed has to be above zero. Use a Freeze or a Reverse."
+  :too_extreme    => "That speed is too extreme."
 }

@@ -14,6 +14,16 @@ test "a speed that isn't exact and positive is refused" {
   expect speed_of(text) fails Mistake { .. }
 }
 
+test "a speed's reason says what's wrong with it" {
+  (text, start) =
+    each(("2", "Type a percentage"), ("0%", "A speed has"), ("1/1000001", "That speed"))
+  expect speed_of(text) fails Mistake { message } and message.starts_with(start)
+}
+
+expect read_list("?".repeat(41)) fails Mistake {
+  message: "“{"?".repeat(40)}” isn't a frame, or a range that runs from low to high.",
+}
+
 expect with_setting(:dissolve(Fade { start: 1, end: 2 }), :fade, "5") fails Mistake { .. }
 expect with_setting(:blend(1, 2), :before, "51") fails Mistake { .. }
 expect with_setting(:blend(1, 2), :before, "50") == :blend(50, 2)
