@@ -7,7 +7,7 @@ import ./key_notation { Fault }
 import ./listing { ListedFile, ListingError, Sign, Stock }
 import ./notation { write_run }
 import ./ramp { Ramp, longest_ramp, most_keys }
-import ./shot { Name, longest_name }
+import ./shot { Box, Name, longest_name }
 import ./speed_notation { SpeedError }
 
 // How many bytes a reason quotes. A line of a listing gets more, since its file's name comes last,
@@ -16,6 +16,7 @@ const longest_quote = 40
 const longest_quoted_line = 300
 
 pub table Setting | label: Str         | hint: Str {
+  clip_range      | "Clip range"       | "Its first and last frames, or blank if it has no ends"
   on_hand         | "Frames on hand"   | "Such as 1-40, 45, 50-60x2, or a file name on each line"
   delay           | "Frames later"     | "A negative number plays it earlier."
   reversed        | "Range to reverse" | "Its first and last frames swap places."
@@ -31,11 +32,16 @@ pub table Setting | label: Str         | hint: Str {
   delivered       | "Range to deliver" | "Such as 1001-1080"
 }
 
+pub fn Setting.is_list(self) -> Bool { self is :on_hand | :keys }
+
 pub data Mistake { message: Text }
 
-pub fn settings_of(effect: Effect) -> List<(Setting, Text)> {
-  match effect {
-    :source(on_hand) => [(:on_hand, notation.write(on_hand))]
+pub fn settings_of(box: Box) -> List<(Setting, Text)> {
+  match box.effect {
+    :source(on_hand) => [
+      (:clip_range, box.clip_range.map(range => write_run(range)) else ""),
+      (:on_hand, notation.write(on_hand)),
+    ]
     :shift(delay) => [(:delay, "{delay}")]
     :reverse(range) => [(:reversed, write_run(range))]
     :retime(speed, pivot) => [(:speed, speed_notation.write(speed)), (:pivot, "{pivot}")]
@@ -49,9 +55,10 @@ pub fn settings_of(effect: Effect) -> List<(Setting, Text)> {
   }
 }
 
-// `setting` has to be one of the effect's own.
-pub fn with_setting(effect: Effect, setting: Setting, text: Str) -> Effect fails Mistake {
-  match effect {
+// `setting` has to be one of the box's own.
+pub fn with_setting(box: Box, setting: Setting, text: Str) -> Box fails Mistake {
+  effect: Effect = match box.effect {
+    :source(_) if setting is :clip_range => return Box { ..box, clip_range: read_clip_range(text) }
     :source(_) => :source(read_list(text))
     :shift(_) => :shift(read_frame(text))
     :reverse(_) => :reverse(read_range(text))
@@ -67,6 +74,8 @@ pub fn with_setting(effect: Effect, setting: Setting, text: Str) -> Effect fails
     :over => :over
     :delivery(_) => :delivery(read_range(text))
   }
+
+  Box { ..box, effect }
 }
 
 fn refuse(message: Str) -> never fails Mistake { fail Mistake { message } }
@@ -128,7 +137,7 @@ pub fn read_range(text: Str) -> Run fails Mistake {
   notation.read_run(text) else refuse("Type a range from low to high, such as 1001-1040.")
 }
 
-pub fn read_clip_range(text: Str) -> Run? fails Mistake {
+fn read_clip_range(text: Str) -> Run? fails Mistake {
   if text.is_blank() { none } else { read_range(text) }
 }
 

@@ -1,7 +1,15 @@
+fn box_of(effect: Effect, clip_range: Run? = none) -> Box {
+  Box { id: 1, name: "Box", effect, clip_range }
+}
+
+fn effect_with(effect: Effect, setting: Setting, text: Str) -> Effect {
+  with_setting(box_of(effect), setting, text).effect
+}
+
 const unchanged = Effect.retime(Speed { frames_in: 1, frames_out: 1 }, 7)
 
 fn speed_of(text: Str) -> (Int, Int) {
-  :retime(speed, 7) = with_setting(unchanged, :speed, text) else panic("the pivot has moved")
+  :retime(speed, 7) = effect_with(unchanged, :speed, text) else panic("the pivot has moved")
   (speed.frames_in, speed.frames_out)
 }
 
@@ -24,31 +32,36 @@ expect read_list("?".repeat(41)) fails Mistake {
   message: "“{"?".repeat(40)}” isn't a frame, or a range that runs from low to high.",
 }
 
-expect with_setting(:dissolve(Fade { start: 1, end: 2 }), :fade, "5") fails Mistake { .. }
-expect with_setting(:blend(1, 2), :before, "51") fails Mistake { .. }
-expect with_setting(:blend(1, 2), :before, "50") == :blend(50, 2)
-expect with_setting(:blend(1, 2), :after, "0") == :blend(1, 0)
+expect effect_with(:dissolve(Fade { start: 1, end: 2 }), :fade, "5") fails Mistake { .. }
+expect effect_with(:blend(1, 2), :before, "51") fails Mistake { .. }
+expect effect_with(:blend(1, 2), :before, "50") == :blend(50, 2)
+expect effect_with(:blend(1, 2), :after, "0") == :blend(1, 0)
 expect read_name("  ") fails Mistake { .. }
 
-test "typing a setting as it's shown changes nothing that's shown" (effect: Effect) {
-  for (setting, text) in settings_of(effect) {
-    expect settings_of(with_setting(effect, setting, text)) == settings_of(effect)
+test "typing a setting as it's shown changes nothing that's shown" (effect: Effect, range: Run?) {
+  box = box_of(effect, clip_range: range)
+  for (setting, text) in settings_of(box) {
+    expect settings_of(with_setting(box, setting, text)) == settings_of(box)
   }
 }
 
-test "any text is read or refused, and changes only its own setting" (effect: Effect, text: Text) {
-  for (setting, _) in settings_of(effect) {
-    after = settings_of(with_setting(effect, setting, text) catch _ { continue })
-    expect settings_of(effect).all(shown => shown.0 == setting or after.has(shown))
+test "any text is read or refused, and changes only its own setting" (
+  effect: Effect,
+  range: Run?,
+  text: Text,
+) {
+  box = box_of(effect, clip_range: range)
+  for (setting, _) in settings_of(box) {
+    after = settings_of(with_setting(box, setting, text) catch _ { continue })
+    expect settings_of(box).all(shown => shown.0 == setting or after.has(shown))
   }
 }
 
 test "a listing can be pasted, but a stray dot in a list doesn't pass for one" {
   source = Effect.source(FrameSet.empty())
-  expect settings_of(with_setting(source, :on_hand, "a.1.exr\na.2.exr\na.4.exr\n"))[0].1 == "1-2, 4"
-  expect with_setting(source, :on_hand, each("1.5", "1.2.3", "a.1.exr a.2.exr")) fails Mistake {
-    ..,
-  }
+  expect effect_with(source, :on_hand, "a.1.exr\na.2.exr\na.4.exr\n")
+    == :source(notation.read("1-2, 4"))
+  expect effect_with(source, :on_hand, each("1.5", "1.2.3", "a.1.exr a.2.exr")) fails Mistake { .. }
 }
 
 // Only a list of numbers can have a slip.

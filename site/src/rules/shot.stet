@@ -13,6 +13,9 @@ pub type Name = Text where not it.is_blank() and it.char_count() <= longest_name
 pub type Coordinate = Int where -board_limit <= it <= board_limit
 
 // `a` and `b` are the boxes that are wired to its inputs.
+//
+// The page gives only a source a Clip range, but a file that was edited by hand may have one on any
+// box. Such a file still opens, and is saved as it came, so this type doesn't rule that out.
 pub data Box {
   key id: BoxId,
   name: Name,
@@ -21,7 +24,7 @@ pub data Box {
   b: BoxId? = none,
   x: Coordinate = 0,
   y: Coordinate = 0,
-  clip_range: Run? = none,  // The first and last frames that exist. Only a source's counts.
+  clip_range: Run? = none,  // The first and last frames that exist.
 }
 
 pub fn Box.feeder(self, input: Input) -> BoxId? {
@@ -95,7 +98,8 @@ pub fn Shot.delivered(self) -> FrameSet {
   FrameSet.of([@range()])
 }
 
-// The graph has a node for each box, in the same order and with the same wires.
+// The graph has a node for each box, in the same order and with the same wires. Only a clip has
+// ends, so a Clip range on any other box is left out, where it can't change an answer.
 pub fn Shot.graph(self) -> Graph {
   claim result.nodes.size == @boxes.size
   claim every at, box in @boxes {

@@ -4,7 +4,7 @@ import uploads
 import ../rules/effects { Input }
 import ../rules/kinds { kind_of }
 import ../rules/notation
-import ../rules/settings { read_clip_range, read_name, settings_of, with_setting }
+import ../rules/settings { read_name, settings_of, with_setting }
 import ../rules/shot { Box, BoxId, Shot, Socket }
 import ../rules/wiring
 import ../state/editing
@@ -27,60 +27,59 @@ pub view Inspector(box: Box) {
     </header>
     <div class="fields">
       <p class="muted">{kind.purpose}</p>
-      if kind is :delivery {
-        <Entry
-          label="Shot name"
-          text={session.shot.name}
-          parse={read_name}
-          on.enter={session.change_to(Shot { ..session.shot, name: value })}
-        />
-      } else {
-        <Entry
-          label="Name"
-          text={box.name}
-          parse={read_name}
-          on.enter={editing.update(Box { ..box, name: value })}
-        />
-      }
-      if kind is :source {
-        <Entry
-          label="Clip range"
-          text={box.clip_range.map(range => notation.write_run(range)) else ""}
-          hint="Its first and last frames, or blank if it has no ends"
-          parse={read_clip_range}
-          on.enter={editing.update(Box { ..box, clip_range: value })}
-        />
-      }
-      for (setting, text) in settings_of(box.effect) key setting {
-        <Entry
-          label={setting.label}
-          text={text}
-          hint={setting.hint}
-          is_list={setting is :on_hand | :keys}
-          times_replaced={if setting is :on_hand { editing.times_files_accepted } else { 0 }}
-          parse={with_setting(copy box.effect, setting, _)}
-          on.enter={editing.update(Box { ..box, effect: value })}
-        />
-      }
-      if kind is :source { <FilePicker id={box.id}/> }
-      for input in box.effect.inputs() { <FeederChoice box={box} input={input}/> }
-      if kind is :delivery {
-        <p class="needed muted">
-          "Choose any box to change it, and drag between dots to rewire. Each box lists the frames that are needed from it, working back from here."
-        </p>
-      }
-      if session.report?.needed_from(box.id) is some(needed) and kind is not :delivery {
-        <p class="needed">
-          if needed.is_empty() {
-            "No delivered frame shows this box."
-          } else {
-            "{needed.count().with_noun("frame", "frames")} needed: "
-            <FrameList text={notation.write_briefly(needed, 6)}/>
-          }
-        </p>
-      }
+      if kind is :delivery { <DeliveryFields box={box}/> } else { <BoxFields box={box}/> }
     </div>
   </section>
+}
+
+// The delivery stands for the whole shot, so it's the shot that is named here.
+view DeliveryFields(box: Box) {
+  <Entry
+    label="Shot name"
+    text={session.shot.name}
+    parse={read_name}
+    on.enter={session.change_to(Shot { ..session.shot, name: value })}
+  />
+  <Settings box={box}/>
+  <p class="needed muted">
+    "Choose any box to change it, and drag between dots to rewire. Each box lists the frames that are needed from it, working back from here."
+  </p>
+}
+
+view BoxFields(box: Box) {
+  <Entry
+    label="Name"
+    text={box.name}
+    parse={read_name}
+    on.enter={editing.update(Box { ..box, name: value })}
+  />
+  <Settings box={box}/>
+  if session.report?.needed_from(box.id) is some(needed) {
+    <p class="needed">
+      if needed.is_empty() {
+        "No delivered frame shows this box."
+      } else {
+        "{needed.count().with_noun("frame", "frames")} needed: "
+        <FrameList text={notation.write_briefly(needed, 6)}/>
+      }
+    </p>
+  }
+}
+
+view Settings(box: Box) {
+  for (setting, text) in settings_of(box) key setting {
+    <Entry
+      label={setting.label}
+      text={text}
+      hint={setting.hint}
+      is_list={setting.is_list()}
+      times_replaced={if setting is :on_hand { editing.times_files_accepted } else { 0 }}
+      parse={with_setting(copy box, setting, _)}
+      on.enter={editing.update(value)}
+    />
+    if setting is :on_hand { <FilePicker id={box.id}/> }
+  }
+  for input in box.effect.inputs() { <FeederChoice box={box} input={input}/> }
 }
 
 view FilePicker(id: BoxId) {
