@@ -98,15 +98,14 @@ pub fn frames_in_text(text: Str) -> FrameSet {
     invariant every name: Text { earlier.has(name) == lines[..at].has(name) }
     invariant every done in 0..at { not is_misleading(lines, done) }
 
-    kind = kind_of_line(line, earlier, name_words)
+    is_new = earlier.add(line)
+    kind = kind_of_line(line, is_new, name_words)
     prove (kind is :misleading(_)) == is_misleading(lines, at)
     match kind {
       :misleading(sign) => fail ListingError.misleading(line, sign)
       :unclear if first_unclear is none => first_unclear = line
       else => {}
     }
-
-    earlier.add(line)
   }
 
   if first_unclear is some(line) { fail ListingError.unclear(line) }
@@ -119,7 +118,8 @@ type LineKind =
   | misleading(Sign)  // Frames might pass for being on hand, when they aren't.
   | unclear           // It mentions frames that would be passed over, and then ordered again.
 
-fn kind_of_line(line: Text, earlier: Set<Text>, name_words: [Text]) -> LineKind {
+// `is_new` is false if an earlier line is the same.
+fn kind_of_line(line: Str, is_new: Bool, name_words: [Text]) -> LineKind {
   words = words_in(line)
   frames_read = if frame_name(line) is none { 0 } else { 1 }
 
@@ -127,7 +127,7 @@ fn kind_of_line(line: Text, earlier: Set<Text>, name_words: [Text]) -> LineKind 
   if line.ends_with(":") { return :misleading(:heading) }
 
   // Only another folder can have the same name again.
-  if frames_read == 1 and earlier.has(line) { return :misleading(:repeat) }
+  if frames_read == 1 and not is_new { return :misleading(:repeat) }
 
   // Such as "0B plate.1001.exr".
   if words.any(word => word is "0" | "0B") { return :misleading(:zero_size) }
