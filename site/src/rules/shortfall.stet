@@ -62,35 +62,34 @@ pub fn stranded(needs: Needs, node: Size, input: Input) -> FrameSet {
 
 // Whether each node's set has just the frames that are needed from it, and can't be made yet.
 pub spec fn are_held_up(sets: [FrameSet], needs: Needs) -> Bool {
-  sets.size == needs.asked.size and every node in 0..sets.size {
-    every frame: Int {
-      sets[node].holds(frame)
-        == (is_needed(needs.graph, needs.wanted, node, frame)
-          and not needs.graph.can_make(node, frame))
-    }
+  sets.size == needs.asked.size and every node, set in sets { is_held_up_at(set, needs, node) }
+}
+
+spec fn is_held_up_at(set: FrameSet, needs: Needs, node: Int) -> Bool {
+  every frame: Int {
+    set.holds(frame)
+      == (is_needed(needs.graph, needs.wanted, node, frame)
+        and not needs.graph.can_make(node, frame))
   }
 }
 
-// A lack travels by the frames that are asked for, which are then turned into needed ones.
+// A lack travels by the frames that are asked for, which are then turned into needed ones. That's
+// done in place, since the sets can be large, and most nodes have no Clip range.
 pub fn held_up_among_needed(needs: Needs) -> List<FrameSet> {
   claim are_held_up(result, needs)
 
-  nodes = needs.graph.nodes
-  among_asked = held_up_among_asked(needs)
-  prove every node in 0..nodes.size {
-    every frame: Int {
-      is_needed(needs.graph, needs.wanted, node, frame) == any asked: Int {
-        needs.asked[node].holds(asked) and clip_frame(nodes[node].clip_range, asked) == frame
-      }
-    }
-  } by {
-    needed_frames_are_exact(needs, node)
+  var sets = held_up_among_asked(needs)
+  spec among_asked = sets
+  for at, node in needs.graph.nodes {
+    invariant sets.size == among_asked.size
+      and every later in at..sets.size { sets[later] == among_asked[later] }
+    invariant every done in 0..at { is_held_up_at(sets[done], needs, done) }
+
+    proof needed_frames_are_exact(needs, at)
+    if node.clip_range is not none { sets[at] = clip.asked_to_needed(node.clip_range, sets[at]) }
   }
 
-  List.filled_by(
-    nodes.size,
-    node => clip.asked_to_needed(nodes[node].clip_range, among_asked[node]),
-  )
+  sets
 }
 
 // For each node, the frames that it's asked for and can't make yet.
